@@ -1,0 +1,87 @@
+// What a host says about the language that is being typed.
+
+pub data Syntax {
+  pairs: List<Pair>,
+  // Takes the meaning from the character after it, in code and in strings.
+  escape: Char? = none,
+  comments: List<Comment> = [],
+  // Words after which an apostrophe starts a string, such as Python's "f" and "r".
+  string_prefixes: List<Text> = [],
+}
+
+// Brackets nest and hold code. Quotes hold a string, which ends with its line unless the quote is
+// multiline.
+pub type PairKind = bracket | quote | multiline_quote
+
+pub data Pair { open: Char, close: Char, kind: PairKind }
+
+pub fn Pair.bracket(open: Char, close: Char) -> Pair { Pair { open, close, kind: :bracket } }
+
+pub fn Pair.quote(mark: Char) -> Pair { Pair { open: mark, close: mark, kind: :quote } }
+
+pub fn Pair.multiline_quote(mark: Char) -> Pair {
+  Pair { open: mark, close: mark, kind: :multiline_quote }
+}
+
+// A comment's opening marker, and its closing one if it has any. A nested comment can hold others
+// of its own kind.
+pub type Comment = line(Text) | block(Text, Text) | nested(Text, Text)
+
+pub fn Comment.opener(self) -> Str {
+  match self {
+    :line(open) | :block(open, _) | :nested(open, _) => open
+  }
+}
+
+pub fn Comment.closer(self) -> Str? {
+  match self {
+    :line(_) => none
+    :block(_, close) | :nested(_, close) => close
+  }
+}
+
+pub type BadSyntax = blank_delimiter(Char) | two_meanings(Char) | bad_marker(Text)
+
+BadSyntax is Shown {
+  fn text(self) -> Text {
+    match self {
+      :blank_delimiter(char) => "U+{Int(char).hex(4)} is white space, so it can't be a delimiter"
+      :two_meanings(char) => "{char} has two meanings among the pairs and the escape character"
+      :bad_marker(marker) => "the comment marker \"{marker}\" is empty or has a line break"
+    }
+  }
+}
+
+// Refuses a syntax in which text would have no one reading.
+pub fn Syntax.check(self) fails BadSyntax {
+  var meaningful_in_code = List<Char>()
+  if @escape is some(escape) { meaningful_in_code.push(escape) }
+  for pair in @pairs {
+    meaningful_in_code.push(pair.open)
+    if pair.kind == :bracket { meaningful_in_code.push(pair.close) }
+  }
+
+  for index, char in meaningful_in_code {
+    if char.is_space() { fail :blank_delimiter(char) }
+    if meaningful_in_code[..index].has(char) { fail :two_meanings(char) }
+  }
+
+  // A closing quote only counts inside its string, so “ can both end „this“ and start “that”.
+  for pair in @pairs {
+    if pair.close.is_space() { fail :blank_delimiter(pair.close) }
+    if @escape == pair.close { fail :two_meanings(pair.close) }
+  }
+
+  for comment in @comments {
+    check_marker(comment.opener())
+    if comment.closer() is some(closer) { check_marker(closer) }
+  }
+}
+
+fn check_marker(marker: Str) fails BadSyntax {
+  if marker.is_empty() or marker.has('\n') or marker.has('\r') { fail :bad_marker(marker) }
+}
+
+pub fn Syntax.pair_opened_by(self, char: Char) -> Pair? {
+  @pairs.first_where(pair => pair.open == char)
+}
