@@ -1,0 +1,38 @@
+// Syntaxes that the tests share.
+import ./syntax { Pair, Syntax }
+
+const brackets: List<Pair> = [
+  Pair.bracket('(', ')'),
+  Pair.bracket('[', ']'),
+  Pair.bracket('{', '}'),
+]
+
+pub const javascript = Syntax {
+  pairs: brackets + [Pair.quote('"'), Pair.quote('\''), Pair.multiline_quote('`')],
+  escape: '\\',
+  comments: [:line("//"), :block("/*", "*/")],
+}
+
+pub const python = Syntax {
+  pairs: brackets + [Pair.quote('"'), Pair.quote('\'')],
+  escape: '\\',
+  comments: [:line("#"), :block(`"""`, `"""`)],
+  string_prefixes: ["f", "r", "b", "rb"],
+}
+
+pub const ocaml = Syntax {
+  pairs: brackets + [Pair.quote('"')],
+  escape: '\\',
+  comments: [:nested("(*", "*)")],
+}
+
+pub const lua = Syntax { pairs: brackets, comments: [:line("--"), :block("--[[", "]]")] }
+
+pub const basic = Syntax {
+  pairs: brackets + [Pair.quote('"')],
+  comments: [:line("'"), :line("REM ")],
+}
+
+pub const prose = Syntax {
+  pairs: [Pair.bracket('「', '」'), Pair { open: '“', close: '”', kind: :quote }, Pair.quote('\'')],
+}

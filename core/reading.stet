@@ -1,0 +1,153 @@
+// Reads a text from its start, to find what is open at some point in it.
+import ./syntax { Comment, Pair, Syntax }
+import ./words
+
+pub type Context = code | string | comment
+
+// What is known about a text after reading it up to a position.
+pub type Reading {
+  position: Size = 0,
+  mode: Mode = :code,
+  is_escaped: Bool = false,
+  // For each closing bracket, the positions of the openers that it could close, innermost last.
+  // Each kind of bracket is counted by itself, so a stray ] doesn't disturb the parentheses.
+  unclosed: Map<Char, List<Size>> = Map(),
+}
+
+type Mode = code | string(OpenString) | comment(OpenComment)
+type OpenString { pair: Pair, opener_at: Size }
+type OpenComment { index: Size, depth: Size }
+
+pub fn Reading.of(syntax: Syntax, text: Str) -> Reading {
+  var reading = Reading {}
+  reading.read_on(syntax, text)
+  reading
+}
+
+pub fn Reading.context(self) -> Context {
+  match @mode {
+    :code => :code
+    :string(_) => :string
+    :comment(_) => :comment
+  }
+}
+
+// Whether an opener would open something here.
+pub fn Reading.can_open(self) -> Bool { @context() == :code and not @is_escaped }
+
+// Returns the position of the opener that char would close here, if there is one.
+pub fn Reading.opener_closed_by(self, char: Char) -> Size? {
+  if @is_escaped { return none }
+  match @mode {
+    :code => try (try @unclosed.get(char)).last()
+    :string(string) => if string.pair.close == char { string.opener_at } else { none }
+    :comment(_) => none
+  }
+}
+
+// Reads to the end of a text that begins with what has been read so far.
+fn Reading.read_on(edit self, syntax: Syntax, text: Str) {
+  while @position < text.size {
+    before = text[..@position]
+    rest = text[@position..]
+    @position += @read_token(syntax, before, rest)
+  }
+}
+
+// Reads the marker or the character that rest starts with, and returns its size.
+fn Reading.read_token(edit self, syntax: Syntax, before: Str, rest: Str) -> Size {
+  char = words.first_char(rest) else panic("there is text left to read")
+  if @is_escaped {
+    @is_escaped = false
+    return if rest.starts_with("\r\n") { 2 } else { char.utf8_size() }
+  }
+
+  match @mode {
+    :code => {
+      if comment_at(syntax, before, rest) is some(index) {
+        @mode = :comment(OpenComment { index, depth: 1 })
+        return syntax.comments[index].opener().size
+      }
+
+      @read_code(syntax, before, char)
+    }
+    :string(string) => @read_string(syntax, string.pair, char)
+    :comment(comment) => {
+      if @read_marker(syntax, comment, rest) is some(size) { return size }
+    }
+  }
+
+  char.utf8_size()
+}
+
+fn Reading.read_code(edit self, syntax: Syntax, before: Str, char: Char) {
+  if syntax.escape == char {
+    @is_escaped = true
+  } else if syntax.pair_opened_by(char) is some(pair) {
+    if words.is_apostrophe(before, char) and not ends_in_string_prefix(syntax, before) { return }
+    if pair.kind == :bracket {
+      @unclosed.get_or_insert(pair.close, []).push(before.size)
+    } else {
+      @mode = :string(OpenString { pair, opener_at: before.size })
+    }
+  } else if edit @unclosed.get(char) is some(openers) {
+    _ = openers.pop()
+  }
+}
+
+fn Reading.read_string(edit self, syntax: Syntax, pair: Pair, char: Char) {
+  if syntax.escape == char {
+    @is_escaped = true
+  } else if char == pair.close or (pair.kind == :quote and char is '\n' | '\r') {
+    @mode = :code
+  }
+}
+
+// Inside a comment, reads the marker or line break that rest starts with and returns its size. It
+// returns none if rest starts with more of the comment's text.
+fn Reading.read_marker(edit self, syntax: Syntax, open: OpenComment, rest: Str) -> Size? {
+  comment = syntax.comments[open.index]
+  closer = comment.closer() else {
+    if rest[0] is not '\n' | '\r' { return none }
+    @mode = :code
+    return 1
+  }
+
+  if rest.starts_with(closer) {
+    @mode = if open.depth > 1 {
+      :comment(OpenComment { ..open, depth: open.depth - 1 })
+    } else {
+      :code
+    }
+
+    return closer.size
+  }
+
+  if comment is :nested(opener, _) and rest.starts_with(opener) {
+    @mode = :comment(OpenComment { ..open, depth: open.depth + 1 })
+    return opener.size
+  }
+
+  none
+}
+
+// Returns the index of the comment that rest starts with. The longest marker wins, as Lua's --[[
+// does over --. One that begins with a letter, such as REM, doesn't count inside a word.
+fn comment_at(syntax: Syntax, before: Str, rest: Str) -> Size? {
+  var found: Size? = none, longest = 0
+  for index, comment in syntax.comments {
+    marker = comment.opener()
+    if marker.size <= longest or not rest.starts_with(marker) { continue }
+    if words.starts_with_word(marker) and words.ends_in_word(before) { continue }
+    found = index
+    longest = marker.size
+  }
+
+  found
+}
+
+fn ends_in_string_prefix(syntax: Syntax, text: Str) -> Bool {
+  syntax.string_prefixes.any(prefix => {
+    text.strip_suffix(prefix) is some(rest) and not words.ends_in_word(rest)
+  })
+}

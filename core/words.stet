@@ -1,0 +1,29 @@
+// Tells words from punctuation, and so apostrophes from quotes.
+import unicode
+
+// Marks count because a letter such as é may be stored as an e followed by an accent.
+pub fn is_word_char(char: Char) -> Bool {
+  unicode.is_letter(char)
+    or unicode.is_digit(char)
+    or char == '_'
+    or unicode.category(char) is :nonspacing_mark | :spacing_mark | :enclosing_mark
+}
+
+pub fn first_char(text: Str) -> Char? {
+  var rest = text
+  rest.next_char()
+}
+
+pub fn last_char(text: Str) -> Char? {
+  var rest = text
+  rest.next_back()
+}
+
+pub fn starts_with_word(text: Str) -> Bool { first_char(text) is some(char) and is_word_char(char) }
+
+pub fn ends_in_word(text: Str) -> Bool { last_char(text) is some(char) and is_word_char(char) }
+
+// Whether char is an apostrophe when it follows the text, as in "don't" or "the 80's".
+pub fn is_apostrophe(before: Str, char: Char) -> Bool {
+  (char == '\'' or char == '’') and ends_in_word(before)
+}
