@@ -1,0 +1,56 @@
+// A small host for the tests. In its pictures of a text, | is the caret and ^ is the anchor.
+import autoclose { Key, Selection, Session, Syntax }
+
+pub data Editor { session: Session, text: Text, selection: Selection }
+
+pub fn Editor.new(syntax: Syntax, picture: Str) -> Editor {
+  caret = picture.replace("^", "").bytes.find('|') else panic("a picture has a caret")
+  anchor = picture.replace("|", "").bytes.find('^') else caret
+  Editor {
+    session: Session.new(syntax),
+    text: picture.replace("|", "").replace("^", ""),
+    selection: Selection { anchor, caret },
+  }
+}
+
+pub fn Editor.picture(self) -> Text {
+  start = @selection.start()
+  end = @selection.end()
+  if start == end { return "{@text[..start]}|{@text[end..]}" }
+  (left, right) = if @selection.caret == end { ("^", "|") } else { ("|", "^") }
+  "{@text[..start]}{left}{@text[start..end]}{right}{@text[end..]}"
+}
+
+pub fn Editor.press(edit self, key: Key) {
+  response = @session.press(key, @text, @selection)
+  response.change.apply(edit @text)
+  @selection = response.selection
+}
+
+// Presses a key for each character. The arrows move the caret without telling the session.
+pub fn Editor.type_keys(edit self, keys: Str) {
+  for char in keys.chars {
+    match char {
+      '←' => @move_caret(-1)
+      '→' => @move_caret(1)
+      else => @press(:char(char))
+    }
+  }
+}
+
+fn Editor.move_caret(edit self, direction: Int) {
+  var caret = @selection.caret
+  if @selection.is_empty() {
+    caret += direction
+    while 0 < caret < @text.size and not @text.is_boundary(caret) { caret += direction }
+  }
+
+  @selection = Selection.at(caret)
+}
+
+// Returns the picture after some keys are typed into another.
+pub fn typing(syntax: Syntax, picture: Str, keys: Str) -> Text {
+  var editor = Editor.new(syntax, picture)
+  editor.type_keys(keys)
+  editor.picture()
+}
