@@ -6,7 +6,9 @@
 pub module
 
 import ./core/edits
+import ./core/memory { Memory }
 import ./core/pairing
+import ./core/reading { Reading }
 import ./core/syntax as syntaxes
 
 pub type Syntax = syntaxes.Syntax
@@ -23,35 +25,60 @@ pub type Key = char(Char)
 // The edit to make, and the selection in the text once it has been made.
 pub data Response { change: Edit, selection: Selection }
 
-pub type Session { syntax: Syntax }
+pub type Session { syntax: Syntax, memory: Memory }
 
 pub fn Session.new(take syntax: Syntax) -> Session fails BadSyntax {
   syntax.check()
-  Session { syntax }
+  Session { syntax, memory: Memory.new() }
 }
 
-// Says what a key does, given the text and the selection as they were before it was pressed.
-pub fn Session.press(self, key: Key, text: Str, selection: Selection) -> Response fails BadRange {
-  start = selection.start()
-  end = selection.end()
-  edits.check_range(text, start, end)
+// Says what a key does, given the text and the selection as they were before it was pressed. If the
+// text isn't as the last edit left it, every closer in it is taken to be the writer's own.
+pub fn Session.press(edit self, key: Key, text: Str, selection: Selection) -> Response
+    fails BadRange {
+  edits.check_range(text, selection.start(), selection.end())
+  @memory.catch_up(text)
   match key {
-    :char(char) => @type_char(char, text, start, end)
+    :char(char) => @type_char(char, text, selection)
   }
 }
 
-fn Session.type_char(self, char: Char, text: Str, start: Size, end: Size) -> Response {
-  if start == end and pairing.pair_to_insert(@syntax, text, start, char) is some(pair) {
+fn Session.type_char(edit self, char: Char, text: Str, selection: Selection) -> Response {
+  if not selection.is_empty() {
+    return @replace(selection.start(), selection.end(), "{char}")
+  }
+
+  caret = selection.caret
+  if @steps_over(char, text, caret) {
+    @memory.hand_over(caret)
     return Response {
-      change: Edit { start, end, inserted: "{pair.open}{pair.close}" },
-      selection: Selection.at(start + pair.open.utf8_size()),
+      change: Edit { start: caret, end: caret, inserted: "" },
+      selection: Selection.at(caret + char.utf8_size()),
     }
   }
 
-  replacing(start, end, "{char}")
+  if pairing.pair_to_insert(@syntax, text, caret, char) is some(pair) {
+    @memory.add_pair(pair, caret, caret)
+    return Response {
+      change: Edit { start: caret, end: caret, inserted: "{pair.open}{pair.close}" },
+      selection: Selection.at(caret + pair.open.utf8_size()),
+    }
+  }
+
+  @replace(caret, caret, "{char}")
+}
+
+// A closer is stepped over only if the key would close the very opener that it was supplied for.
+// Otherwise the writer means another one, or a character of a string or a comment.
+fn Session.steps_over(self, char: Char, text: Str, caret: Size) -> Bool {
+  supplied = @memory.closer_at(caret) else return false
+  supplied.pair.close == char
+    and Reading.of(@syntax, text[..caret]).opener_closed_by(char) == supplied.opener_at
 }
 
 // Replaces a range, and leaves the caret after the new text.
-fn replacing(start: Size, end: Size, take inserted: Text) -> Response {
-  Response { selection: Selection.at(start + inserted.size), change: Edit { start, end, inserted } }
+fn Session.replace(edit self, start: Size, end: Size, take inserted: Text) -> Response {
+  change = Edit { start, end, inserted }
+  @memory.apply(change)
+  Response { selection: Selection.at(start + change.inserted.size), change }
 }

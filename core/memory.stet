@@ -1,0 +1,62 @@
+// Remembers which closers the package supplied, and follows them as the text changes.
+import ./edits { Edit, is_range }
+import ./syntax { Pair }
+
+// A closer that the package inserted, and the opener that it was inserted for.
+pub data Supplied { pair: Pair, opener_at: Size, closer_at: Size }
+
+pub fn Supplied.opener_end(self) -> Int { @opener_at + @pair.open.utf8_size() }
+
+pub fn Supplied.closer_end(self) -> Int { @closer_at + @pair.close.utf8_size() }
+
+// The positions only mean something in one text, so a copy of it is kept beside them.
+pub type Memory { pub readonly text: Text = "", supplied: List<Supplied> = [] }
+
+pub fn Memory.new() -> Memory { Memory {} }
+
+// Forgets every closer if the text isn't the one that was expected. Comparing the two texts could
+// only guess at what changed, and a wrong guess would take the writer's closer for one of ours.
+pub fn Memory.catch_up(edit self, text: Str) {
+  if @text != text { self = Memory { text } }
+}
+
+pub fn Memory.closer_at(self, position: Int) -> Supplied? {
+  @supplied.first_where(supplied => supplied.closer_at == position)
+}
+
+// Follows an edit. A closer is forgotten if the edit replaces it or its opener.
+pub fn Memory.apply(edit self, change: Edit) {
+  require is_range(@text, change.start, change.end)
+
+  @supplied = @supplied.filter_map(supplied => supplied.after(change))
+  @text.replace_range(change.start, change.end, change.inserted)
+}
+
+// Puts a pair around a range, which may be empty, and remembers its closer.
+pub fn Memory.add_pair(edit self, pair: Pair, start: Size, end: Size) {
+  require is_range(@text, start, end)
+
+  @apply(Edit { start: end, end, inserted: "{pair.close}" })
+  @apply(Edit { start, end: start, inserted: "{pair.open}" })
+  @supplied.push(Supplied { pair, opener_at: start, closer_at: end + pair.open.utf8_size() })
+}
+
+// Forgets one closer, which from now on is the writer's own.
+pub fn Memory.hand_over(edit self, position: Int) {
+  @supplied.retain(supplied => supplied.closer_at != position)
+}
+
+fn Supplied.after(self, change: Edit) -> Supplied? {
+  Supplied {
+    pair: @pair,
+    opener_at: try moved(@opener_at, @opener_end(), change),
+    closer_at: try moved(@closer_at, @closer_end(), change),
+  }
+}
+
+// Returns where a range starts after an edit, or none if the edit touches its text.
+fn moved(start: Size, end: Int, change: Edit) -> Size? {
+  if end <= change.start { return start }
+  if start < change.end { return none }
+  start - (change.end - change.start) + change.inserted.size
+}
