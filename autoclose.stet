@@ -5,6 +5,7 @@
 
 pub module
 
+import unicode
 import ./core/edits
 import ./core/memory { Memory }
 import ./core/pairing
@@ -20,7 +21,7 @@ pub type Selection = edits.Selection
 pub type Edit = edits.Edit
 pub type BadRange = edits.BadRange
 
-pub type Key = char(Char)
+pub type Key = char(Char) | backspace
 
 // The edit to make, and the selection in the text once it has been made.
 pub data Response { change: Edit, selection: Selection }
@@ -40,6 +41,7 @@ pub fn Session.press(edit self, key: Key, text: Str, selection: Selection) -> Re
   @memory.catch_up(text)
   match key {
     :char(char) => @type_char(char, text, selection)
+    :backspace => @backspace(text, selection)
   }
 }
 
@@ -74,6 +76,19 @@ fn Session.steps_over(self, char: Char, text: Str, caret: Size) -> Bool {
   supplied = @memory.closer_at(caret) else return false
   supplied.pair.close == char
     and Reading.of(@syntax, text[..caret]).opener_closed_by(char) == supplied.opener_at
+}
+
+fn Session.backspace(edit self, text: Str, selection: Selection) -> Response {
+  caret = selection.caret
+  if not selection.is_empty() or caret == 0 {
+    return @replace(selection.start(), selection.end(), "")
+  }
+
+  if @memory.closer_at(caret) is some(supplied) and supplied.opener_end() == caret {
+    return @replace(supplied.opener_at, supplied.closer_end(), "")
+  }
+
+  @replace(unicode.grapheme_start(text, caret - 1), caret, "")
 }
 
 // Replaces a range, and leaves the caret after the new text.
