@@ -40,17 +40,13 @@ pub fn Session.press(edit self, key: Key, text: Str, selection: Selection) -> Re
   edits.check_range(text, selection.start(), selection.end())
   @memory.catch_up(text)
   match key {
-    :char(char) => @type_char(char, text, selection)
+    :char(char) if selection.is_empty() => @type_at_caret(char, text, selection.caret)
+    :char(char) => @type_over_selection(char, text, selection)
     :backspace => @backspace(text, selection)
   }
 }
 
-fn Session.type_char(edit self, char: Char, text: Str, selection: Selection) -> Response {
-  if not selection.is_empty() {
-    return @replace(selection.start(), selection.end(), "{char}")
-  }
-
-  caret = selection.caret
+fn Session.type_at_caret(edit self, char: Char, text: Str, caret: Size) -> Response {
   if @steps_over(char, text, caret) {
     @memory.hand_over(caret)
     return Response {
@@ -60,14 +56,20 @@ fn Session.type_char(edit self, char: Char, text: Str, selection: Selection) -> 
   }
 
   if pairing.pair_to_insert(@syntax, text, caret, char) is some(pair) {
-    @memory.add_pair(pair, caret, caret)
-    return Response {
-      change: Edit { start: caret, end: caret, inserted: "{pair.open}{pair.close}" },
-      selection: Selection.at(caret + pair.open.utf8_size()),
-    }
+    return @surround(pair, text, Selection.at(caret))
   }
 
   @replace(caret, caret, "{char}")
+}
+
+fn Session.type_over_selection(edit self, char: Char, text: Str, selection: Selection) -> Response {
+  start = selection.start()
+  end = selection.end()
+  if pairing.pair_to_wrap(@syntax, text, start, end, char) is some(pair) {
+    return @surround(pair, text, selection)
+  }
+
+  @replace(start, end, "{char}")
 }
 
 // A closer is stepped over only if the key would close the very opener that it was supplied for.
@@ -89,6 +91,18 @@ fn Session.backspace(edit self, text: Str, selection: Selection) -> Response {
   }
 
   @replace(unicode.grapheme_start(text, caret - 1), caret, "")
+}
+
+// Puts a pair around a selection, which may be empty, and leaves the same text selected.
+fn Session.surround(edit self, pair: Pair, text: Str, selection: Selection) -> Response {
+  start = selection.start()
+  end = selection.end()
+  shift = pair.open.utf8_size()
+  @memory.add_pair(pair, start, end)
+  Response {
+    change: Edit { start, end, inserted: "{pair.open}{text[start..end]}{pair.close}" },
+    selection: Selection { anchor: selection.anchor + shift, caret: selection.caret + shift },
+  }
 }
 
 // Replaces a range, and leaves the caret after the new text.

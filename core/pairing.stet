@@ -1,4 +1,5 @@
 // Decides whether an opener gets a closer.
+import ./edits { is_range }
 import ./reading { Reading }
 import ./syntax { Pair, Syntax }
 import ./words
@@ -7,9 +8,23 @@ import ./words
 pub fn pair_to_insert(syntax: Syntax, text: Str, caret: Size, char: Char) -> Pair? {
   require text.is_boundary(caret)
 
+  pair = try pair_opened(syntax, text[..caret], char)
+  if starts_an_operand(syntax, text[caret..]) { none } else { pair }
+}
+
+// Returns the pair to put around a selection when char is typed, or none if char replaces it. Both
+// ends have to be in code, or half of the pair would land in a string or a comment.
+pub fn pair_to_wrap(syntax: Syntax, text: Str, start: Size, end: Size, char: Char) -> Pair? {
+  require is_range(text, start, end)
+
+  pair = try pair_opened(syntax, text[..start], char)
+  if Reading.of(syntax, text[..end]).can_open() { pair } else { none }
+}
+
+// Returns the pair that char opens when it follows a text.
+fn pair_opened(syntax: Syntax, before: Str, char: Char) -> Pair? {
   pair = try syntax.pair_opened_by(char)
-  before = text[..caret]
-  if words.is_apostrophe(before, char) or starts_an_operand(syntax, text[caret..]) { return none }
+  if words.is_apostrophe(before, char) { return none }
   if Reading.of(syntax, before).can_open() { pair } else { none }
 }
 

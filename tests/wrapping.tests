@@ -1,0 +1,43 @@
+import autoclose { Selection }
+import ../core/languages { javascript, prose }
+import ./editor { Editor, typing }
+
+test "an opener wraps the selection, which keeps its direction" {
+  expect typing(javascript, "a ^b c| d", "(") == "a (^b c|) d"
+  expect typing(javascript, "a |b c^ d", `["`) == `a ["|b c^"] d`
+  expect typing(prose, "^é\né|", "「") == "「^é\né|」"
+  expect typing(javascript, `^"a" /* b */|`, "(") == `(^"a" /* b */|)`
+}
+
+test "the closer of a wrap is a supplied one" {
+  expect typing(javascript, "^a|", "(→)") == "(a)|"
+  expect typing(javascript, "^a|", "(⌫⌫") == "|"
+}
+
+test "supplied closers inside a wrapped selection stay supplied" {
+  var editor = Editor.new(javascript, "|")
+  editor.type_keys("(a")
+  editor.selection = Selection { anchor: 0, caret: 3 }
+  editor.type_keys("[→←)]")
+  expect editor.picture() == "[(a)]|"
+}
+
+test "a closer replaces the selection, even one that begins with a supplied closer" {
+  var editor = Editor.new(javascript, "|a")
+  editor.type_keys(" ←(")
+  editor.selection = Selection { anchor: 4, caret: 1 }
+  editor.type_keys(")←)")
+  expect editor.picture() == "()|)"
+}
+
+test "nothing is wrapped if either end is in a string or a comment, or is escaped" {
+  expect typing(javascript, `"a ^b|"`, "(") == `"a (|"`
+  expect typing(javascript, `"a ^b" c|`, "(") == `"a (|`
+  expect typing(javascript, "^a // b|", "(") == "(|"
+  expect typing(javascript, `^a\|b`, "(") == "(|b"
+}
+
+test "an apostrophe after a letter wraps nothing" {
+  expect typing(javascript, "don^x|t", "'") == "don'|t"
+  expect typing(javascript, "^word|", "'") == "'^word|'"
+}
