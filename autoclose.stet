@@ -7,6 +7,7 @@ pub module
 
 import unicode
 import ./core/edits
+import ./core/layout as layouts
 import ./core/memory { Memory }
 import ./core/pairing
 import ./core/reading { Reading }
@@ -17,20 +18,23 @@ pub type Pair = syntaxes.Pair
 pub type PairKind = syntaxes.PairKind
 pub type Comment = syntaxes.Comment
 pub type BadSyntax = syntaxes.BadSyntax
+pub type Layout = layouts.Layout
+pub type Indent = layouts.Indent
+pub type LineBreak = layouts.LineBreak
 pub type Selection = edits.Selection
 pub type Edit = edits.Edit
 pub type BadRange = edits.BadRange
 
-pub type Key = char(Char) | backspace
+pub type Key = char(Char) | backspace | enter
 
 // The edit to make, and the selection in the text once it has been made.
 pub data Response { change: Edit, selection: Selection }
 
-pub type Session { syntax: Syntax, memory: Memory }
+pub type Session { syntax: Syntax, layout: Layout, memory: Memory }
 
-pub fn Session.new(take syntax: Syntax) -> Session fails BadSyntax {
+pub fn Session.new(take syntax: Syntax, layout: Layout = Layout {}) -> Session fails BadSyntax {
   syntax.check()
-  Session { syntax, memory: Memory.new() }
+  Session { syntax, layout, memory: Memory.new() }
 }
 
 // Says what a key does, given the text and the selection as they were before it was pressed. If the
@@ -43,6 +47,7 @@ pub fn Session.press(edit self, key: Key, text: Str, selection: Selection) -> Re
     :char(char) if selection.is_empty() => @type_at_caret(char, text, selection.caret)
     :char(char) => @type_over_selection(char, text, selection)
     :backspace => @backspace(text, selection)
+    :enter => @enter(text, selection.start(), selection.end())
   }
 }
 
@@ -91,6 +96,17 @@ fn Session.backspace(edit self, text: Str, selection: Selection) -> Response {
   }
 
   @replace(unicode.grapheme_start(text, caret - 1), caret, "")
+}
+
+fn Session.enter(edit self, text: Str, start: Size, end: Size) -> Response {
+  new_line = @layout.new_line(text[..start])
+  if not pairing.is_between_brackets(@syntax, text[..start], text[end..]) {
+    return @replace(start, end, new_line)
+  }
+
+  inner_line = new_line + @layout.one_level()
+  response = @replace(start, end, inner_line + new_line)
+  Response { ..response, selection: Selection.at(start + inner_line.size) }
 }
 
 // Puts a pair around a selection, which may be empty, and leaves the same text selected.

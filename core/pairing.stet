@@ -1,4 +1,4 @@
-// Decides whether an opener gets a closer.
+// Judges from the text around the caret whether a key adds a pair or splits one.
 import ./edits { is_range }
 import ./reading { Reading }
 import ./syntax { Pair, Syntax }
@@ -19,6 +19,15 @@ pub fn pair_to_wrap(syntax: Syntax, text: Str, start: Size, end: Size, char: Cha
 
   pair = try pair_opened(syntax, text[..start], char)
   if Reading.of(syntax, text[..end]).can_open() { pair } else { none }
+}
+
+// Whether a bracket opens at the very end of one text, and closes at the very start of the other.
+pub fn is_between_brackets(syntax: Syntax, before: Str, after: Str) -> Bool {
+  opener = words.last_char(before) else return false
+  pair = syntax.pair_opened_by(opener) else return false
+  pair.kind == :bracket
+    and words.first_char(after) == pair.close
+    and Reading.of(syntax, before).opener_closed_by(pair.close) == before.size - opener.utf8_size()
 }
 
 // Returns the pair that char opens when it follows a text.

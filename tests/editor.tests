@@ -27,14 +27,15 @@ pub fn Editor.press(edit self, key: Key) {
   @selection = response.selection
 }
 
-// Presses a key for each character, where ⌫ is Backspace. The arrows move the caret without telling
-// the session.
+// Presses a key for each character, where ⌫ is Backspace and ⏎ is Enter. The arrows move the caret
+// without telling the session.
 pub fn Editor.type_keys(edit self, keys: Str) {
   for char in keys.chars {
     match char {
       '←' => @move_caret(-1)
       '→' => @move_caret(1)
       '⌫' => @press(:backspace)
+      '⏎' => @press(:enter)
       else => @press(:char(char))
     }
   }
