@@ -9,7 +9,14 @@ pub fn pair_to_insert(syntax: Syntax, text: Str, caret: Size, char: Char) -> Pai
   require text.is_boundary(caret)
 
   pair = try pair_opened(syntax, text[..caret], char)
-  if starts_an_operand(syntax, text[caret..]) { none } else { pair }
+  if starts_an_operand(syntax, text[caret..]) { return none }
+
+  reading = Reading.of(syntax, text[..caret])
+  if reading.can_open() and not reading.finds_spare_closer(syntax, text, pair) {
+    pair
+  } else {
+    none
+  }
 }
 
 // Returns the pair to put around a selection when char is typed, or none if char replaces it. Both
@@ -18,7 +25,9 @@ pub fn pair_to_wrap(syntax: Syntax, text: Str, start: Size, end: Size, char: Cha
   require is_range(text, start, end)
 
   pair = try pair_opened(syntax, text[..start], char)
-  if Reading.of(syntax, text[..end]).can_open() { pair } else { none }
+  is_in_code =
+    Reading.of(syntax, text[..start]).can_open() and Reading.of(syntax, text[..end]).can_open()
+  if is_in_code { pair } else { none }
 }
 
 // Whether a bracket opens at the very end of one text, and closes at the very start of the other.
@@ -30,11 +39,9 @@ pub fn is_between_brackets(syntax: Syntax, before: Str, after: Str) -> Bool {
     and Reading.of(syntax, before).opener_closed_by(pair.close) == before.size - opener.utf8_size()
 }
 
-// Returns the pair that char opens when it follows a text.
+// Returns the pair that char would open after a text, if that text ends in code.
 fn pair_opened(syntax: Syntax, before: Str, char: Char) -> Pair? {
-  pair = try syntax.pair_opened_by(char)
-  if words.is_apostrophe(before, char) { return none }
-  if Reading.of(syntax, before).can_open() { pair } else { none }
+  if words.is_apostrophe(before, char) { none } else { syntax.pair_opened_by(char) }
 }
 
 // An opener that is typed against a word or another opener is usually meant to enclose it, so a

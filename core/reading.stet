@@ -2,6 +2,8 @@
 import ./syntax { Comment, Pair, Syntax }
 import ./words
 
+const line_breaks = ascii_set("\r\n")
+
 pub type Context = code | string | comment
 
 // What is known about a text after reading it up to a position.
@@ -12,6 +14,8 @@ pub type Reading {
   // For each closing bracket, the positions of the openers that it could close, innermost last.
   // Each kind of bracket is counted by itself, so a stray ] doesn't disturb the parentheses.
   unclosed: Map<Char, List<Size>> = Map(),
+  // The closers that have been met in code with nothing to close.
+  strays: Set<Char> = Set(),
 }
 
 type Mode = code | string(OpenString) | comment(OpenComment)
@@ -43,6 +47,19 @@ pub fn Reading.opener_closed_by(self, char: Char) -> Size? {
     :string(string) => if string.pair.close == char { string.opener_at } else { none }
     :comment(_) => none
   }
+}
+
+// Whether the rest of the text has a closer that lacks an opener of this pair. The text has to
+// begin with what has been read so far.
+pub fn Reading.finds_spare_closer(take self, syntax: Syntax, text: Str, pair: Pair) -> Bool {
+  rest = text[@position..]
+  reach = if pair.kind == :quote { rest.cut_in(line_breaks).0 } else { rest }
+
+  var ahead = Reading { ..self, strays: Set() }
+  ahead.read_on(syntax, text[..text.size - rest.size + reach.size])
+
+  // A spare " looks like the start of a string that never ends.
+  ahead.strays.has(pair.close) or (ahead.mode is :string(string) and string.pair.open == pair.close)
 }
 
 // Reads to the end of a text that begins with what has been read so far.
@@ -83,15 +100,18 @@ fn Reading.read_token(edit self, syntax: Syntax, before: Str, rest: Str) -> Size
 fn Reading.read_code(edit self, syntax: Syntax, before: Str, char: Char) {
   if syntax.escape == char {
     @is_escaped = true
+  } else if edit @unclosed.get(char) is some(openers) and not openers.is_empty() {
+    _ = openers.pop()
+  } else if words.is_apostrophe(before, char) and not ends_in_string_prefix(syntax, before) {
+    // It's part of a word.
   } else if syntax.pair_opened_by(char) is some(pair) {
-    if words.is_apostrophe(before, char) and not ends_in_string_prefix(syntax, before) { return }
     if pair.kind == :bracket {
       @unclosed.get_or_insert(pair.close, []).push(before.size)
     } else {
       @mode = :string(OpenString { pair, opener_at: before.size })
     }
-  } else if edit @unclosed.get(char) is some(openers) {
-    _ = openers.pop()
+  } else if syntax.pairs.any(pair => pair.close == char) {
+    @strays.add(char)
   }
 }
 
