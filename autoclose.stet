@@ -52,6 +52,12 @@ pub fn Session.press(edit self, key: Key, text: Str, selection: Selection) -> Re
 }
 
 fn Session.type_at_caret(edit self, char: Char, text: Str, caret: Size) -> Response {
+  // The * of (* turns a bracket into a comment marker, so its closer would be left over.
+  if @syntax.marker_completed_by(text[..caret], char) is some(marker_start) {
+    end = @memory.end_of_closers(caret, marker_start)
+    if end > caret { return @replace(caret, end, "{char}") }
+  }
+
   if @steps_over(char, text, caret) {
     @memory.hand_over(caret)
     return Response {

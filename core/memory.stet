@@ -24,6 +24,17 @@ pub fn Memory.closer_at(self, position: Int) -> Supplied? {
   @supplied.first_where(supplied => supplied.closer_at == position)
 }
 
+// Returns the end of the run of supplied closers that starts at the caret, counting only those
+// whose openers are at or after first_opener.
+pub fn Memory.end_of_closers(self, caret: Size, first_opener: Size) -> Size {
+  var end = caret
+  while @closer_at(end) is some(supplied) and supplied.opener_at >= first_opener {
+    end = supplied.closer_end()
+  }
+
+  end
+}
+
 // Follows an edit. A closer is forgotten if the edit replaces it or its opener.
 pub fn Memory.apply(edit self, change: Edit) {
   require is_range(@text, change.start, change.end)

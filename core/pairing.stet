@@ -41,7 +41,9 @@ pub fn is_between_brackets(syntax: Syntax, before: Str, after: Str) -> Bool {
 
 // Returns the pair that char would open after a text, if that text ends in code.
 fn pair_opened(syntax: Syntax, before: Str, char: Char) -> Pair? {
-  if words.is_apostrophe(before, char) { none } else { syntax.pair_opened_by(char) }
+  pair = try syntax.pair_opened_by(char)
+  if words.is_apostrophe(before, char) { return none }
+  if syntax.marker_completed_by(before, char) is none { pair } else { none }
 }
 
 // An opener that is typed against a word or another opener is usually meant to enclose it, so a

@@ -85,3 +85,14 @@ fn check_marker(marker: Str) fails BadSyntax {
 pub fn Syntax.pair_opened_by(self, char: Char) -> Pair? {
   @pairs.first_where(pair => pair.open == char)
 }
+
+// If typing char after a text spells a comment's opening marker, returns where the longest one
+// starts.
+pub fn Syntax.marker_completed_by(self, before: Str, char: Char) -> Size? {
+  starts = @comments.filter_map(comment => {
+    head = try comment.opener().strip_suffix("{char}")
+    (try before.strip_suffix(head)).size
+  })
+
+  starts.min()
+}
