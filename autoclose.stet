@@ -51,6 +51,17 @@ pub fn Session.press(edit self, key: Key, text: Str, selection: Selection) -> Re
   }
 }
 
+// Tells the session of an edit that didn't come from a key, such as a paste or a completion, so
+// that it goes on remembering the closers around it. The text is as it was before the edit.
+pub fn Session.note_edit(edit self, text: Str, change: Edit) fails BadRange {
+  edits.check_range(text, change.start, change.end)
+  @memory.catch_up(text)
+  @memory.apply(change)
+}
+
+// Makes every closer the writer's own, as when a formula is committed or a file is loaded again.
+pub fn Session.forget(edit self) { @memory = Memory.new() }
+
 fn Session.type_at_caret(edit self, char: Char, text: Str, caret: Size) -> Response {
   // The * of (* turns a bracket into a comment marker, so its closer would be left over.
   if @syntax.marker_completed_by(text[..caret], char) is some(marker_start) {

@@ -1,5 +1,5 @@
 // A small host for the tests. In its pictures of a text, | is the caret and ^ is the anchor.
-import autoclose { Key, Selection, Session, Syntax }
+import autoclose { Edit, Key, Selection, Session, Syntax }
 
 pub data Editor { session: Session, text: Text, selection: Selection }
 
@@ -25,6 +25,13 @@ pub fn Editor.press(edit self, key: Key) {
   response = @session.press(key, @text, @selection)
   response.change.apply(edit @text)
   @selection = response.selection
+}
+
+// Makes an edit of the host's own, and leaves the caret after it.
+pub fn Editor.paste(edit self, change: Edit) {
+  @session.note_edit(@text, change)
+  change.apply(edit @text)
+  @selection = Selection.at(change.start + change.inserted.size)
 }
 
 // Presses a key for each character, where ⌫ is Backspace and ⏎ is Enter. The arrows move the caret
