@@ -1,0 +1,89 @@
+// Typing a balanced line key by key produces exactly that line.
+import autoclose { Syntax }
+import ../core/languages { basic, javascript, lua, ocaml, prose, python }
+import ./editor { Editor, typing }
+import ./model { ending_of }
+
+test "lines of real code come out as they were typed" {
+  (syntax, line) = each(
+    (javascript, `if (a[i] === ")" && f('\'', "\\")) { g(() => {}) } // don't (`),
+    (javascript, `call(/* it's ) */ "a\"b", ['(', ''], {})`),
+    (python, `print(f'{x}', rb'\d(', """a ' (""", d["k"])  # it's [`),
+    (ocaml, `let f (a (* (* ) *) " *), b) = [(a); ("*)")]`),
+    (lua, "t[u[1]] --[[ ( ]] (a) -- ["),
+    (basic, `=IF(A1="say ""(hi""", SUM(B1:B2), "\") ' a "note`),
+    (prose, "it's 「the dogs' “big 「” day」, 'really'"),
+  )
+
+  expect ending_of(syntax, line).is_balanced()
+  expect typing(syntax, "|", line) == "{line}|"
+}
+
+// Each syntax is tried with the characters that mean something in it.
+data Language { syntax: Syntax, keys: Text }
+
+const samples: List<Language> = [
+  Language { syntax: javascript, keys: `()"'\/*a[]` },
+  Language { syntax: python, keys: `()"'\#fa` },
+  Language { syntax: ocaml, keys: `()*"\ ` },
+  Language { syntax: lua, keys: "()[]-a" },
+  Language { syntax: prose, keys: "「」“”'é " },
+]
+
+// Types every line that adds up to `more` keys to this one, and returns how many were balanced.
+fn check_lines(language: Language, editor: Editor, line: Str, more: Int) -> Int {
+  var balanced = 0
+  if ending_of(language.syntax, line).is_balanced() {
+    expect editor.picture() == "{line}|"
+    balanced += 1
+  }
+
+  if more == 0 { return balanced }
+  for key in language.keys.chars {
+    var next = copy editor
+    next.press(:char(key))
+    balanced += check_lines(language, next, "{line}{key}", more - 1)
+  }
+
+  balanced
+}
+
+test "every balanced line of up to six keys comes out as it was typed" {
+  set_time_limit(120s)
+  language = samples[each(0..samples.size)]
+  expect check_lines(language, Editor.new(language.syntax, "|"), "", 6) > 2000
+}
+
+// Takes each picked key after which the line can still be balanced, and then balances it.
+fn balanced_line(language: Language, picks: [u8]) -> Text {
+  keys = language.keys.char_list()
+  var line = ""
+  for pick in picks {
+    longer = "{line}{keys[Int(pick) % keys.size]}"
+    if ending_of(language.syntax, closed(language.syntax, longer)).is_balanced() { line = longer }
+  }
+
+  closed(language.syntax, line)
+}
+
+// The spaces keep a closer from being escaped, or from joining a marker.
+fn closed(syntax: Syntax, line: Str) -> Text {
+  line + ending_of(syntax, line).missing.reversed().map(closer => " {closer}").join("")
+}
+
+type Picks = List<u8> where it.size <= 60
+
+test "a long balanced line comes out as it was typed, wherever that is" (picks: Picks) {
+  set_time_limit(120s)
+  for language in samples {
+    line = balanced_line(language, picks)
+    for (before, after) in [("", ""), ("g( ", ""), ("g( ", ")"), ("", " )\"]"), ("", "a")] {
+      expect typing(language.syntax, "{before}|{after}", line) == "{before}{line}|{after}"
+    }
+
+    // The line takes nothing from a pair that was supplied around it.
+    if language.syntax.pair_opened_by('(') is not none {
+      expect typing(language.syntax, "|", "( {line}") == "( {line}|)"
+    }
+  }
+}
