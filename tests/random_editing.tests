@@ -1,0 +1,109 @@
+// Edits at random, while keeping a separate record of who wrote each byte.
+import autoclose { Edit, Key, Response, Selection, Syntax }
+import random
+import ../core/languages { javascript, ocaml, prose, python }
+import ./editor { Editor }
+import ./model { ending_of, ends_in_letter }
+
+type Author = writer | package
+
+data Trial { syntax: Syntax, editor: Editor, authors: List<Author> }
+
+fn Trial.record(edit self, change: Edit, authors: [Author]) {
+  @authors = @authors[..change.start] + authors + @authors[change.end..]
+}
+
+fn by(author: Author, size: Int) -> List<Author> { List.filled(size, author) }
+
+fn Trial.expect_supplied(self, start: Int, end: Int) {
+  expect @authors[start..end].all(author => author == :package)
+}
+
+fn Trial.expect_code_at(self, position: Int) {
+  ending = ending_of(@syntax, @editor.text[..position])
+  expect not ending.is_in_string and not ending.is_in_comment and not ending.is_escaped
+}
+
+fn Trial.press(edit self, key: Key) {
+  text = copy @editor.text
+  start = @editor.selection.start()
+  end = @editor.selection.end()
+  response = @editor.session.press(key, text, @editor.selection)
+  change = response.change
+
+  // Whatever is removed beyond the selection was supplied.
+  @expect_supplied(end, change.end)
+  match key {
+    :char(char) => @record_char(char, start, end, response)
+    :backspace | :enter => @record(change, by(:writer, change.inserted.size))
+  }
+
+  change.apply(edit @editor.text)
+  @editor.selection = response.selection
+  if key is :char(char) {
+    expect @editor.text[..response.selection.start()] == "{text[..start]}{char}"
+  }
+}
+
+fn Trial.record_char(edit self, char: Char, start: Int, end: Int, response: Response) {
+  change = response.change
+  size = char.utf8_size()
+  if change.inserted.is_empty() {
+    @expect_supplied(start, start + size)
+    @record(Edit { ..change, end: start + size }, by(:writer, size))
+  } else if change.inserted == "{char}" {
+    @record(change, by(:writer, size))
+  } else {
+    @expect_code_at(start)
+    @expect_code_at(end)
+    expect char != '\'' or not ends_in_letter(@editor.text[..start])
+
+    pair = @syntax.pairs.first_where(pair => pair.open == char) else panic("it opened a pair")
+    expect change.inserted == "{char}{@editor.text[start..end]}{pair.close}"
+    @record(change, by(:writer, size) + @authors[start..end] + by(:package, pair.close.utf8_size()))
+  }
+}
+
+fn Trial.any_position(self, edit rng: random.Rng) -> Int {
+  @editor.text.first_bytes(rng.below(@editor.text.size + 1)).size
+}
+
+fn Trial.take_step(edit self, edit rng: random.Rng, keys: [Char]) {
+  char = keys[rng.below(keys.size)]
+  selection = @editor.selection
+  paste = Edit { start: selection.start(), end: selection.end(), inserted: "{char}" }
+  match rng.below(24) {
+    0..=3 => @press(:backspace)
+    4 => @press(:enter)
+    5 | 6 => @editor.selection = Selection.at(@any_position(edit rng))
+    7 => {
+      @editor.selection = Selection { anchor: @any_position(edit rng), caret: selection.caret }
+    }
+    8 => {
+      @record(paste, by(:writer, paste.inserted.size))
+      @editor.paste(paste)
+    }
+    9 if selection.is_empty() => {
+      // The session isn't told of this paste, and the caret stays in front of it.
+      @record(paste, by(:writer, paste.inserted.size))
+      paste.apply(edit @editor.text)
+      @press(:char(char))
+    }
+    else => @press(:char(char))
+  }
+}
+
+test "no rule is broken by any mix of keys, moves, selections and pastes" (seed: u64) {
+  set_time_limit(120s)
+  var rng = random.new(seed)
+  for (syntax, keys) in [
+    (javascript, `(())[]"'\/*a `),
+    (python, `(())""'#f `),
+    (ocaml, `(())*"`),
+    (prose, "「「」」“”'é "),
+  ] {
+    var trial = Trial { syntax, editor: Editor.new(syntax, "|"), authors: [] }
+    for _ in 0..100 { trial.take_step(edit rng, keys.char_list()) }
+    expect trial.authors.size == trial.editor.text.size
+  }
+}
