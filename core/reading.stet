@@ -64,12 +64,44 @@ pub fn Reading.finds_spare_closer(take self, syntax: Syntax, text: Str, pair: Pa
 
 // Reads to the end of a text that begins with what has been read so far.
 fn Reading.read_on(edit self, syntax: Syntax, text: Str) {
+  stops = token_starts(syntax)
   while @position < text.size {
+    // Most of a text can't change what is open, and is passed over without being decoded.
+    if not @is_escaped {
+      distance = text.bytes[@position..].find_where(byte => stops[byte]) else {
+        @position = text.size
+        return
+      }
+
+      @position += distance
+    }
+
     before = text[..@position]
     rest = text[@position..]
     @position += @read_token(syntax, before, rest)
   }
 }
+
+// Says of each byte whether a line break, a delimiter, an escape or a marker starts with it.
+fn token_starts(syntax: Syntax) -> [Bool; 256] {
+  var starts = [false; 256]
+  starts['\n'] = true
+  starts['\r'] = true
+  if syntax.escape is some(escape) { starts[first_byte(escape)] = true }
+  for pair in syntax.pairs {
+    starts[first_byte(pair.open)] = true
+    starts[first_byte(pair.close)] = true
+  }
+
+  for comment in syntax.comments {
+    if comment.opener().get(0) is some(byte) { starts[byte] = true }
+    if comment.closer() is some(closer) and closer.get(0) is some(byte) { starts[byte] = true }
+  }
+
+  starts
+}
+
+fn first_byte(char: Char) -> u8 { "{char}"[0] }
 
 // Reads the marker or the character that rest starts with, and returns its size.
 fn Reading.read_token(edit self, syntax: Syntax, before: Str, rest: Str) -> Size {

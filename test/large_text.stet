@@ -1,0 +1,40 @@
+// Types at the start, in the middle and at the end of a text of ten megabytes.
+import autoclose { Pair, Selection, Session, Syntax }
+
+const syntax = Syntax {
+  pairs: [
+    Pair.bracket('(', ')'),
+    Pair.bracket('[', ']'),
+    Pair.bracket('{', '}'),
+    Pair.quote('"'),
+    Pair.quote('\''),
+  ],
+  escape: '\\',
+  comments: [:line("//"), :block("/*", "*/")],
+}
+
+const filler = "\n  if (totals[index] > limit) \{ report(\"too large :(\", index) } // it's rare\n"
+const line_count = 130_000
+const typed = `f(a["b)"], 'c')`
+
+data WrongText { caret: Int }
+
+fn type_after(lines_before: Int) {
+  before = filler.repeat(lines_before)
+  after = filler.repeat(line_count - lines_before)
+  var session = Session.new(syntax), text = before + after, selection = Selection.at(before.size)
+
+  started = Clock.monotonic()
+  for char in typed.chars {
+    response = session.press(:char(char), text, selection)
+    response.change.apply(edit text)
+    selection = response.selection
+  }
+
+  Console.print("{(Clock.monotonic() - started) / typed.size} a key, at byte {before.size}")
+  if text != before + typed + after { fail WrongText { caret: before.size } }
+}
+
+fn main() {
+  for lines_before in [0, line_count / 2, line_count] { type_after(lines_before) }
+}
