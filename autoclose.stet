@@ -33,6 +33,10 @@ pub data Response { change: Edit, selection: Selection }
 pub type Session { syntax: Syntax, layout: Layout, memory: Memory }
 
 pub fn Session.new(take syntax: Syntax, layout: Layout = Layout {}) -> Session fails BadSyntax {
+  claim if succeeds {
+    every position: Int { not result.memory.is_supplied(position) }
+  }
+
   syntax.check()
   Session { syntax, layout, memory: Memory.new() }
 }
@@ -41,6 +45,30 @@ pub fn Session.new(take syntax: Syntax, layout: Layout = Layout {}) -> Session f
 // text isn't as the last edit left it, every closer in it is taken to be the writer's own.
 pub fn Session.press(edit self, key: Key, text: Str, selection: Selection) -> Response
     fails BadRange {
+  spec start = selection.start()
+  spec end = selection.end()
+
+  claim succeeds == edits.is_range(text, start, end)
+  claim if fails { identical(self, old self) }
+
+  // Whatever is stepped over, or removed from beyond the selection, is a supplied closer.
+  claim if succeeds {
+    every position in end..result.reach() { (old self).has_supplied(text, position) }
+  }
+
+  // Nothing comes to count as supplied, except the closer that this key adds.
+  claim if succeeds {
+    every position: Int {
+      if @memory.is_supplied(position) {
+        result.is_new_closer(key, position)
+          or (result.origin_of(key, start, position) is some(origin)
+            and (old self).has_supplied(text, origin))
+      }
+    }
+  }
+
+  claim if succeeds { @memory.text.bytes == result.change.applied_to(text) }
+
   edits.check_range(text, selection.start(), selection.end())
   @memory.catch_up(text)
   match key {
@@ -54,13 +82,29 @@ pub fn Session.press(edit self, key: Key, text: Str, selection: Selection) -> Re
 // Tells the session of an edit that didn't come from a key, such as a paste or a completion, so
 // that it goes on remembering the closers around it. The text is as it was before the edit.
 pub fn Session.note_edit(edit self, text: Str, change: Edit) fails BadRange {
+  claim succeeds == edits.is_range(text, change.start, change.end)
+  claim if fails { identical(self, old self) }
+  claim if succeeds {
+    every position: Int {
+      if @memory.is_supplied(position) {
+        change.origin_of(position) is some(origin) and (old self).has_supplied(text, origin)
+      }
+    }
+  }
+
+  claim if succeeds { @memory.text.bytes == change.applied_to(text) }
+
   edits.check_range(text, change.start, change.end)
   @memory.catch_up(text)
   @memory.apply(change)
 }
 
 // Makes every closer the writer's own, as when a formula is committed or a file is loaded again.
-pub fn Session.forget(edit self) { @memory = Memory.new() }
+pub fn Session.forget(edit self) {
+  claim every position: Int { not @memory.is_supplied(position) }
+
+  @memory = Memory.new()
+}
 
 fn Session.type_at_caret(edit self, char: Char, text: Str, caret: Size) -> Response {
   // The * of (* turns a bracket into a comment marker, so its closer would be left over.
@@ -143,4 +187,35 @@ fn Session.replace(edit self, start: Size, end: Size, take inserted: Text) -> Re
   change = Edit { start, end, inserted }
   @memory.apply(change)
   Response { selection: Selection.at(start + change.inserted.size), change }
+}
+
+// The claims above are written in these terms.
+
+// Whether the session takes a byte of this text for part of a closer that it supplied.
+spec fn Session.has_supplied(self, text: Str, position: Int) -> Bool {
+  @memory.text == text and @memory.is_supplied(position)
+}
+
+// The position in the old text up to which everything is replaced or left behind the caret.
+spec fn Response.reach(self) -> Int {
+  @change.end + max(0, @selection.end() - (@change.start + @change.inserted.size))
+}
+
+// Whether more is inserted than the character that was typed.
+spec fn Response.adds_pair(self, key: Key) -> Bool {
+  key is :char(char) and @change.inserted.size > char.utf8_size()
+}
+
+spec fn Response.is_new_closer(self, key: Key, position: Int) -> Bool {
+  @adds_pair(key) and @selection.end() <= position < @change.start + @change.inserted.size
+}
+
+// Where a byte of the edited text came from. The edit for a wrap repeats the selected text, which
+// is the same text as before.
+spec fn Response.origin_of(self, key: Key, start: Int, position: Int) -> Int? {
+  if @adds_pair(key) and @selection.start() <= position < @selection.end() {
+    return position - @selection.start() + start
+  }
+
+  @change.origin_of(position)
 }

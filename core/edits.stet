@@ -19,12 +19,23 @@ pub data Edit { start: Int, end: Int, inserted: Text }
 pub fn Edit.apply(self, edit text: Text) fails BadRange {
   claim fails == not is_range(old text, @start, @end)
   claim if fails { text == old text }
-  claim if succeeds {
-    text.bytes == (old text).bytes[..@start] + @inserted.bytes + (old text).bytes[@end..]
-  }
+  claim if succeeds { text.bytes == @applied_to(old text) }
 
   check_range(text, @start, @end)
   text.replace_range(@start, @end, @inserted)
+}
+
+pub spec fn Edit.applied_to(self, text: [u8]) -> [u8] {
+  require 0 <= @start <= @end <= text.size
+
+  text[..@start] + @inserted.bytes + text[@end..]
+}
+
+// Where a byte of the edited text was before the edit, or none if the edit inserted it.
+pub spec fn Edit.origin_of(self, position: Int) -> Int? {
+  if position < @start { return position }
+  if position < @start + @inserted.size { return none }
+  position - @inserted.size + (@end - @start)
 }
 
 // A selection or an edit that is outside the text, splits a character or ends before it starts.

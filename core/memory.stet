@@ -14,6 +14,13 @@ pub type Memory { pub readonly text: Text = "", supplied: List<Supplied> = [] }
 
 pub fn Memory.new() -> Memory { Memory {} }
 
+// Whether a byte of the text is part of a closer that is remembered as supplied.
+pub spec fn Memory.is_supplied(self, position: Int) -> Bool {
+  any supplied in @supplied {
+    supplied.closer_at <= position < supplied.closer_at + supplied.pair.close.utf8_size()
+  }
+}
+
 // Forgets every closer if the text isn't the one that was expected. Comparing the two texts could
 // only guess at what changed, and a wrong guess would take the writer's closer for one of ours.
 pub fn Memory.catch_up(edit self, text: Str) {
@@ -27,6 +34,8 @@ pub fn Memory.closer_at(self, position: Int) -> Supplied? {
 // Returns the end of the run of supplied closers that starts at the caret, counting only those
 // whose openers are at or after first_opener.
 pub fn Memory.end_of_closers(self, caret: Size, first_opener: Size) -> Size {
+  claim result >= caret and every position in caret..result { @is_supplied(position) }
+
   var end = caret
   while @closer_at(end) is some(supplied) and supplied.opener_at >= first_opener {
     end = supplied.closer_end()
@@ -38,6 +47,12 @@ pub fn Memory.end_of_closers(self, caret: Size, first_opener: Size) -> Size {
 // Follows an edit. A closer is forgotten if the edit replaces it or its opener.
 pub fn Memory.apply(edit self, change: Edit) {
   require is_range(@text, change.start, change.end)
+  claim @text.bytes == change.applied_to(old @text)
+  claim every position: Int {
+    if @is_supplied(position) {
+      change.origin_of(position) is some(origin) and (old self).is_supplied(origin)
+    }
+  }
 
   @supplied = @supplied.filter_map(supplied => supplied.after(change))
   @text.replace_range(change.start, change.end, change.inserted)
@@ -46,6 +61,27 @@ pub fn Memory.apply(edit self, change: Edit) {
 // Puts a pair around a range, which may be empty, and remembers its closer.
 pub fn Memory.add_pair(edit self, pair: Pair, start: Size, end: Size) {
   require is_range(@text, start, end)
+  spec before = old @text
+  spec closer_at = end + pair.open.utf8_size()
+  spec closer_end = closer_at + pair.close.utf8_size()
+  claim @text.bytes
+    == before.bytes[..start]
+      + "{pair.open}".bytes
+      + before.bytes[start..end]
+      + "{pair.close}".bytes
+      + before.bytes[end..]
+  claim every position: Int {
+    if @is_supplied(position) {
+      if position < start {
+        (old self).is_supplied(position)
+      } else if position < closer_at {
+        position >= start + pair.open.utf8_size()
+          and (old self).is_supplied(position - pair.open.utf8_size())
+      } else {
+        position < closer_end or (old self).is_supplied(position - closer_end + end)
+      }
+    }
+  }
 
   @apply(Edit { start: end, end, inserted: "{pair.close}" })
   @apply(Edit { start, end: start, inserted: "{pair.open}" })
