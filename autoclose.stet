@@ -12,6 +12,7 @@ import ./core/memory { Memory }
 import ./core/pairing
 import ./core/reading { Reading }
 import ./core/syntax as syntaxes
+import ./core/words
 
 pub type Syntax = syntaxes.Syntax
 pub type Pair = syntaxes.Pair
@@ -68,6 +69,16 @@ pub fn Session.press(edit self, key: Key, text: Str, selection: Selection) -> Re
   }
 
   claim if succeeds { @memory.text.bytes == result.change.applied_to(text) }
+
+  // A pair is only added in code, and never for an apostrophe that follows a letter.
+  claim if succeeds and result.adds_pair(key) {
+    Reading.of(@syntax, text[..start]).context() == :code
+      and Reading.of(@syntax, text[..end]).context() == :code
+  }
+
+  claim if succeeds and key is :char('\'' | '’') and ends_in_letter(text[..start]) {
+    not result.adds_pair(key)
+  }
 
   edits.check_range(text, selection.start(), selection.end())
   @memory.catch_up(text)
@@ -218,4 +229,8 @@ spec fn Response.origin_of(self, key: Key, start: Int, position: Int) -> Int? {
   }
 
   @change.origin_of(position)
+}
+
+spec fn ends_in_letter(text: Str) -> Bool {
+  words.last_char(text) is some(char) and unicode.is_letter(char)
 }
