@@ -70,6 +70,21 @@ pub fn Session.press(edit self, key: Key, text: Str, selection: Selection) -> Re
 
   claim if succeeds { @memory.text.bytes == result.change.applied_to(text) }
 
+  // A character ends up where it was typed, just before the caret or what it wrapped.
+  claim if succeeds and key is :char(char) {
+    result.selection.start() == start + char.utf8_size()
+      and @memory.text.bytes[..result.selection.start()] == text.bytes[..start] + "{char}".bytes
+  }
+
+  // A pair goes around the selection, which is kept, and nothing else changes.
+  claim if succeeds and key is :char(char) and result.adds_pair(key) {
+    @syntax.pair_opened_by(char) is some(pair)
+      and result.change.start == start
+      and result.change.end == end
+      and result.change.inserted == "{char}{text[start..end]}{pair.close}"
+      and result.selection.end() - result.selection.start() == end - start
+  }
+
   // A pair is only added in code, and never for an apostrophe that follows a letter.
   claim if succeeds and result.adds_pair(key) {
     Reading.of(@syntax, text[..start]).context() == :code

@@ -11,6 +11,9 @@ pub fn Supplied.closer_end(self) -> Int { @closer_at + @pair.close.utf8_size() }
 
 // The positions only mean something in one text, so a copy of it is kept beside them.
 pub type Memory { pub readonly text: Text = "", supplied: List<Supplied> = [] }
+  claim every supplied in @supplied {
+    appears_at(@text.bytes, "{supplied.pair.close}".bytes, supplied.closer_at)
+  }
 
 pub fn Memory.new() -> Memory { Memory {} }
 
