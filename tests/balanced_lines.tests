@@ -1,5 +1,5 @@
 // Typing a balanced line key by key produces exactly that line.
-import autoclose { Syntax }
+import autoclose { Comment, Pair, Syntax }
 import ../core/languages { basic, javascript, lua, ocaml, prose, python }
 import ./editor { Editor, typing }
 import ./model { ending_of }
@@ -52,6 +52,34 @@ test "every balanced line of up to six keys comes out as it was typed" {
   set_time_limit(120s)
   language = samples[each(0..samples.size)]
   expect check_lines(language, Editor.new(language.syntax, "|"), "", 6) > 2000
+}
+
+type Spelling = List<u8> where 1 <= it.size <= 3
+
+test "short balanced lines come out as typed, however comment markers are spelled" (
+  line: Spelling,
+  open: Spelling,
+  close: Spelling,
+  nests: Bool,
+) {
+  set_time_limit(120s)
+  keys = `()"\*`
+  comments: List<Comment> = [
+    :line(spelled(keys, line)),
+    if nests {
+      :nested(spelled(keys, open), spelled(keys, close))
+    } else {
+      :block(spelled(keys, open), spelled(keys, close))
+    },
+  ]
+
+  syntax = Syntax { pairs: [Pair.bracket('(', ')'), Pair.quote('"')], escape: '\\', comments }
+  expect check_lines(Language { syntax, keys }, Editor.new(syntax, "|"), "", 5) > 0
+}
+
+fn spelled(keys: Str, spelling: Spelling) -> Text {
+  chars = keys.char_list()
+  Text.from_chars(spelling.map(pick => chars[Int(pick) % chars.size]))
 }
 
 // Takes each picked key after which the line can still be balanced, and then balances it.

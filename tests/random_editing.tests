@@ -1,5 +1,5 @@
 // Edits at random, while keeping a separate record of who wrote each byte.
-import autoclose { Edit, Key, Response, Selection, Syntax }
+import autoclose { Edit, Key, Response, Selection, Session, Syntax }
 import random
 import ../core/languages { javascript, ocaml, prose, python }
 import ./editor { Editor }
@@ -105,5 +105,20 @@ test "no rule is broken by any mix of keys, moves, selections and pastes" (seed:
     var trial = Trial { syntax, editor: Editor.new(syntax, "|"), authors: [] }
     for _ in 0..100 { trial.take_step(edit rng, keys.char_list()) }
     expect trial.authors.size == trial.editor.text.size
+  }
+}
+
+test "any syntax that is accepted can be typed in" (syntax: Syntax, text: Text, keys: List<Key>) {
+  session = Session.new(syntax) catch _ { return }
+  var editor = Editor {
+    session,
+    text,
+    selection: Selection.at(text.first_bytes(text.size / 2).size),
+  }
+
+  for key in keys {
+    for pair in syntax.pairs.first_items(2) { editor.press(:char(pair.open)) }
+    editor.press(key)
+    expect editor.text.is_boundary(editor.selection.caret)
   }
 }
