@@ -57,6 +57,9 @@ pub fn Session.press(edit self, key: Key, text: Str, selection: Selection) -> Re
     every position in end..result.reach() { (old self).has_supplied(text, position) }
   }
 
+  // Only Backspace touches the text before the selection.
+  claim if succeeds and key != :backspace { result.change.start == start }
+
   // Nothing comes to count as supplied, except the closer that this key adds.
   claim if succeeds {
     every position: Int {
@@ -68,6 +71,7 @@ pub fn Session.press(edit self, key: Key, text: Str, selection: Selection) -> Re
     }
   }
 
+  // The text that the session expects next is the one that the host will have.
   claim if succeeds { @memory.text.bytes == result.change.applied_to(text) }
 
   // A character ends up where it was typed, just before the caret or what it wrapped.
@@ -110,6 +114,8 @@ pub fn Session.press(edit self, key: Key, text: Str, selection: Selection) -> Re
 pub fn Session.note_edit(edit self, text: Str, change: Edit) fails BadRange {
   claim succeeds == edits.is_range(text, change.start, change.end)
   claim if fails { identical(self, old self) }
+
+  // Nothing that the host inserts counts as supplied.
   claim if succeeds {
     every position: Int {
       if @memory.is_supplied(position) {

@@ -11,6 +11,7 @@ pub fn Supplied.closer_end(self) -> Int { @closer_at + @pair.close.utf8_size() }
 
 // The positions only mean something in one text, so a copy of it is kept beside them.
 pub type Memory { pub readonly text: Text = "", supplied: List<Supplied> = [] }
+  // Each closer really is where it's remembered to be.
   claim every supplied in @supplied {
     appears_at(@text.bytes, "{supplied.pair.close}".bytes, supplied.closer_at)
   }
@@ -73,6 +74,8 @@ pub fn Memory.add_pair(edit self, pair: Pair, start: Size, end: Size) {
       + before.bytes[start..end]
       + "{pair.close}".bytes
       + before.bytes[end..]
+
+  // Apart from the new closer, only what was supplied before is supplied now.
   claim every position: Int {
     if @is_supplied(position) {
       if position < start {
