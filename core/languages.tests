@@ -36,3 +36,13 @@ pub const basic = Syntax {
 pub const prose = Syntax {
   pairs: [Pair.bracket('「', '」'), Pair { open: '“', close: '”', kind: :quote }, Pair.quote('\'')],
 }
+
+// A quote that opens with the same ’ as an apostrophe.
+pub const swedish = Syntax { pairs: brackets + [Pair.quote('’'), Pair.quote('\'')] }
+
+// Markers that begin with a letter, kept short so that a few keys can spell them.
+pub const batch = Syntax {
+  pairs: brackets + [Pair.quote('"')],
+  escape: '^',
+  comments: [:line("R "), :block("R(1", ")R")],
+}

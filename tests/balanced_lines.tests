@@ -1,6 +1,6 @@
 // Typing a balanced line key by key produces exactly that line.
 import autoclose { Comment, Pair, Syntax }
-import ../core/languages { basic, javascript, lua, ocaml, prose, python }
+import ../core/languages { basic, batch, javascript, lua, ocaml, prose, python, swedish }
 import ./editor { Editor, typing }
 import ./model { ending_of }
 
@@ -12,6 +12,8 @@ test "lines of real code come out as they were typed" {
     (ocaml, `let f (a (* (* ) *) " *), b) = [(a); ("*)")]`),
     (lua, "t[u[1]] --[[ ( ]] (a) -- ["),
     (basic, `=IF(A1="say ""(hi""", SUM(B1:B2), "\") ' a "note`),
+    (basic, `THEOREM (x_1) REM (a "note`),
+    (swedish, "’cafe\u{301}’ (the 80’s, x_'s) ’(’"),
     (prose, "it's 「the dogs' “big 「” day」, 'really'"),
   )
 
@@ -28,6 +30,8 @@ const samples: List<Language> = [
   Language { syntax: ocaml, keys: `()*"\ ` },
   Language { syntax: lua, keys: "()[]-a" },
   Language { syntax: prose, keys: "「」“”'é " },
+  Language { syntax: swedish, keys: "()’'\u{301}1 " },
+  Language { syntax: batch, keys: `()"R1_ ` },
 ]
 
 // Types every line that adds up to `more` keys to this one, and returns how many were balanced.

@@ -1,6 +1,8 @@
-// A slow, plain reading of a text, which shares no code with the package. The only letters that it
-// knows are a to z and é.
-import autoclose { Pair, Syntax }
+// A slow, plain reading of a text, which shares no code with the package. Besides ASCII, the only
+// parts of words that it knows are é, Ж, an Arabic digit and one accent of each kind.
+import autoclose { Comment, Pair, Syntax }
+
+const line_breaks = ascii_set("\r\n")
 
 pub data Ending {
   is_in_string: Bool = false,
@@ -14,23 +16,35 @@ pub data Ending {
 
 pub fn Ending.is_balanced(self) -> Bool { @missing.is_empty() and not @has_mismatch }
 
-pub fn ends_in_letter(text: Str) -> Bool { text.char_list().last() is some('a'..='z' | 'é') }
+table is_in_words(char: Char) -> Bool {
+  'a'..='z' or 'A'..='Z' or 'é' or 'Ж' => true
+  '0'..='9' or '٣' or '_'              => true
+  '\u{301}' or '\u{903}' or '\u{20dd}' => true
+  else                                 => false
+}
+
+pub fn ends_in_word(text: Str) -> Bool {
+  text.char_list().last() is some(char) and is_in_words(char)
+}
+
+fn opener_of(comment: Comment) -> Str {
+  match comment {
+    :line(open) | :block(open, _) | :nested(open, _) => open
+  }
+}
 
 pub fn ending_of(syntax: Syntax, text: Str) -> Ending {
   var ending = Ending {}, rest = text
   while not rest.is_empty() {
     before = text[..text.size - rest.size]
+    is_inside_word = ends_in_word(before) and ends_in_word(rest.first_chars(1))
     comment = syntax.comments
-      .filter(each => match each {
-        :line(open) | :block(open, _) | :nested(open, _) => rest.starts_with(open)
-      })
-      .max_by(each => match each {
-        :line(open) | :block(open, _) | :nested(open, _) => open.size
-      })
+      .filter(each => rest.starts_with(opener_of(each)) and not is_inside_word)
+      .max_by(each => opener_of(each).size)
 
     match comment {
       some(:line(_)) => {
-        rest = rest.cut('\n').1 else return Ending { ..ending, is_in_comment: true }
+        rest = rest.cut_in(line_breaks).1 else return Ending { ..ending, is_in_comment: true }
       }
       some(:block(open, close)) => ending.skip_block(edit rest, open, close, false)
       some(:nested(open, close)) => ending.skip_block(edit rest, open, close, true)
@@ -65,7 +79,7 @@ fn Ending.skip_block(edit self, edit rest: Str, open: Str, close: Str, nests: Bo
 fn Ending.skip_code(edit self, edit rest: Str, syntax: Syntax, before: Str) {
   char = rest.next_char() else return
   if syntax.escape == char {
-    @is_escaped = rest.next_char() is none
+    @skip_escaped(edit rest)
     return
   }
 
@@ -78,10 +92,10 @@ fn Ending.skip_code(edit self, edit rest: Str, syntax: Syntax, before: Str) {
     if pair.kind == :bracket or char != pair.open { continue }
 
     has_prefix = syntax.string_prefixes.any(prefix => {
-      before.ends_with(prefix) and not ends_in_letter(before[..before.size - prefix.size])
+      before.ends_with(prefix) and not ends_in_word(before[..before.size - prefix.size])
     })
 
-    if char != '\'' or has_prefix or not ends_in_letter(before) {
+    if char is not '\'' | '’' or has_prefix or not ends_in_word(before) {
       @skip_string(edit rest, syntax, pair)
     }
   }
@@ -89,10 +103,14 @@ fn Ending.skip_code(edit self, edit rest: Str, syntax: Syntax, before: Str) {
 
 fn Ending.skip_string(edit self, edit rest: Str, syntax: Syntax, pair: Pair) {
   while rest.next_char() is some(char) {
-    if char == pair.close or (char == '\n' and pair.kind == :quote) { return }
-    if syntax.escape == char { @is_escaped = rest.next_char() is none }
+    if char == pair.close or (char is '\n' | '\r' and pair.kind == :quote) { return }
+    if syntax.escape == char { @skip_escaped(edit rest) }
   }
 
   @is_in_string = true
   @missing.push("{pair.close}")
+}
+
+fn Ending.skip_escaped(edit self, edit rest: Str) {
+  if rest.starts_with("\r\n") { rest = rest[2..] } else { @is_escaped = rest.next_char() is none }
 }

@@ -1,9 +1,9 @@
 // Edits at random, while keeping a separate record of who wrote each byte.
 import autoclose { Edit, Key, Response, Selection, Session, Syntax }
 import random
-import ../core/languages { javascript, ocaml, prose, python }
+import ../core/languages { batch, javascript, ocaml, prose, python, swedish }
 import ./editor { Editor }
-import ./model { ending_of, ends_in_letter }
+import ./model { ending_of, ends_in_word }
 
 type Author = writer | package
 
@@ -56,7 +56,7 @@ fn Trial.record_char(edit self, char: Char, start: Int, end: Int, response: Resp
   } else {
     @expect_code_at(start)
     @expect_code_at(end)
-    expect char != '\'' or not ends_in_letter(@editor.text[..start])
+    expect char is not '\'' | '’' or not ends_in_word(@editor.text[..start])
 
     pair = @syntax.pairs.first_where(pair => pair.open == char) else panic("it opened a pair")
     expect change.inserted == "{char}{@editor.text[start..end]}{pair.close}"
@@ -101,6 +101,8 @@ test "no rule is broken by any mix of keys, moves, selections and pastes" (seed:
     (python, `(())""'#f `),
     (ocaml, `(())*"`),
     (prose, "「「」」“”'é "),
+    (swedish, "(())’’'e\u{301}1_\r "),
+    (batch, "(())\"^R 1\r\n"),
   ] {
     var trial = Trial { syntax, editor: Editor.new(syntax, "|"), authors: [] }
     for _ in 0..100 { trial.take_step(edit rng, keys.char_list()) }

@@ -1,0 +1,55 @@
+// The package's reader against the plain one, on texts that needn't be balanced.
+import autoclose { Syntax }
+import ../core/languages { basic, batch, javascript, lua, ocaml, python, swedish }
+import ../core/reading { Reading }
+import ./model { ending_of }
+
+// A piece may be a whole marker, so that a few of them reach past a comment's end.
+data Sample { syntax: Syntax, pieces: List<Text> }
+
+const samples: List<Sample> = [
+  Sample { syntax: javascript, pieces: [`"`, "`", `\`, "/", "*", "\r", "\n", "é"] },
+  Sample {
+    syntax: javascript,
+    pieces: ["'", "1", "٣", "_", "Ж", "\u{301}", "\u{903}", "\u{20dd}"],
+  },
+  Sample { syntax: python, pieces: ["'", `"`, "r", "b", "_", "1", "#", "\r"] },
+  Sample { syntax: ocaml, pieces: ["(", "*", ")", "(*", "*)", `"`, `\`] },
+  Sample { syntax: lua, pieces: ["-", "--", "[", "[[", "]", "\r", "\n"] },
+  Sample { syntax: basic, pieces: ["REM ", "A", "1", "\u{301}", "'", `"`, "\r", " "] },
+  Sample { syntax: batch, pieces: ["R", " ", "(1", ")", "_", "^", `"`, "\n"] },
+  Sample { syntax: swedish, pieces: ["’", "'", "e", "\u{301}", "1", " ", "“", "\r"] },
+]
+
+fn expect_same_reading(syntax: Syntax, text: Str) {
+  reading = Reading.of(syntax, text)
+  ending = ending_of(syntax, text)
+  expect (reading.context() == :string) == ending.is_in_string
+  expect (reading.context() == :comment) == ending.is_in_comment
+  expect reading.can_open()
+    == not (ending.is_in_string or ending.is_in_comment or ending.is_escaped)
+}
+
+fn check_texts(sample: Sample, text: Str, more: Int) {
+  expect_same_reading(sample.syntax, text)
+  if more == 0 { return }
+  for piece in sample.pieces { check_texts(sample, text + piece, more - 1) }
+}
+
+test "both readers agree on every text of up to five pieces" {
+  set_time_limit(120s)
+  check_texts(samples[each(0..samples.size)], "", 5)
+}
+
+type Picks = List<u8> where it.size <= 40
+
+test "both readers agree all along a longer text" (picks: Picks) {
+  set_time_limit(120s)
+  for sample in samples {
+    var text = ""
+    for pick in picks {
+      text.add(sample.pieces[Int(pick) % sample.pieces.size])
+      expect_same_reading(sample.syntax, text)
+    }
+  }
+}
