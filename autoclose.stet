@@ -32,8 +32,10 @@ pub type Key = char(Char) | backspace | enter
 pub data Response { change: Edit, selection: Selection }
 
 pub type Session { syntax: Syntax, layout: Layout, memory: Memory }
+  claim @syntax.is_valid()
 
 pub fn Session.new(take syntax: Syntax, layout: Layout = Layout {}) -> Session fails BadSyntax {
+  claim succeeds == (old syntax).is_valid()
   claim if succeeds {
     every position: Int { not result.memory.is_supplied(position) }
   }

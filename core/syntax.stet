@@ -54,14 +54,28 @@ BadSyntax is Shown {
 
 // Refuses a syntax in which text would have no one reading.
 pub fn Syntax.check(self) fails BadSyntax {
+  claim succeeds == @is_valid()
+
   var meaningful_in_code = List<Char>()
   if @escape is some(escape) { meaningful_in_code.push(escape) }
-  for pair in @pairs {
+  for at, pair in @pairs {
+    invariant every char: Char {
+      meaningful_in_code.has(char) == (meanings(@escape, @pairs[..at], char) > 0)
+    }
+
+    invariant every char: Char {
+      meaningful_in_code.count_of(char) == meanings(@escape, @pairs[..at], char)
+    }
+
     meaningful_in_code.push(pair.open)
     if pair.kind == :bracket { meaningful_in_code.push(pair.close) }
   }
 
   for index, char in meaningful_in_code {
+    invariant every other: Char {
+      meaningful_in_code[..index].count_of(other) <= if other.is_space() { 0 } else { 1 }
+    }
+
     if char.is_space() { fail :blank_delimiter(char) }
     if meaningful_in_code[..index].has(char) { fail :two_meanings(char) }
   }
@@ -79,6 +93,8 @@ pub fn Syntax.check(self) fails BadSyntax {
 }
 
 fn check_marker(marker: Str) fails BadSyntax {
+  claim succeeds == is_marker(marker)
+
   if marker.is_empty() or marker.has('\n') or marker.has('\r') { fail :bad_marker(marker) }
 }
 
@@ -95,4 +111,26 @@ pub fn Syntax.marker_completed_by(self, before: Str, char: Char) -> Size? {
   })
 
   starts.min()
+}
+
+// Whether text has just one reading in this syntax.
+pub spec fn Syntax.is_valid(self) -> Bool {
+  (every char: Char {
+    meanings(@escape, @pairs, char) <= if char.is_space() { 0 } else { 1 }
+  })
+    and (every pair in @pairs { not pair.close.is_space() and @escape != pair.close })
+    and every comment in @comments {
+      is_marker(comment.opener()) and if comment.closer() is some(closer) { is_marker(closer) }
+    }
+}
+
+// How many things a character can do in code: escape, open a pair or close a bracket.
+spec fn meanings(escape: Char?, pairs: [Pair], char: Char) -> Int {
+  (if escape == char { 1 } else { 0 })
+    + pairs.count(pair => pair.open == char)
+    + pairs.count(pair => pair.kind == :bracket and pair.close == char)
+}
+
+spec fn is_marker(marker: Str) -> Bool {
+  marker.size > 0 and every byte in marker.bytes { byte is not '\n' | '\r' }
 }
