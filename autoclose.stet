@@ -5,6 +5,10 @@
 
 pub module
 
+// A panic or a hang on a keystroke would take the host's editor with it.
+must not panic
+must terminate
+
 import unicode
 import ./core/edits
 import ./core/layout as layouts
@@ -141,6 +145,8 @@ pub fn Session.forget(edit self) {
 }
 
 fn Session.type_at_caret(edit self, char: Char, text: Str, caret: Size) -> Response {
+  proved require @is_editing(text, caret, caret)
+
   // The * of (* turns a bracket into a comment marker, so its closer would be left over.
   if @syntax.marker_completed_by(text[..caret], char) is some(marker_start) {
     end = @memory.end_of_closers(caret, marker_start)
@@ -163,6 +169,8 @@ fn Session.type_at_caret(edit self, char: Char, text: Str, caret: Size) -> Respo
 }
 
 fn Session.type_over_selection(edit self, char: Char, text: Str, selection: Selection) -> Response {
+  proved require @is_editing(text, selection.start(), selection.end())
+
   start = selection.start()
   end = selection.end()
   if pairing.pair_to_wrap(@syntax, text, start, end, char) is some(pair) {
@@ -175,12 +183,16 @@ fn Session.type_over_selection(edit self, char: Char, text: Str, selection: Sele
 // A closer is stepped over only if the key would close the very opener that it was supplied for.
 // Otherwise the writer means another one, or a character of a string or a comment.
 fn Session.steps_over(self, char: Char, text: Str, caret: Size) -> Bool {
+  proved require text.is_boundary(caret)
+
   supplied = @memory.closer_at(caret) else return false
   supplied.pair.close == char
     and Reading.of(@syntax, text[..caret]).opener_closed_by(char) == supplied.opener_at
 }
 
 fn Session.backspace(edit self, text: Str, selection: Selection) -> Response {
+  proved require @is_editing(text, selection.start(), selection.end())
+
   caret = selection.caret
   if not selection.is_empty() or caret == 0 {
     return @replace(selection.start(), selection.end(), "")
@@ -194,6 +206,8 @@ fn Session.backspace(edit self, text: Str, selection: Selection) -> Response {
 }
 
 fn Session.enter(edit self, text: Str, start: Size, end: Size) -> Response {
+  proved require @is_editing(text, start, end)
+
   new_line = @layout.new_line(text[..start])
   if not pairing.is_between_brackets(@syntax, text[..start], text[end..]) {
     return @replace(start, end, new_line)
@@ -206,6 +220,8 @@ fn Session.enter(edit self, text: Str, start: Size, end: Size) -> Response {
 
 // Puts a pair around a selection, which may be empty, and leaves the same text selected.
 fn Session.surround(edit self, pair: Pair, text: Str, selection: Selection) -> Response {
+  proved require @is_editing(text, selection.start(), selection.end())
+
   start = selection.start()
   end = selection.end()
   shift = pair.open.utf8_size()
@@ -218,6 +234,8 @@ fn Session.surround(edit self, pair: Pair, text: Str, selection: Selection) -> R
 
 // Replaces a range, and leaves the caret after the new text.
 fn Session.replace(edit self, start: Size, end: Size, take inserted: Text) -> Response {
+  proved require edits.is_range(@memory.text, start, end)
+
   change = Edit { start, end, inserted }
   @memory.apply(change)
   Response { selection: Selection.at(start + change.inserted.size), change }
@@ -228,6 +246,11 @@ fn Session.replace(edit self, start: Size, end: Size, take inserted: Text) -> Re
 // Whether the session takes a byte of this text for part of a closer that it supplied.
 spec fn Session.has_supplied(self, text: Str, position: Int) -> Bool {
   @memory.text == text and @memory.is_supplied(position)
+}
+
+// Whether the session has caught up with this text, and the range fits it.
+spec fn Session.is_editing(self, text: Str, start: Int, end: Int) -> Bool {
+  @memory.text == text and edits.is_range(text, start, end)
 }
 
 // The position in the old text up to which everything is replaced or left behind the caret.

@@ -1,6 +1,7 @@
 // Remembers which closers the package supplied, and follows them as the text changes.
 import ./edits { Edit, is_range }
 import ./syntax { Pair }
+import ./words { has_char_at }
 
 // A closer that the package inserted, and the opener that it was inserted for.
 pub data Supplied { pair: Pair, opener_at: Size, closer_at: Size }
@@ -11,9 +12,11 @@ pub fn Supplied.closer_end(self) -> Int { @closer_at + @pair.close.utf8_size() }
 
 // The positions only mean something in one text, so a copy of it is kept beside them.
 pub type Memory { pub readonly text: Text = "", supplied: List<Supplied> = [] }
-  // Each closer really is where it's remembered to be.
+  // Each closer really is where it's remembered to be, and so is its opener, somewhere before it.
   claim every supplied in @supplied {
-    appears_at(@text.bytes, "{supplied.pair.close}".bytes, supplied.closer_at)
+    has_char_at(@text, supplied.pair.close, supplied.closer_at)
+      and has_char_at(@text, supplied.pair.open, supplied.opener_at)
+      and supplied.opener_end() <= supplied.closer_at
   }
 
 pub fn Memory.new() -> Memory { Memory {} }
@@ -32,6 +35,8 @@ pub fn Memory.catch_up(edit self, text: Str) {
 }
 
 pub fn Memory.closer_at(self, position: Int) -> Supplied? {
+  claim if result is some(supplied) { supplied.closer_at == position }
+
   @supplied.first_where(supplied => supplied.closer_at == position)
 }
 
@@ -39,9 +44,13 @@ pub fn Memory.closer_at(self, position: Int) -> Supplied? {
 // whose openers are at or after first_opener.
 pub fn Memory.end_of_closers(self, caret: Size, first_opener: Size) -> Size {
   claim result >= caret and every position in caret..result { @is_supplied(position) }
+  claim result == caret or @text.is_boundary(result)
 
   var end = caret
   while @closer_at(end) is some(supplied) and supplied.opener_at >= first_opener {
+    // With the text's size here, `stet add` would warn that this loop may not end.
+    decreases Int.max_value() - end
+
     end = supplied.closer_end()
   }
 
@@ -100,6 +109,9 @@ pub fn Memory.hand_over(edit self, position: Int) {
 }
 
 fn Supplied.after(self, change: Edit) -> Supplied? {
+  proved require 0 <= change.start <= change.end
+  proved require @opener_at <= @closer_at and Size.of(@closer_at + change.inserted.size) is not none
+
   Supplied {
     pair: @pair,
     opener_at: try moved(@opener_at, @opener_end(), change),
@@ -109,6 +121,9 @@ fn Supplied.after(self, change: Edit) -> Supplied? {
 
 // Returns where a range starts after an edit, or none if the edit touches its text.
 fn moved(start: Size, end: Int, change: Edit) -> Size? {
+  proved require 0 <= change.start <= change.end
+  proved require Size.of(start + change.inserted.size) is not none
+
   if end <= change.start { return start }
   if start < change.end { return none }
   start - (change.end - change.start) + change.inserted.size

@@ -7,6 +7,7 @@ import ./words
 // Returns the pair to add when char is typed at the caret, or none if it goes in by itself.
 pub fn pair_to_insert(syntax: Syntax, text: Str, caret: Size, char: Char) -> Pair? {
   require text.is_boundary(caret)
+  proved require syntax.is_valid()
 
   pair = try pair_opened(syntax, text[..caret], char)
   if starts_an_operand(syntax, text[caret..]) { return none }
@@ -23,6 +24,7 @@ pub fn pair_to_insert(syntax: Syntax, text: Str, caret: Size, char: Char) -> Pai
 // ends have to be in code, or half of the pair would land in a string or a comment.
 pub fn pair_to_wrap(syntax: Syntax, text: Str, start: Size, end: Size, char: Char) -> Pair? {
   require is_range(text, start, end)
+  proved require syntax.is_valid()
 
   pair = try pair_opened(syntax, text[..start], char)
   is_in_code =
@@ -32,6 +34,8 @@ pub fn pair_to_wrap(syntax: Syntax, text: Str, start: Size, end: Size, char: Cha
 
 // Whether a bracket opens at the very end of one text, and closes at the very start of the other.
 pub fn is_between_brackets(syntax: Syntax, before: Str, after: Str) -> Bool {
+  proved require syntax.is_valid()
+
   opener = words.last_char(before) else return false
   pair = syntax.pair_opened_by(opener) else return false
   pair.kind == :bracket

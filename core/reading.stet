@@ -8,7 +8,7 @@ pub type Context = code | string | comment
 
 // What is known about a text after reading it up to a position.
 pub type Reading {
-  position: Size = 0,
+  pub readonly position: Size = 0,
   mode: Mode = :code,
   is_escaped: Bool = false,
   // For each closing bracket, the positions of the openers that it could close, innermost last.
@@ -22,7 +22,13 @@ type Mode = code | string(OpenString) | comment(OpenComment)
 type OpenString { pair: Pair, opener_at: Size }
 type OpenComment { index: Size, depth: Size }
 
+// A token is never empty, so reading always moves on.
+type TokenSize = Size where it >= 1
+
 pub fn Reading.of(syntax: Syntax, text: Str) -> Reading {
+  proved require syntax.is_valid()
+  claim result.position == text.size and result.fits(syntax, text)
+
   var reading = Reading {}
   reading.read_on(syntax, text)
   reading
@@ -52,6 +58,8 @@ pub fn Reading.opener_closed_by(self, char: Char) -> Size? {
 // Whether the rest of the text has a closer that lacks an opener of this pair. The text has to
 // begin with what has been read so far.
 pub fn Reading.finds_spare_closer(take self, syntax: Syntax, text: Str, pair: Pair) -> Bool {
+  proved require @fits(syntax, text)
+
   rest = text[@position..]
   reach = if pair.kind == :quote { rest.cut_in(line_breaks).0 } else { rest }
 
@@ -64,8 +72,14 @@ pub fn Reading.finds_spare_closer(take self, syntax: Syntax, text: Str, pair: Pa
 
 // Reads to the end of a text that begins with what has been read so far.
 fn Reading.read_on(edit self, syntax: Syntax, text: Str) {
+  proved require @fits(syntax, text)
+  claim @position == text.size and @fits(syntax, text)
+
   stops = token_starts(syntax)
   while @position < text.size {
+    invariant @fits(syntax, text)
+    decreases text.size - @position
+
     // Most of a text can't change what is open, and is passed over without being decoded.
     if not @is_escaped {
       distance = text.bytes[@position..].find_where(byte => stops[byte]) else {
@@ -84,6 +98,9 @@ fn Reading.read_on(edit self, syntax: Syntax, text: Str) {
 
 // Says of each byte whether a line break, a delimiter, an escape or a marker starts with it.
 fn token_starts(syntax: Syntax) -> [Bool; 256] {
+  // None of them is in the middle of a character.
+  claim every byte in 128..192 { not result[byte] }
+
   var starts = [false; 256]
   starts['\n'] = true
   starts['\r'] = true
@@ -104,8 +121,12 @@ fn token_starts(syntax: Syntax) -> [Bool; 256] {
 fn first_byte(char: Char) -> u8 { "{char}"[0] }
 
 // Reads the marker or the character that rest starts with, and returns its size.
-fn Reading.read_token(edit self, syntax: Syntax, before: Str, rest: Str) -> Size {
-  char = words.first_char(rest) else panic("there is text left to read")
+fn Reading.read_token(edit self, syntax: Syntax, before: Str, rest: Str) -> TokenSize {
+  proved require syntax.is_valid() and not rest.is_empty() and @mode.fits(syntax, before.size)
+  claim rest.is_boundary(result)
+  claim @position == old @position and @mode.fits(syntax, before.size + result)
+
+  char = words.first_char(rest) else never
   if @is_escaped {
     @is_escaped = false
     return if rest.starts_with("\r\n") { 2 } else { char.utf8_size() }
@@ -158,6 +179,9 @@ fn Reading.read_string(edit self, syntax: Syntax, pair: Pair, char: Char) {
 // Inside a comment, reads the marker or line break that rest starts with and returns its size. It
 // returns none if rest starts with more of the comment's text.
 fn Reading.read_marker(edit self, syntax: Syntax, open: OpenComment, rest: Str) -> Size? {
+  proved require not rest.is_empty() and open.index < syntax.comments.size
+  proved require Size.of(open.depth + 1) is not none
+
   comment = syntax.comments[open.index]
   closer = comment.closer() else {
     if rest[0] is not '\n' | '\r' { return none }
@@ -186,6 +210,8 @@ fn Reading.read_marker(edit self, syntax: Syntax, open: OpenComment, rest: Str) 
 // Returns the index of the comment that rest starts with. The longest marker wins, as Lua's --[[
 // does over --. One that begins with a letter, such as REM, doesn't count inside a word.
 fn comment_at(syntax: Syntax, before: Str, rest: Str) -> Size? {
+  claim if result is some(index) { index < syntax.comments.size }
+
   var found: Size? = none, longest = 0
   for index, comment in syntax.comments {
     marker = comment.opener()
@@ -202,4 +228,14 @@ fn ends_in_string_prefix(syntax: Syntax, text: Str) -> Bool {
   syntax.string_prefixes.any(prefix => {
     text.strip_suffix(prefix) is some(rest) and not words.ends_in_word(rest)
   })
+}
+
+// Whether this could be a reading of the start of the text.
+pub spec fn Reading.fits(self, syntax: Syntax, text: Str) -> Bool {
+  syntax.is_valid() and text.is_boundary(@position) and @mode.fits(syntax, @position)
+}
+
+// An open comment is one of the syntax's, and each level of it took at least a byte to open.
+spec fn Mode.fits(self, syntax: Syntax, position: Int) -> Bool {
+  if self is :comment(open) { open.index < syntax.comments.size and open.depth <= position }
 }

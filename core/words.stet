@@ -27,3 +27,10 @@ pub fn ends_in_word(text: Str) -> Bool { last_char(text) is some(char) and is_wo
 pub fn is_apostrophe(before: Str, char: Char) -> Bool {
   (char == '\'' or char == '’') and ends_in_word(before)
 }
+
+// Whether this character starts at a position in the text.
+pub spec fn has_char_at(text: [u8], char: Char, position: Int) -> Bool {
+  appears_at(text, "{char}".bytes, position)
+    and text.is_boundary(position)
+    and text.is_boundary(position + char.utf8_size())
+}
