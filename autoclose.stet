@@ -58,6 +58,12 @@ pub fn Session.press(edit self, key: Key, text: Str, selection: Selection) -> Re
   claim succeeds == edits.is_range(text, start, end)
   claim if fails { identical(self, old self) }
 
+  // The host can always make the edit, and then the selection.
+  claim if succeeds {
+    edits.is_range(text, result.change.start, result.change.end)
+      and edits.is_range(@memory.text, result.selection.start(), result.selection.end())
+  }
+
   // Whatever is stepped over, or removed from beyond the selection, is a supplied closer.
   claim if succeeds {
     every position in end..result.reach() { (old self).has_supplied(text, position) }
@@ -103,6 +109,27 @@ pub fn Session.press(edit self, key: Key, text: Str, selection: Selection) -> Re
 
   claim if succeeds and key is :char('\'' | '’') and ends_in_letter(text[..start]) {
     not result.adds_pair(key)
+  }
+
+  // Backspace deletes the selection, or else an empty pair that was supplied, or else one grapheme.
+  claim if succeeds and key is :backspace {
+    result.change.inserted.is_empty()
+      and result.selection == Selection.at(result.change.start)
+      and if start < end or start == 0 {
+        result.replaces(start, end)
+      } else if (old self).empty_pair_at(text, start) is some(pair) {
+        result.replaces(start - pair.open.utf8_size(), start + pair.close.utf8_size())
+          and text[result.change.start..result.change.end] == "{pair.open}{pair.close}"
+      } else {
+        result.replaces(unicode.grapheme_start(text, start - 1), start)
+      }
+  }
+
+  // So it never takes a closer such as the ) of `)a` along with the character after it.
+  claim if succeeds and key is :backspace and start == end and start >= 2 {
+    if text[start - 2] is ' '..='~' and text[start - 1] is ' '..='~' {
+      result.change.start == start - 1
+    }
   }
 
   edits.check_range(text, selection.start(), selection.end())
@@ -248,6 +275,12 @@ spec fn Session.has_supplied(self, text: Str, position: Int) -> Bool {
   @memory.text == text and @memory.is_supplied(position)
 }
 
+// The supplied pair whose opener is just before the caret and whose closer is just after it.
+spec fn Session.empty_pair_at(self, text: Str, caret: Int) -> Pair? {
+  if @memory.text != text { return none }
+  @memory.supplied.first_where(each => each.opener_end() == caret and each.closer_at == caret)?.pair
+}
+
 // Whether the session has caught up with this text, and the range fits it.
 spec fn Session.is_editing(self, text: Str, start: Int, end: Int) -> Bool {
   @memory.text == text and edits.is_range(text, start, end)
@@ -256,6 +289,10 @@ spec fn Session.is_editing(self, text: Str, start: Int, end: Int) -> Bool {
 // The position in the old text up to which everything is replaced or left behind the caret.
 spec fn Response.reach(self) -> Int {
   @change.end + max(0, @selection.end() - (@change.start + @change.inserted.size))
+}
+
+spec fn Response.replaces(self, start: Int, end: Int) -> Bool {
+  @change.start == start and @change.end == end
 }
 
 // Whether more is inserted than the character that was typed.

@@ -11,12 +11,17 @@ pub fn Supplied.opener_end(self) -> Int { @opener_at + @pair.open.utf8_size() }
 pub fn Supplied.closer_end(self) -> Int { @closer_at + @pair.close.utf8_size() }
 
 // The positions only mean something in one text, so a copy of it is kept beside them.
-pub type Memory { pub readonly text: Text = "", supplied: List<Supplied> = [] }
+pub type Memory { pub readonly text: Text = "", pub readonly supplied: List<Supplied> = [] }
   // Each closer really is where it's remembered to be, and so is its opener, somewhere before it.
   claim every supplied in @supplied {
     has_char_at(@text, supplied.pair.close, supplied.closer_at)
       and has_char_at(@text, supplied.pair.open, supplied.opener_at)
       and supplied.opener_end() <= supplied.closer_at
+  }
+
+  // A closer was supplied for just one opener.
+  claim every a in @supplied {
+    every b in @supplied { a.closer_at != b.closer_at or a == b }
   }
 
 pub fn Memory.new() -> Memory { Memory {} }
@@ -67,7 +72,21 @@ pub fn Memory.apply(edit self, change: Edit) {
     }
   }
 
+  claim every kept in @supplied {
+    any earlier in old @supplied { earlier.becomes(kept, change) }
+  }
+
+  claim every earlier in old @supplied {
+    if earlier.survives(change) {
+      any kept in @supplied { earlier.becomes(kept, change) }
+    }
+  }
+
   @supplied = @supplied.filter_map(supplied => supplied.after(change))
+  prove every kept in @supplied {
+    any earlier in old @supplied { earlier.becomes(kept, change) }
+  }
+
   @text.replace_range(change.start, change.end, change.inserted)
 }
 
@@ -111,6 +130,7 @@ pub fn Memory.hand_over(edit self, position: Int) {
 fn Supplied.after(self, change: Edit) -> Supplied? {
   proved require 0 <= change.start <= change.end
   proved require @opener_at <= @closer_at and Size.of(@closer_at + change.inserted.size) is not none
+  claim if result is some(kept) { @becomes(kept, change) } else { not @survives(change) }
 
   Supplied {
     pair: @pair,
@@ -127,4 +147,19 @@ fn moved(start: Size, end: Int, change: Edit) -> Size? {
   if end <= change.start { return start }
   if start < change.end { return none }
   start - (change.end - change.start) + change.inserted.size
+}
+
+// Whether an edit leaves both the opener and the closer alone.
+pub spec fn Supplied.survives(self, change: Edit) -> Bool {
+  (@opener_end() <= change.start or change.end <= @opener_at)
+    and (@closer_end() <= change.start or change.end <= @closer_at)
+}
+
+// Whether the other is this same opener and closer, once the edit has been made.
+pub spec fn Supplied.becomes(self, other: Supplied, change: Edit) -> Bool {
+  growth = change.inserted.size - (change.end - change.start)
+  @survives(change)
+    and other.pair == @pair
+    and other.opener_at == @opener_at + (if @opener_at < change.start { 0 } else { growth })
+    and other.closer_at == @closer_at + (if @closer_at < change.start { 0 } else { growth })
 }
