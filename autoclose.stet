@@ -132,6 +132,23 @@ pub fn Session.press(edit self, key: Key, text: Str, selection: Selection) -> Re
     }
   }
 
+  // Enter replaces the selection with a new line that keeps the indentation. If it splits a pair,
+  // the caret is on a line before that one, which is one level deeper.
+  claim if succeeds and key is :enter {
+    line = @layout.line_after(text.bytes[..start])
+    inner_line = line + @layout.level()
+    splits = pairing.is_between_brackets(@syntax, text[..start], text[end..])
+    result.replaces(start, end)
+      and result.change.inserted.bytes == (if splits { inner_line + line } else { line })
+      and result.selection.is_empty()
+      and result.selection.caret == start + (if splits { inner_line.size } else { line.size })
+  }
+
+  // So it only ever adds white space.
+  claim if succeeds and key is :enter {
+    every byte in result.change.inserted.bytes { byte is ' ' | '\t' | '\r' | '\n' }
+  }
+
   edits.check_range(text, selection.start(), selection.end())
   @memory.catch_up(text)
   match key {

@@ -28,6 +28,12 @@ test "anywhere else, Enter keeps the line's indentation" {
   expect typing(javascript, "|", "⏎") == "\n|"
 }
 
+test "Enter replaces a selection, and takes the indentation of the line where that starts" {
+  expect typing(javascript, "  a^b\n\tc|d", "⏎") == "  a\n  |d"
+  expect typing(javascript, "  「|é\n^」", "⏎") == "  「\n  |」"
+  expect typing(prose, "  「|é\n^」", "⏎") == "  「\n      |\n  」"
+}
+
 test "only brackets that match in code are split" {
   (before, after) = each(
     ("(a", ")"),
