@@ -331,6 +331,11 @@ spec fn Response.origin_of(self, key: Key, start: Int, position: Int) -> Int? {
   @change.origin_of(position)
 }
 
+// Whether the text ends in a letter, which may be stored with any number of separate accents.
 spec fn ends_in_letter(text: Str) -> Bool {
-  words.last_char(text) is some(char) and unicode.is_letter(char)
+  decreases text.size
+
+  char = words.last_char(text) else return false
+  is_accent = unicode.category(char) is :nonspacing_mark | :spacing_mark | :enclosing_mark
+  unicode.is_letter(char) or (is_accent and ends_in_letter(text[..text.size - char.utf8_size()]))
 }

@@ -10,11 +10,19 @@ pub fn is_word_char(char: Char) -> Bool {
 }
 
 pub fn first_char(text: Str) -> Char? {
+  claim if result is some(char) { has_char_at(text, char, 0) } else { text.is_empty() }
+
   var rest = text
   rest.next_char()
 }
 
 pub fn last_char(text: Str) -> Char? {
+  claim if result is some(char) {
+    has_char_at(text, char, text.size - char.utf8_size())
+  } else {
+    text.is_empty()
+  }
+
   var rest = text
   rest.next_back()
 }

@@ -1,5 +1,5 @@
 import autoclose { BadRange, Pair, Selection, Session, Syntax }
-import ../core/languages { javascript, prose, python }
+import ../core/languages { javascript, prose, python, swedish }
 import ./editor { typing }
 
 test "an opener gets its closer" {
@@ -31,6 +31,14 @@ test "an apostrophe is told from an opening quote" {
   expect typing(javascript, "|", "café's (") == "café's (|)"
   expect typing(javascript, "|", "it's '") == "it's '|'"
   expect typing(javascript, "f|", `"`) == `f"|"`
+}
+
+test "an apostrophe follows a letter however many accents are stored after it" {
+  letter = each("e\u{301}", "e\u{323}\u{302}", "क\u{903}", "a\u{20dd}")
+  key = each("'", "’")
+  expect typing(swedish, "{letter}|", key) == "{letter}{key}|"
+  expect typing(swedish, "{letter}^x|", key) == "{letter}{key}|"
+  expect typing(swedish, "{letter} |", key) == "{letter} {key}|{key}"
 }
 
 test "an apostrophe after a string prefix gets no pair, but starts a string" {
