@@ -14,6 +14,7 @@ import ./core/edits
 import ./core/layout as layouts
 import ./core/memory { Memory }
 import ./core/pairing
+import ./core/plain
 import ./core/reading { Reading }
 import ./core/syntax as syntaxes
 import ./core/words
@@ -103,8 +104,7 @@ pub fn Session.press(edit self, key: Key, text: Str, selection: Selection) -> Re
 
   // A pair is only added in code, and never for an apostrophe that follows a letter.
   claim if succeeds and result.adds_pair(key) {
-    Reading.of(@syntax, text[..start]).context() == :code
-      and Reading.of(@syntax, text[..end]).context() == :code
+    plain.read(@syntax, text[..start]).can_open() and plain.read(@syntax, text[..end]).can_open()
   }
 
   claim if succeeds and key is :char('\'' | '’') and ends_in_letter(text[..start]) {
@@ -137,7 +137,7 @@ pub fn Session.press(edit self, key: Key, text: Str, selection: Selection) -> Re
   claim if succeeds and key is :enter {
     line = @layout.line_after(text.bytes[..start])
     inner_line = line + @layout.level()
-    splits = pairing.is_between_brackets(@syntax, text[..start], text[end..])
+    splits = plain.is_between_brackets(@syntax, text[..start], text[end..])
     result.replaces(start, end)
       and result.change.inserted.bytes == (if splits { inner_line + line } else { line })
       and result.selection.is_empty()
@@ -336,6 +336,6 @@ spec fn ends_in_letter(text: Str) -> Bool {
   decreases text.size
 
   char = words.last_char(text) else return false
-  is_accent = unicode.category(char) is :nonspacing_mark | :spacing_mark | :enclosing_mark
-  unicode.is_letter(char) or (is_accent and ends_in_letter(text[..text.size - char.utf8_size()]))
+  unicode.is_letter(char)
+    or (plain.is_accent(char) and ends_in_letter(text[..text.size - char.utf8_size()]))
 }

@@ -1,5 +1,6 @@
 // Judges from the text around the caret whether a key adds a pair or splits one.
 import ./edits { is_range }
+import ./plain
 import ./reading { Reading }
 import ./syntax { Pair, Syntax }
 import ./words
@@ -35,6 +36,7 @@ pub fn pair_to_wrap(syntax: Syntax, text: Str, start: Size, end: Size, char: Cha
 // Whether a bracket opens at the very end of one text, and closes at the very start of the other.
 pub fn is_between_brackets(syntax: Syntax, before: Str, after: Str) -> Bool {
   proved require syntax.is_valid()
+  claim result == plain.is_between_brackets(syntax, before, after)
 
   opener = words.last_char(before) else return false
   pair = syntax.pair_opened_by(opener) else return false

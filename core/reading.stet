@@ -1,4 +1,8 @@
 // Reads a text from its start, to find what is open at some point in it.
+
+part proofs/reading
+
+import ./plain
 import ./syntax { Comment, Pair, Syntax }
 import ./words
 
@@ -28,6 +32,7 @@ type TokenSize = Size where it >= 1
 pub fn Reading.of(syntax: Syntax, text: Str) -> Reading {
   proved require syntax.is_valid()
   claim result.position == text.size and result.fits(syntax, text)
+  claim result.agrees(syntax, plain.read(syntax, text))
 
   var reading = Reading {}
   reading.read_on(syntax, text)
@@ -74,17 +79,25 @@ pub fn Reading.finds_spare_closer(take self, syntax: Syntax, text: Str, pair: Pa
 fn Reading.read_on(edit self, syntax: Syntax, text: Str) {
   proved require @fits(syntax, text)
   claim @position == text.size and @fits(syntax, text)
+  spec was_in_step = (old self).is_in_step(syntax, text)
+  claim if was_in_step { @is_in_step(syntax, text) }
 
   stops = token_starts(syntax)
   while @position < text.size {
     invariant @fits(syntax, text)
+    invariant if was_in_step { @is_in_step(syntax, text) }
     decreases text.size - @position
 
     // Most of a text can't change what is open, and is passed over without being decoded.
     if not @is_escaped {
       distance = text.bytes[@position..].find_where(byte => stops[byte]) else {
+        proof if was_in_step { ordinary_run(syntax, stops, text, @position, text.size) }
         @position = text.size
         return
+      }
+
+      proof if was_in_step {
+        ordinary_run(syntax, stops, text, @position, @position + distance)
       }
 
       @position += distance
@@ -92,12 +105,21 @@ fn Reading.read_on(edit self, syntax: Syntax, text: Str) {
 
     before = text[..@position]
     rest = text[@position..]
+    spec state = plain.read_up_to(syntax, text, @position)
+    prove if was_in_step { @agrees(syntax, state) and state.marker_end <= before.size }
     @position += @read_token(syntax, before, rest)
+    prove if was_in_step {
+      plain.read_up_to(syntax, text, before.size + 1) == state.after_token(syntax, before, rest)
+    }
+
+    proof if was_in_step { rest_of_token(syntax, text, before.size, @position) }
   }
 }
 
 // Says of each byte whether a line break, a delimiter, an escape or a marker starts with it.
 fn token_starts(syntax: Syntax) -> [Bool; 256] {
+  claim has_token_starts(result, syntax)
+
   // None of them is in the middle of a character.
   claim every byte in 128..192 { not result[byte] }
 
@@ -125,6 +147,14 @@ fn Reading.read_token(edit self, syntax: Syntax, before: Str, rest: Str) -> Toke
   proved require syntax.is_valid() and not rest.is_empty() and @mode.fits(syntax, before.size)
   claim rest.is_boundary(result)
   claim @position == old @position and @mode.fits(syntax, before.size + result)
+  claim every state: plain.State {
+    if (old self).agrees(syntax, state) and state.marker_end <= before.size {
+      next = state.after_token(syntax, before, rest)
+      @agrees(syntax, next) and next.marker_end <= before.size + result and every at in 1..result {
+        before.size + at < next.marker_end or not rest.is_boundary(at)
+      }
+    }
+  }
 
   char = words.first_char(rest) else never
   if @is_escaped {
@@ -151,6 +181,12 @@ fn Reading.read_token(edit self, syntax: Syntax, before: Str, rest: Str) -> Toke
 }
 
 fn Reading.read_code(edit self, syntax: Syntax, before: Str, char: Char) {
+  proved require syntax.is_valid() and @mode is :code and not @is_escaped
+  claim @position == old @position and @mode is not :comment(_)
+  claim every state: plain.State {
+    if (old self).agrees(syntax, state) { @agrees(syntax, state.after_code(syntax, before, char)) }
+  }
+
   if syntax.escape == char {
     @is_escaped = true
   } else if edit @unclosed.get(char) is some(openers) and not openers.is_empty() {
@@ -211,9 +247,30 @@ fn Reading.read_marker(edit self, syntax: Syntax, open: OpenComment, rest: Str) 
 // does over --. One that begins with a letter, such as REM, doesn't count inside a word.
 fn comment_at(syntax: Syntax, before: Str, rest: Str) -> Size? {
   claim if result is some(index) { index < syntax.comments.size }
+  proved require syntax.is_valid()
+  claim if result is some(index) {
+    plain.comment_at(syntax, before, rest) == syntax.comments[index]
+  } else {
+    plain.comment_at(syntax, before, rest) is none
+  }
 
   var found: Size? = none, longest = 0
   for index, comment in syntax.comments {
+    invariant every other in syntax.comments[..index] {
+      if plain.starts(other, before, rest) { other.opener().size <= longest }
+    }
+
+    invariant if found is some(best) {
+      best < index
+        and plain.starts(syntax.comments[best], before, rest)
+        and syntax.comments[best].opener().size == longest
+        and every other in syntax.comments[..best] {
+          if plain.starts(other, before, rest) { other.opener().size < longest }
+        }
+    } else {
+      longest == 0
+    }
+
     marker = comment.opener()
     if marker.size <= longest or not rest.starts_with(marker) { continue }
     if words.starts_with_word(marker) and words.ends_in_word(before) { continue }
@@ -225,6 +282,8 @@ fn comment_at(syntax: Syntax, before: Str, rest: Str) -> Size? {
 }
 
 fn ends_in_string_prefix(syntax: Syntax, text: Str) -> Bool {
+  claim result == plain.ends_in_string_prefix(syntax, text)
+
   syntax.string_prefixes.any(prefix => {
     text.strip_suffix(prefix) is some(rest) and not words.ends_in_word(rest)
   })
@@ -238,4 +297,26 @@ pub spec fn Reading.fits(self, syntax: Syntax, text: Str) -> Bool {
 // An open comment is one of the syntax's, and each level of it took at least a byte to open.
 spec fn Mode.fits(self, syntax: Syntax, position: Int) -> Bool {
   if self is :comment(open) { open.index < syntax.comments.size and open.depth <= position }
+}
+
+// Whether this says the same as a state of the plain reading.
+pub spec fn Reading.agrees(self, syntax: Syntax, state: plain.State) -> Bool {
+  @is_escaped == state.is_escaped
+    and @mode.agrees(syntax, state.place)
+    and (every char, _ in @unclosed { syntax.closes_bracket(char) })
+    and every char: Char {
+      (@unclosed.get(char) else []) == plain.openers_for(state.brackets, char)
+    }
+}
+
+spec fn Mode.agrees(self, syntax: Syntax, place: plain.Place) -> Bool {
+  match place {
+    :code => self is :code
+    :string(opener) => self is :string(string)
+      and string.pair == opener.pair
+      and string.opener_at == opener.at
+      and syntax.pairs.has(opener.pair)
+    :comment(comment, depth) =>
+      self is :comment(open) and syntax.comments.get(open.index) == comment and open.depth == depth
+  }
 }

@@ -134,3 +134,7 @@ spec fn meanings(escape: Char?, pairs: [Pair], char: Char) -> Int {
 spec fn is_marker(marker: Str) -> Bool {
   marker.size > 0 and every byte in marker.bytes { byte is not '\n' | '\r' }
 }
+
+pub spec fn Syntax.closes_bracket(self, char: Char) -> Bool {
+  any pair in @pairs { pair.kind == :bracket and pair.close == char }
+}

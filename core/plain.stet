@@ -1,0 +1,189 @@
+// What a text means in a syntax, said as plainly as possible. Only claims use this.
+//
+// reading.stet is proved to agree with it. Keep the two apart, so that a slip in one is caught by
+// the other.
+import unicode
+import ./syntax { Comment, Pair, Syntax }
+import ./words
+
+pub spec data Opener { pair: Pair, at: Int }
+pub spec type Place = code | string(Opener) | comment(Comment, Int)
+
+pub spec data State {
+  // A comment comes with the depth to which it's nested.
+  place: Place = :code,
+  is_escaped: Bool = false,
+  // The brackets that are still open, innermost last.
+  brackets: List<Opener> = [],
+  // Whether a closer has missed the innermost bracket, or a line has ended inside its string.
+  has_mismatch: Bool = false,
+  // Where the latest marker ends. Its later characters mean nothing by themselves.
+  marker_end: Int = 0,
+}
+
+// The state at the end of a text.
+pub spec fn read(syntax: Syntax, text: Str) -> State { read_up_to(syntax, text, text.size) }
+
+// The state after each character or marker that starts before a position.
+pub spec fn read_up_to(syntax: Syntax, text: Str, position: Int) -> State {
+  decreases position
+
+  if position <= 0 { return State {} }
+  at = position - 1
+  state = read_up_to(syntax, text, at)
+  if at < state.marker_end or not text.is_boundary(at) { return state }
+  state.after_token(syntax, text[..at], text[at..])
+}
+
+// Whether a string's quotes or a comment's markers are among the syntax's.
+pub spec fn Place.is_of(self, syntax: Syntax) -> Bool {
+  match self {
+    :code => true
+    :string(opener) => syntax.pairs.has(opener.pair)
+    :comment(comment, _) => syntax.comments.has(comment)
+  }
+}
+
+// Whether an opener would open something here.
+pub spec fn State.can_open(self) -> Bool { @place is :code and not @is_escaped }
+
+// The position of the opener that a character would close here.
+pub spec fn State.opener_closed_by(self, char: Char) -> Int? {
+  if @is_escaped { return none }
+  match @place {
+    :code => openers_for(@brackets, char).last()
+    :string(opener) => if opener.pair.close == char { opener.at } else { none }
+    :comment(_, _) => none
+  }
+}
+
+// Whether one text ends with a bracket that it leaves open, and the other starts with its closer.
+pub spec fn is_between_brackets(syntax: Syntax, before: Str, after: Str) -> Bool {
+  state = read(syntax, before)
+  any pair in syntax.pairs {
+    pair.kind == :bracket
+      and words.last_char(before) == pair.open
+      and words.first_char(after) == pair.close
+      and state.opener_closed_by(pair.close) == before.size - pair.open.utf8_size()
+  }
+}
+
+// The positions of the brackets that a character could close, innermost last.
+pub spec fn openers_for(brackets: [Opener], char: Char) -> [Int] {
+  last = brackets.last() else return []
+  outer = openers_for(brackets[..brackets.size - 1], char)
+  if last.pair.close == char { outer + [last.at] } else { outer }
+}
+
+// Takes away the innermost bracket that a character closes, if there is one.
+pub spec fn closed_by(brackets: [Opener], char: Char) -> [Opener] {
+  // Each kind of bracket is counted by itself.
+  claim every other: Char {
+    openers = openers_for(brackets, other)
+    openers_for(result, other)
+      == if other == char and openers.size > 0 { openers[..openers.size - 1] } else { openers }
+  }
+
+  last = brackets.last() else return []
+  outer = brackets[..brackets.size - 1]
+  if last.pair.close == char { outer } else { closed_by(outer, char) + [last] }
+}
+
+// The state after the character or the marker that rest starts with.
+pub spec fn State.after_token(self, syntax: Syntax, before: Str, rest: Str) -> State {
+  char = words.first_char(rest) else return self
+  if @is_escaped {
+    marker_end = if rest.starts_with("\r\n") { before.size + 2 } else { @marker_end }
+    return State { ..self, is_escaped: false, marker_end }
+  }
+
+  match @place {
+    :code => if comment_at(syntax, before, rest) is some(comment) {
+      @after_marker(before, comment.opener(), :comment(comment, 1))
+    } else {
+      @after_code(syntax, before, char)
+    }
+    :string(opener) => @after_string(syntax, opener.pair, char)
+    :comment(comment, depth) => @after_comment(comment, depth, before, rest)
+  }
+}
+
+pub spec fn State.after_code(self, syntax: Syntax, before: Str, char: Char) -> State {
+  if syntax.escape == char { return State { ..self, is_escaped: true } }
+  if syntax.closes_bracket(char) {
+    is_innermost = @brackets.last() is some(opener) and opener.pair.close == char
+    has_mismatch = @has_mismatch or not is_innermost
+    return State { ..self, brackets: closed_by(@brackets, char), has_mismatch }
+  }
+
+  pair = syntax.pairs.first_where(pair => pair.open == char) else return self
+  if is_apostrophe(before, char) and not ends_in_string_prefix(syntax, before) { return self }
+
+  opener = Opener { pair, at: before.size }
+  if pair.kind == :bracket {
+    State { ..self, brackets: @brackets + [opener] }
+  } else {
+    State { ..self, place: :string(opener) }
+  }
+}
+
+spec fn State.after_string(self, syntax: Syntax, pair: Pair, char: Char) -> State {
+  if syntax.escape == char { return State { ..self, is_escaped: true } }
+  if char == pair.close { return State { ..self, place: :code } }
+  if char is '\r' | '\n' and pair.kind == :quote {
+    return State { ..self, place: :code, has_mismatch: true }
+  }
+
+  self
+}
+
+spec fn State.after_comment(self, comment: Comment, depth: Int, before: Str, rest: Str) -> State {
+  outside: Place = if depth > 1 { :comment(comment, depth - 1) } else { :code }
+  match comment {
+    :line(_) if rest.starts_with("\r") or rest.starts_with("\n") => State { ..self, place: :code }
+    :block(_, close) | :nested(_, close) if rest.starts_with(close) =>
+      @after_marker(before, close, outside)
+    :nested(open, _) if rest.starts_with(open) =>
+      @after_marker(before, open, :comment(comment, depth + 1))
+    else => self
+  }
+}
+
+spec fn State.after_marker(self, before: Str, marker: Str, place: Place) -> State {
+  State { ..self, place, marker_end: before.size + marker.size }
+}
+
+// The first of the longest comments that start between two texts.
+pub spec fn comment_at(syntax: Syntax, before: Str, rest: Str) -> Comment? {
+  syntax.comments.first_where(comment => is_longest(syntax, comment, before, rest))
+}
+
+pub spec fn is_longest(syntax: Syntax, comment: Comment, before: Str, rest: Str) -> Bool {
+  starts(comment, before, rest) and every other in syntax.comments {
+    if starts(other, before, rest) { other.opener().size <= comment.opener().size }
+  }
+}
+
+pub spec fn starts(comment: Comment, before: Str, rest: Str) -> Bool {
+  rest.starts_with(comment.opener())
+    and not (is_in_word(words.last_char(before)) and is_in_word(words.first_char(comment.opener())))
+}
+
+pub spec fn is_apostrophe(before: Str, char: Char) -> Bool {
+  char is '\'' | '’' and is_in_word(words.last_char(before))
+}
+
+pub spec fn ends_in_string_prefix(syntax: Syntax, text: Str) -> Bool {
+  any prefix in syntax.string_prefixes {
+    text.strip_suffix(prefix) is some(rest) and not is_in_word(words.last_char(rest))
+  }
+}
+
+spec fn is_in_word(neighbor: Char?) -> Bool {
+  char = neighbor else return false
+  char == '_' or unicode.is_letter(char) or unicode.is_digit(char) or is_accent(char)
+}
+
+pub spec fn is_accent(char: Char) -> Bool {
+  unicode.category(char) is :nonspacing_mark | :spacing_mark | :enclosing_mark
+}

@@ -1,0 +1,81 @@
+// Why the reader agrees with the plain reading.
+part of reading
+
+// Whether this is what the plain reading has found by the same position, between two tokens.
+spec fn Reading.is_in_step(self, syntax: Syntax, text: Str) -> Bool {
+  state = plain.read_up_to(syntax, text, @position)
+  @agrees(syntax, state) and state.marker_end <= @position
+}
+
+spec fn has_token_starts(stops: [Bool; 256], syntax: Syntax) -> Bool {
+  stops['\n']
+    and stops['\r']
+    and (if syntax.escape is some(escape) { stops["{escape}".bytes[0]] })
+    and has_pair_starts(stops, syntax.pairs)
+    and has_marker_starts(stops, syntax.comments)
+}
+
+spec fn has_pair_starts(stops: [Bool; 256], pairs: [Pair]) -> Bool {
+  every pair in pairs {
+    stops["{pair.open}".bytes[0]] and stops["{pair.close}".bytes[0]]
+  }
+}
+
+spec fn has_marker_starts(stops: [Bool; 256], comments: [Comment]) -> Bool {
+  every comment in comments {
+    (if comment.opener().get(0) is some(byte) { stops[byte] })
+      and if comment.closer() is some(closer) and closer.get(0) is some(byte) { stops[byte] }
+  }
+}
+
+proof fn ordinary_token(
+  syntax: Syntax,
+  stops: [Bool; 256],
+  state: plain.State,
+  before: Str,
+  rest: Str,
+) {
+  require syntax.is_valid() and has_token_starts(stops, syntax)
+  require state.place.is_of(syntax) and not state.is_escaped
+  require rest.size > 0 and not stops[rest[0]]
+  claim state.after_token(syntax, before, rest) == state
+
+  if words.first_char(rest) is some(char) {
+    prove "{char}".bytes[0] == rest[0]
+    prove not syntax.closes_bracket(char)
+    prove every comment in syntax.comments { not plain.starts(comment, before, rest) }
+  }
+}
+
+// The bytes that the reader passes over mean nothing to the plain reading either.
+proof fn ordinary_run(syntax: Syntax, stops: [Bool; 256], text: Str, start: Int, end: Int) {
+  spec state = plain.read_up_to(syntax, text, start)
+
+  require 0 <= start <= end <= text.size
+  require syntax.is_valid() and has_token_starts(stops, syntax)
+  require state.place.is_of(syntax) and not state.is_escaped
+  require every at in start..end { not stops[text[at]] }
+  decreases end - start
+
+  claim plain.read_up_to(syntax, text, end) == state
+
+  if start < end {
+    ordinary_run(syntax, stops, text, start, end - 1)
+    if text.is_boundary(end - 1) {
+      ordinary_token(syntax, stops, state, text[..end - 1], text[end - 1..])
+    }
+  }
+}
+
+// The later bytes of a token mean nothing by themselves.
+proof fn rest_of_token(syntax: Syntax, text: Str, start: Int, end: Int) {
+  spec state = plain.read_up_to(syntax, text, start + 1)
+
+  require 0 <= start < end
+  require every at in start + 1..end { at < state.marker_end or not text.is_boundary(at) }
+  decreases end - start
+
+  claim plain.read_up_to(syntax, text, end) == state
+
+  if start + 1 < end { rest_of_token(syntax, text, start, end - 1) }
+}
