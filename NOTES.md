@@ -18,7 +18,7 @@
 - A spare closer is looked for in all of the text after the caret, but for a quote that isn't multiline, only on the same line. Each kind of bracket is counted by itself.
 - A `'` or `’` after a digit, an underscore or an accent is an apostrophe too.
 - The escape character works in code and in strings, but not in comments. Before a line break, it carries a string on to the next line.
-- The longest comment marker wins, and a marker wins over a delimiter. One that begins with a letter, such as `REM `, doesn't count inside a word.
+- The longest comment marker wins, and a marker wins over a delimiter. An opening or closing marker that begins with a letter, a digit or an underscore, such as `REM `, doesn't count inside a word.
 - When a key turns an opener into part of a comment marker, as the `*` of `(*` does, the closer that was supplied for it is removed.
 - A supplied closer is remembered wherever the caret goes. It becomes the writer's own once it's stepped over, or its opener is deleted.
 - Enter splits any empty pair of brackets in code, whoever typed them. It doesn't split quotes, since that would indent the string's contents.

@@ -44,5 +44,5 @@ pub const swedish = Syntax { pairs: brackets + [Pair.quote('’'), Pair.quote('\
 pub const batch = Syntax {
   pairs: brackets + [Pair.quote('"')],
   escape: '^',
-  comments: [:line("R "), :block("R(1", ")R")],
+  comments: [:line("R "), :nested("R(1", "R)")],
 }

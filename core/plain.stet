@@ -141,9 +141,9 @@ spec fn State.after_comment(self, comment: Comment, depth: Int, before: Str, res
   outside: Place = if depth > 1 { :comment(comment, depth - 1) } else { :code }
   match comment {
     :line(_) if rest.starts_with("\r") or rest.starts_with("\n") => State { ..self, place: :code }
-    :block(_, close) | :nested(_, close) if rest.starts_with(close) =>
+    :block(_, close) | :nested(_, close) if is_marker_at(before, rest, close) =>
       @after_marker(before, close, outside)
-    :nested(open, _) if rest.starts_with(open) =>
+    :nested(open, _) if is_marker_at(before, rest, open) =>
       @after_marker(before, open, :comment(comment, depth + 1))
     else => self
   }
@@ -165,8 +165,13 @@ pub spec fn is_longest(syntax: Syntax, comment: Comment, before: Str, rest: Str)
 }
 
 pub spec fn starts(comment: Comment, before: Str, rest: Str) -> Bool {
-  rest.starts_with(comment.opener())
-    and not (is_in_word(words.last_char(before)) and is_in_word(words.first_char(comment.opener())))
+  is_marker_at(before, rest, comment.opener())
+}
+
+// A marker that begins with a letter doesn't count inside a word.
+pub spec fn is_marker_at(before: Str, rest: Str, marker: Str) -> Bool {
+  rest.starts_with(marker)
+    and not (is_in_word(words.last_char(before)) and is_in_word(words.first_char(marker)))
 }
 
 pub spec fn is_apostrophe(before: Str, char: Char) -> Bool {

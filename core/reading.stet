@@ -173,7 +173,7 @@ fn Reading.read_token(edit self, syntax: Syntax, before: Str, rest: Str) -> Toke
     }
     :string(string) => @read_string(syntax, string.pair, char)
     :comment(comment) => {
-      if @read_marker(syntax, comment, rest) is some(size) { return size }
+      if @read_marker(syntax, comment, before, rest) is some(size) { return size }
     }
   }
 
@@ -214,7 +214,13 @@ fn Reading.read_string(edit self, syntax: Syntax, pair: Pair, char: Char) {
 
 // Inside a comment, reads the marker or line break that rest starts with and returns its size. It
 // returns none if rest starts with more of the comment's text.
-fn Reading.read_marker(edit self, syntax: Syntax, open: OpenComment, rest: Str) -> Size? {
+fn Reading.read_marker(
+  edit self,
+  syntax: Syntax,
+  open: OpenComment,
+  before: Str,
+  rest: Str,
+) -> Size? {
   proved require not rest.is_empty() and open.index < syntax.comments.size
   proved require Size.of(open.depth + 1) is not none
 
@@ -225,7 +231,7 @@ fn Reading.read_marker(edit self, syntax: Syntax, open: OpenComment, rest: Str) 
     return 1
   }
 
-  if rest.starts_with(closer) {
+  if is_marker_at(before, rest, closer) {
     @mode = if open.depth > 1 {
       :comment(OpenComment { ..open, depth: open.depth - 1 })
     } else {
@@ -235,7 +241,7 @@ fn Reading.read_marker(edit self, syntax: Syntax, open: OpenComment, rest: Str) 
     return closer.size
   }
 
-  if comment is :nested(opener, _) and rest.starts_with(opener) {
+  if comment is :nested(opener, _) and is_marker_at(before, rest, opener) {
     @mode = :comment(OpenComment { ..open, depth: open.depth + 1 })
     return opener.size
   }
@@ -244,7 +250,7 @@ fn Reading.read_marker(edit self, syntax: Syntax, open: OpenComment, rest: Str) 
 }
 
 // Returns the index of the comment that rest starts with. The longest marker wins, as Lua's --[[
-// does over --. One that begins with a letter, such as REM, doesn't count inside a word.
+// does over --.
 fn comment_at(syntax: Syntax, before: Str, rest: Str) -> Size? {
   claim if result is some(index) { index < syntax.comments.size }
   proved require syntax.is_valid()
@@ -272,13 +278,18 @@ fn comment_at(syntax: Syntax, before: Str, rest: Str) -> Size? {
     }
 
     marker = comment.opener()
-    if marker.size <= longest or not rest.starts_with(marker) { continue }
-    if words.starts_with_word(marker) and words.ends_in_word(before) { continue }
+    if marker.size <= longest or not is_marker_at(before, rest, marker) { continue }
     found = index
     longest = marker.size
   }
 
   found
+}
+
+fn is_marker_at(before: Str, rest: Str, marker: Str) -> Bool {
+  claim result == plain.is_marker_at(before, rest, marker)
+
+  rest.starts_with(marker) and not words.joins_word(before, marker)
 }
 
 fn ends_in_string_prefix(syntax: Syntax, text: Str) -> Bool {

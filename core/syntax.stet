@@ -1,4 +1,5 @@
 // What a host says about the language that is being typed.
+import ./words
 
 pub data Syntax {
   pairs: List<Pair>,
@@ -107,7 +108,8 @@ pub fn Syntax.pair_opened_by(self, char: Char) -> Pair? {
 pub fn Syntax.marker_completed_by(self, before: Str, char: Char) -> Size? {
   starts = @comments.filter_map(comment => {
     head = try comment.opener().strip_suffix("{char}")
-    (try before.strip_suffix(head)).size
+    earlier = try before.strip_suffix(head)
+    if words.joins_word(earlier, comment.opener()) { none } else { earlier.size }
   })
 
   starts.min()

@@ -27,9 +27,15 @@ pub fn last_char(text: Str) -> Char? {
   rest.next_back()
 }
 
-pub fn starts_with_word(text: Str) -> Bool { first_char(text) is some(char) and is_word_char(char) }
+fn starts_with_word(text: Str) -> Bool { first_char(text) is some(char) and is_word_char(char) }
 
 pub fn ends_in_word(text: Str) -> Bool { last_char(text) is some(char) and is_word_char(char) }
+
+// Whether a marker that follows the text would be inside a word, as REM is in THEOREM. It doesn't
+// count there.
+pub fn joins_word(before: Str, marker: Str) -> Bool {
+  starts_with_word(marker) and ends_in_word(before)
+}
 
 // Whether char is an apostrophe when it follows the text, as in "don't" or "the 80's".
 pub fn is_apostrophe(before: Str, char: Char) -> Bool {

@@ -67,7 +67,7 @@ test "short balanced lines come out as typed, however comment markers are spelle
   nests: Bool,
 ) {
   set_time_limit(120s)
-  keys = `()"\*`
+  keys = each(`()"\*`, `()"a `)
   comments: List<Comment> = [
     :line(spelled(keys, line)),
     if nests {

@@ -1,6 +1,6 @@
 // Comment markers that are spelled with brackets or quotes.
 import autoclose { Pair, Syntax }
-import ../core/languages { basic, ocaml, python }
+import ../core/languages { basic, batch, ocaml, python }
 import ./editor { typing }
 
 const handlebars = Syntax { pairs: [Pair.bracket('{', '}')], comments: [:block(`{{!`, `}}`)] }
@@ -23,4 +23,25 @@ test "an opener that completes a comment marker gets no closer" {
   expect typing(python, "|", `"""`) == `"""|`
   expect typing(python, "|", `"""a (b"""`) == `"""a (b"""|`
   expect typing(basic, "|", `' "`) == `' "|`
+}
+
+test "a marker that begins with a letter doesn't end or deepen a comment from inside a word" {
+  algol = Syntax {
+    pairs: [Pair.bracket('(', ')')],
+    comments: [:block("co ", "co "), :nested("begin", "end")],
+  }
+
+  expect typing(algol, "co taco |", "(") == "co taco (|"
+  expect typing(algol, "co taco co |", "(") == "co taco co (|)"
+  expect typing(algol, "begin friend |", "(") == "begin friend (|"
+  expect typing(algol, "begin rebegin end |", "(") == "begin rebegin end (|)"
+}
+
+test "nor does it take an opener's closer from inside a word" {
+  expect typing(batch, "|", "R(1") == "R(1|"
+  expect typing(batch, "|", "FOR(1") == "FOR(1|)"
+
+  remarks = Syntax { pairs: [Pair.bracket('(', ')')], comments: [:block("REM(", ")")] }
+  expect typing(remarks, "|", "REM(") == "REM(|"
+  expect typing(remarks, "|", "THEOREM(") == "THEOREM(|)"
 }

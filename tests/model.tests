@@ -33,21 +33,26 @@ fn opener_of(comment: Comment) -> Str {
   }
 }
 
+// Whether the rest of a text starts with a marker, and not in the middle of a word.
+fn has_marker(text: Str, rest: Str, marker: Str) -> Bool {
+  rest.starts_with(marker)
+    and not (ends_in_word(text[..text.size - rest.size]) and ends_in_word(rest.first_chars(1)))
+}
+
 pub fn ending_of(syntax: Syntax, text: Str) -> Ending {
   var ending = Ending {}, rest = text
   while not rest.is_empty() {
     before = text[..text.size - rest.size]
-    is_inside_word = ends_in_word(before) and ends_in_word(rest.first_chars(1))
     comment = syntax.comments
-      .filter(each => rest.starts_with(opener_of(each)) and not is_inside_word)
+      .filter(each => has_marker(text, rest, opener_of(each)))
       .max_by(each => opener_of(each).size)
 
     match comment {
       some(:line(_)) => {
         rest = rest.cut_in(line_breaks).1 else return Ending { ..ending, is_in_comment: true }
       }
-      some(:block(open, close)) => ending.skip_block(edit rest, open, close, false)
-      some(:nested(open, close)) => ending.skip_block(edit rest, open, close, true)
+      some(:block(open, close)) => ending.skip_block(edit rest, text, open, close, false)
+      some(:nested(open, close)) => ending.skip_block(edit rest, text, open, close, true)
       none => ending.skip_code(edit rest, syntax, before)
     }
   }
@@ -55,18 +60,18 @@ pub fn ending_of(syntax: Syntax, text: Str) -> Ending {
   ending
 }
 
-fn Ending.skip_block(edit self, edit rest: Str, open: Str, close: Str, nests: Bool) {
+fn Ending.skip_block(edit self, edit rest: Str, text: Str, open: Str, close: Str, nests: Bool) {
   rest = rest[open.size..]
   @missing.push(close)
   while not rest.is_empty() {
-    if rest.starts_with(close) {
+    if has_marker(text, rest, close) {
       rest = rest[close.size..]
       _ = @missing.pop()
       return
     }
 
-    if nests and rest.starts_with(open) {
-      @skip_block(edit rest, open, close, nests)
+    if nests and has_marker(text, rest, open) {
+      @skip_block(edit rest, text, open, close, nests)
       if @is_in_comment { return }
     } else {
       _ = rest.next_char()

@@ -17,7 +17,7 @@ const samples: List<Sample> = [
   Sample { syntax: ocaml, pieces: ["(", "*", ")", "(*", "*)", `"`, `\`] },
   Sample { syntax: lua, pieces: ["-", "--", "[", "[[", "]", "\r", "\n"] },
   Sample { syntax: basic, pieces: ["REM ", "A", "1", "\u{301}", "'", `"`, "\r", " "] },
-  Sample { syntax: batch, pieces: ["R", " ", "(1", ")", "_", "^", `"`, "\n"] },
+  Sample { syntax: batch, pieces: ["R", " ", "R(1", "R)", "_", "^", `"`, "\n"] },
   Sample { syntax: swedish, pieces: ["’", "'", "e", "\u{301}", "1", " ", "“", "\r"] },
 ]
 
