@@ -12,7 +12,7 @@ must terminate
 import unicode
 import ./core/edits
 import ./core/layout as layouts
-import ./core/memory { Memory }
+import ./core/memory { Memory, Supplied }
 import ./core/pairing
 import ./core/plain
 import ./core/reading { Reading }
@@ -109,6 +109,36 @@ pub fn Session.press(edit self, key: Key, text: Str, selection: Selection) -> Re
 
   claim if succeeds and key is :char('\'' | '’') and ends_in_letter(text[..start]) {
     not result.adds_pair(key)
+  }
+
+  // A key steps over a closer exactly when it would close the opener that the closer was supplied
+  // for. If it also completes a comment marker, it may replace the closer instead.
+  claim if succeeds and key is :char(char) {
+    is_its_turn = start == end and any supplied in (old self).closers_in(text) {
+      supplied.closer_at == start
+        and supplied.pair.close == char
+        and plain.read(@syntax, text[..start]).opener_closed_by(char) == supplied.opener_at
+    }
+
+    if result.change.inserted.is_empty() {
+      is_its_turn and result.replaces(start, start)
+    } else {
+      not is_its_turn or plain.completes_marker(@syntax, text[..start], char)
+    }
+  }
+
+  // An opener in code does wrap a selection, and does get its closer at the end of the text.
+  claim if succeeds and key is :char(char) and (start < end or end == text.size) {
+    result.adds_pair(key)
+      == (plain.would_open(@syntax, text[..start], char)
+        and plain.read(@syntax, text[..end]).can_open())
+  }
+
+  // A closer that is added is remembered.
+  claim if succeeds and result.adds_pair(key) {
+    any supplied in @memory.supplied {
+      supplied.opener_at == start and supplied.closer_at == result.selection.end()
+    }
   }
 
   // Backspace deletes the selection, or else an empty pair that was supplied, or else one grapheme.
@@ -292,10 +322,15 @@ spec fn Session.has_supplied(self, text: Str, position: Int) -> Bool {
   @memory.text == text and @memory.is_supplied(position)
 }
 
+// The closers that the session takes for its own in this text.
+spec fn Session.closers_in(self, text: Str) -> [Supplied] {
+  if @memory.text == text { @memory.supplied } else { [] }
+}
+
 // The supplied pair whose opener is just before the caret and whose closer is just after it.
 spec fn Session.empty_pair_at(self, text: Str, caret: Int) -> Pair? {
-  if @memory.text != text { return none }
-  @memory.supplied.first_where(each => each.opener_end() == caret and each.closer_at == caret)?.pair
+  @closers_in(text)
+    .first_where(each => each.opener_end() == caret and each.closer_at == caret)?.pair
 }
 
 // Whether the session has caught up with this text, and the range fits it.

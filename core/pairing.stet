@@ -9,6 +9,12 @@ import ./words
 pub fn pair_to_insert(syntax: Syntax, text: Str, caret: Size, char: Char) -> Pair? {
   require text.is_boundary(caret)
   proved require syntax.is_valid()
+  spec would_open = plain.would_open(syntax, text[..caret], char)
+  claim if result is some(pair) {
+    would_open and syntax.pair_opened_by(char) == pair
+  } else {
+    not would_open or caret < text.size
+  }
 
   pair = try pair_opened(syntax, text[..caret], char)
   if starts_an_operand(syntax, text[caret..]) { return none }
@@ -26,6 +32,10 @@ pub fn pair_to_insert(syntax: Syntax, text: Str, caret: Size, char: Char) -> Pai
 pub fn pair_to_wrap(syntax: Syntax, text: Str, start: Size, end: Size, char: Char) -> Pair? {
   require is_range(text, start, end)
   proved require syntax.is_valid()
+  claim (result is not none)
+    == (plain.would_open(syntax, text[..start], char)
+      and plain.read(syntax, text[..end]).can_open())
+  claim if result is some(pair) { syntax.pair_opened_by(char) == pair }
 
   pair = try pair_opened(syntax, text[..start], char)
   is_in_code =

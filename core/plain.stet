@@ -57,6 +57,27 @@ pub spec fn State.opener_closed_by(self, char: Char) -> Int? {
   }
 }
 
+// Whether a character would open a bracket or a string after a text, and be neither an apostrophe
+// nor the end of a marker.
+pub spec fn would_open(syntax: Syntax, before: Str, char: Char) -> Bool {
+  read(syntax, before).can_open()
+    and (any pair in syntax.pairs { pair.open == char })
+    and not is_apostrophe(before, char)
+    and not completes_marker(syntax, before, char)
+}
+
+pub spec fn completes_marker(syntax: Syntax, before: Str, char: Char) -> Bool {
+  any comment in syntax.comments { marker_start(comment, before, char) is not none }
+}
+
+// Where a comment's opening marker starts, if typing a character after a text finishes spelling it.
+pub spec fn marker_start(comment: Comment, before: Str, char: Char) -> Int? {
+  marker = comment.opener()
+  at = before.size + char.utf8_size() - marker.size
+  is_spelled = before.is_boundary(at) and marker.bytes == before.bytes[at..] + "{char}".bytes
+  if is_spelled and not is_inside_word(before[..at], marker) { at } else { none }
+}
+
 // Whether one text ends with a bracket that it leaves open, and the other starts with its closer.
 pub spec fn is_between_brackets(syntax: Syntax, before: Str, after: Str) -> Bool {
   state = read(syntax, before)
@@ -170,8 +191,11 @@ pub spec fn starts(comment: Comment, before: Str, rest: Str) -> Bool {
 
 // A marker that begins with a letter doesn't count inside a word.
 pub spec fn is_marker_at(before: Str, rest: Str, marker: Str) -> Bool {
-  rest.starts_with(marker)
-    and not (is_in_word(words.last_char(before)) and is_in_word(words.first_char(marker)))
+  rest.starts_with(marker) and not is_inside_word(before, marker)
+}
+
+spec fn is_inside_word(before: Str, marker: Str) -> Bool {
+  is_in_word(words.last_char(before)) and is_in_word(words.first_char(marker))
 }
 
 pub spec fn is_apostrophe(before: Str, char: Char) -> Bool {

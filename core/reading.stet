@@ -64,6 +64,7 @@ pub fn Reading.opener_closed_by(self, char: Char) -> Size? {
 // begin with what has been read so far.
 pub fn Reading.finds_spare_closer(take self, syntax: Syntax, text: Str, pair: Pair) -> Bool {
   proved require @fits(syntax, text)
+  claim if old @position == text.size and (old self).can_open() { not result }
 
   rest = text[@position..]
   reach = if pair.kind == :quote { rest.cut_in(line_breaks).0 } else { rest }
@@ -79,12 +80,14 @@ pub fn Reading.finds_spare_closer(take self, syntax: Syntax, text: Str, pair: Pa
 fn Reading.read_on(edit self, syntax: Syntax, text: Str) {
   proved require @fits(syntax, text)
   claim @position == text.size and @fits(syntax, text)
+  claim if old @position == text.size { identical(self, old self) }
   spec was_in_step = (old self).is_in_step(syntax, text)
   claim if was_in_step { @is_in_step(syntax, text) }
 
   stops = token_starts(syntax)
   while @position < text.size {
     invariant @fits(syntax, text)
+    invariant if old @position == text.size { identical(self, old self) }
     invariant if was_in_step { @is_in_step(syntax, text) }
     decreases text.size - @position
 

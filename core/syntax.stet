@@ -1,4 +1,5 @@
 // What a host says about the language that is being typed.
+import ./plain
 import ./words
 
 pub data Syntax {
@@ -106,13 +107,27 @@ pub fn Syntax.pair_opened_by(self, char: Char) -> Pair? {
 // If typing char after a text spells a comment's opening marker, returns where the longest one
 // starts.
 pub fn Syntax.marker_completed_by(self, before: Str, char: Char) -> Size? {
-  starts = @comments.filter_map(comment => {
-    head = try comment.opener().strip_suffix("{char}")
-    earlier = try before.strip_suffix(head)
-    if words.joins_word(earlier, comment.opener()) { none } else { earlier.size }
-  })
+  claim (result is not none) == plain.completes_marker(self, before, char)
+  claim every comment in @comments {
+    if plain.marker_start(comment, before, char) is some(at) {
+      result is some(first) and first <= at
+    }
+  }
 
+  starts = @comments.filter_map(comment => comment.marker_start(before, char))
   starts.min()
+}
+
+fn Comment.marker_start(self, before: Str, char: Char) -> Size? {
+  claim if result is some(at) {
+    plain.marker_start(self, before, char) == at
+  } else {
+    plain.marker_start(self, before, char) is none
+  }
+
+  head = try @opener().strip_suffix("{char}")
+  earlier = try before.strip_suffix(head)
+  if words.joins_word(earlier, @opener()) { none } else { earlier.size }
 }
 
 // Whether text has just one reading in this syntax.
