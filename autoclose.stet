@@ -123,7 +123,8 @@ pub fn Session.press(edit self, key: Key, text: Str, selection: Selection) -> Re
     if result.change.inserted.is_empty() {
       is_its_turn and result.replaces(start, start)
     } else {
-      not is_its_turn or plain.completes_marker(@syntax, text[..start], char)
+      not is_its_turn
+        or (plain.completes_marker(@syntax, text[..start], char) and result.change.end > start)
     }
   }
 
@@ -134,10 +135,31 @@ pub fn Session.press(edit self, key: Key, text: Str, selection: Selection) -> Re
         and plain.read(@syntax, text[..end]).can_open())
   }
 
-  // A closer that is added is remembered.
-  claim if succeeds and result.adds_pair(key) {
+  // A character takes only whole closers from after the caret, and only by completing a marker. It
+  // stops at none whose opener is part of that marker.
+  claim if succeeds and key is :char(char) and start == end {
+    closers = (old self).closers_in(text)
+    (result.change.end == start
+        or (plain.completes_marker(@syntax, text[..start], char)
+          and any supplied in closers { supplied.closer_end() == result.change.end }))
+      and every comment in @syntax.comments {
+        if plain.marker_start(comment, text[..start], char) is some(at) {
+          every supplied in closers {
+            supplied.closer_at != result.change.end or supplied.opener_at < at
+          }
+        }
+      }
+  }
+
+  // A closer is remembered until it's stepped over, or it or its opener is replaced.
+  claim if succeeds and (start == end or not result.adds_pair(key)) {
+    result.carries_over(key, (old self).closers_in(text), @memory.supplied)
+  }
+
+  // So is the closer that this key adds.
+  claim if succeeds and key is :char(char) and result.adds_pair(key) {
     any supplied in @memory.supplied {
-      supplied.opener_at == start and supplied.closer_at == result.selection.end()
+      result.supplies(key, supplied) and @syntax.pair_opened_by(char) == supplied.pair
     }
   }
 
@@ -200,6 +222,15 @@ pub fn Session.note_edit(edit self, text: Str, change: Edit) fails BadRange {
     every position: Int {
       if @memory.is_supplied(position) {
         change.origin_of(position) is some(origin) and (old self).has_supplied(text, origin)
+      }
+    }
+  }
+
+  // A closer is still remembered, unless the edit replaces it or its opener.
+  claim if succeeds {
+    every supplied in (old self).closers_in(text) {
+      if supplied.survives(change) {
+        any kept in @memory.supplied { supplied.becomes(kept, change) }
       }
     }
   }
@@ -354,6 +385,29 @@ spec fn Response.adds_pair(self, key: Key) -> Bool {
 
 spec fn Response.is_new_closer(self, key: Key, position: Int) -> Bool {
   @adds_pair(key) and @selection.end() <= position < @change.start + @change.inserted.size
+}
+
+// Whether this is the pair that the key adds.
+spec fn Response.supplies(self, key: Key, supplied: Supplied) -> Bool {
+  @adds_pair(key) and supplied.opener_at == @change.start and supplied.closer_at == @selection.end()
+}
+
+spec fn Response.steps_over(self, key: Key, supplied: Supplied) -> Bool {
+  key is :char(_) and @change.inserted.is_empty() and supplied.closer_at == @change.start
+}
+
+// Whether the later closers are the earlier ones that the key left alone, and any that it added.
+spec fn Response.carries_over(self, key: Key, earlier: [Supplied], later: [Supplied]) -> Bool {
+  (every supplied in earlier {
+    if supplied.survives(@change) and not @steps_over(key, supplied) {
+      any kept in later { supplied.becomes(kept, @change) }
+    }
+  })
+    and every kept in later {
+      @supplies(key, kept) or any supplied in earlier {
+        supplied.becomes(kept, @change) and not @steps_over(key, supplied)
+      }
+    }
 }
 
 // Where a byte of the edited text came from. The edit for a wrap repeats the selected text, which

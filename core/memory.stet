@@ -49,7 +49,10 @@ pub fn Memory.closer_at(self, position: Int) -> Supplied? {
 // whose openers are at or after first_opener.
 pub fn Memory.end_of_closers(self, caret: Size, first_opener: Size) -> Size {
   claim result >= caret and every position in caret..result { @is_supplied(position) }
-  claim result == caret or @text.is_boundary(result)
+  claim result == caret or any supplied in @supplied { supplied.closer_end() == result }
+  claim every supplied in @supplied {
+    supplied.closer_at != result or supplied.opener_at < first_opener
+  }
 
   var end = caret
   while @closer_at(end) is some(supplied) and supplied.opener_at >= first_opener {
@@ -117,6 +120,16 @@ pub fn Memory.add_pair(edit self, pair: Pair, start: Size, end: Size) {
     }
   }
 
+  spec added = Supplied { pair, opener_at: start, closer_at }
+  claim @supplied.has(added)
+  claim every kept in @supplied {
+    kept == added or any earlier in old @supplied { earlier.becomes_beside(kept, added, end) }
+  }
+
+  claim every earlier in old @supplied {
+    any kept in @supplied { earlier.becomes_beside(kept, added, end) }
+  }
+
   @apply(Edit { start: end, end, inserted: "{pair.close}" })
   @apply(Edit { start, end: start, inserted: "{pair.open}" })
   @supplied.push(Supplied { pair, opener_at: start, closer_at: end + pair.open.utf8_size() })
@@ -124,6 +137,10 @@ pub fn Memory.add_pair(edit self, pair: Pair, start: Size, end: Size) {
 
 // Forgets one closer, which from now on is the writer's own.
 pub fn Memory.hand_over(edit self, position: Int) {
+  claim @text == old @text
+  claim every kept in @supplied { kept.closer_at != position and (old @supplied).has(kept) }
+  claim every earlier in old @supplied { earlier.closer_at == position or @supplied.has(earlier) }
+
   @supplied.retain(supplied => supplied.closer_at != position)
 }
 
@@ -162,4 +179,17 @@ pub spec fn Supplied.becomes(self, other: Supplied, change: Edit) -> Bool {
     and other.pair == @pair
     and other.opener_at == @opener_at + (if @opener_at < change.start { 0 } else { growth })
     and other.closer_at == @closer_at + (if @closer_at < change.start { 0 } else { growth })
+}
+
+// Whether the other is this same opener and closer, once a pair has been added around a range.
+pub spec fn Supplied.becomes_beside(self, other: Supplied, added: Supplied, end: Int) -> Bool {
+  other.pair == @pair
+    and other.opener_at == added.pushes(@opener_at, end)
+    and other.closer_at == added.pushes(@closer_at, end)
+}
+
+spec fn Supplied.pushes(self, position: Int, end: Int) -> Int {
+  position
+    + (if position < @opener_at { 0 } else { @pair.open.utf8_size() })
+    + (if position < end { 0 } else { @pair.close.utf8_size() })
 }
