@@ -90,6 +90,7 @@ pub fn Session.press(edit self, key: Key, text: Str, selection: Selection) -> Re
   // A character ends up where it was typed, just before the caret or what it wrapped.
   claim if succeeds and key is :char(char) {
     result.selection.start() == start + char.utf8_size()
+      and (result.selection.is_empty() or result.adds_pair(key))
       and @memory.text.bytes[..result.selection.start()] == text.bytes[..start] + "{char}".bytes
   }
 
@@ -103,8 +104,8 @@ pub fn Session.press(edit self, key: Key, text: Str, selection: Selection) -> Re
   }
 
   // A pair is only added in code, and never for an apostrophe that follows a letter.
-  claim if succeeds and result.adds_pair(key) {
-    plain.read(@syntax, text[..start]).can_open() and plain.read(@syntax, text[..end]).can_open()
+  claim if succeeds and key is :char(char) and result.adds_pair(key) {
+    plain.would_open(@syntax, text[..start], char) and plain.read(@syntax, text[..end]).can_open()
   }
 
   claim if succeeds and key is :char('\'' | '’') and ends_in_letter(text[..start]) {
@@ -353,8 +354,10 @@ spec fn Session.has_supplied(self, text: Str, position: Int) -> Bool {
   @memory.text == text and @memory.is_supplied(position)
 }
 
+internal spec fn Session.language(self) -> Syntax { @syntax }
+
 // The closers that the session takes for its own in this text.
-spec fn Session.closers_in(self, text: Str) -> [Supplied] {
+internal spec fn Session.closers_in(self, text: Str) -> [Supplied] {
   if @memory.text == text { @memory.supplied } else { [] }
 }
 
@@ -397,7 +400,12 @@ spec fn Response.steps_over(self, key: Key, supplied: Supplied) -> Bool {
 }
 
 // Whether the later closers are the earlier ones that the key left alone, and any that it added.
-spec fn Response.carries_over(self, key: Key, earlier: [Supplied], later: [Supplied]) -> Bool {
+internal spec fn Response.carries_over(
+  self,
+  key: Key,
+  earlier: [Supplied],
+  later: [Supplied],
+) -> Bool {
   (every supplied in earlier {
     if supplied.survives(@change) and not @steps_over(key, supplied) {
       any kept in later { supplied.becomes(kept, @change) }

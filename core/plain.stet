@@ -2,6 +2,9 @@
 //
 // reading.stet is proved to agree with it. Keep the two apart, so that a slip in one is caught by
 // the other.
+
+part proofs/plain
+
 import unicode
 import ./syntax { Comment, Pair, Syntax }
 import ./words
@@ -15,8 +18,8 @@ pub spec data State {
   is_escaped: Bool = false,
   // The brackets that are still open, innermost last.
   brackets: List<Opener> = [],
-  // Whether a closer has missed the innermost bracket, or a line has ended inside its string.
-  has_mismatch: Bool = false,
+  // The last place where a closer missed the innermost bracket, or a line ended inside its string.
+  mismatch_at: Int = -1,
   // Where the latest marker ends. Its later characters mean nothing by themselves.
   marker_end: Int = 0,
 }
@@ -33,6 +36,18 @@ pub spec fn read_up_to(syntax: Syntax, text: Str, position: Int) -> State {
   state = read_up_to(syntax, text, at)
   if at < state.marker_end or not text.is_boundary(at) { return state }
   state.after_token(syntax, text[..at], text[at..])
+}
+
+// Whether the end of a text, from a position on, closes each bracket and string that it opens, and
+// closes them in the right order. What comes before that position needn't be balanced.
+pub spec fn is_balanced(syntax: Syntax, text: Str, start: Int) -> Bool {
+  state = read(syntax, text)
+  state.mismatch_at < start and every opener in state.openers() { opener.at < start }
+}
+
+// The brackets that are open, and then the quote if a string is.
+pub spec fn State.openers(self) -> [Opener] {
+  if @place is :string(quote) { @brackets + [quote] } else { @brackets }
 }
 
 // Whether a string's quotes or a comment's markers are among the syntax's.
@@ -124,7 +139,7 @@ pub spec fn State.after_token(self, syntax: Syntax, before: Str, rest: Str) -> S
     } else {
       @after_code(syntax, before, char)
     }
-    :string(opener) => @after_string(syntax, opener.pair, char)
+    :string(opener) => @after_string(syntax, opener.pair, before, char)
     :comment(comment, depth) => @after_comment(comment, depth, before, rest)
   }
 }
@@ -133,8 +148,8 @@ pub spec fn State.after_code(self, syntax: Syntax, before: Str, char: Char) -> S
   if syntax.escape == char { return State { ..self, is_escaped: true } }
   if syntax.closes_bracket(char) {
     is_innermost = @brackets.last() is some(opener) and opener.pair.close == char
-    has_mismatch = @has_mismatch or not is_innermost
-    return State { ..self, brackets: closed_by(@brackets, char), has_mismatch }
+    mismatch_at = if is_innermost { @mismatch_at } else { before.size }
+    return State { ..self, brackets: closed_by(@brackets, char), mismatch_at }
   }
 
   pair = syntax.pairs.first_where(pair => pair.open == char) else return self
@@ -148,11 +163,11 @@ pub spec fn State.after_code(self, syntax: Syntax, before: Str, char: Char) -> S
   }
 }
 
-spec fn State.after_string(self, syntax: Syntax, pair: Pair, char: Char) -> State {
+spec fn State.after_string(self, syntax: Syntax, pair: Pair, before: Str, char: Char) -> State {
   if syntax.escape == char { return State { ..self, is_escaped: true } }
   if char == pair.close { return State { ..self, place: :code } }
   if char is '\r' | '\n' and pair.kind == :quote {
-    return State { ..self, place: :code, has_mismatch: true }
+    return State { ..self, place: :code, mismatch_at: before.size }
   }
 
   self

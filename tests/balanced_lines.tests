@@ -22,9 +22,9 @@ test "lines of real code come out as they were typed" {
 }
 
 // Each syntax is tried with the characters that mean something in it.
-data Language { syntax: Syntax, keys: Text }
+pub data Language { syntax: Syntax, keys: Text }
 
-const samples: List<Language> = [
+pub const samples: List<Language> = [
   Language { syntax: javascript, keys: `()"'\/*a[]` },
   Language { syntax: python, keys: `()"'\#fa` },
   Language { syntax: ocaml, keys: `()*"\ ` },
@@ -87,7 +87,7 @@ fn spelled(keys: Str, spelling: Spelling) -> Text {
 }
 
 // Takes each picked key after which the line can still be balanced, and then balances it.
-fn balanced_line(language: Language, picks: [u8]) -> Text {
+pub fn balanced_line(language: Language, picks: [u8]) -> Text {
   keys = language.keys.char_list()
   var line = ""
   for pick in picks {

@@ -1,0 +1,213 @@
+// Facts about the plain reading, which the proof about balanced lines rests on.
+part of plain
+
+pub spec fn starts_at(comment: Comment, text: Str, at: Int) -> Bool {
+  text.is_boundary(at) and starts(comment, text[..at], text[at..])
+}
+
+// Whether an opening marker starts at or before one position, and ends at another.
+pub spec fn is_in_marker(syntax: Syntax, text: Str, position: Int, end: Int) -> Bool {
+  any comment in syntax.comments {
+    starts_at(comment, text, end - comment.opener().size)
+      and end - comment.opener().size <= position
+  }
+}
+
+spec fn are_in_order(openers: [Opener], end: Int) -> Bool {
+  every i, opener in openers {
+    opener.at < end and every earlier in openers[..i] { earlier.at < opener.at }
+  }
+}
+
+// The reading moves on by a whole character at a time.
+pub proof fn after_char(syntax: Syntax, text: Str, at: Int, char: Char) {
+  require text.is_boundary(at) and words.first_char(text[at..]) == char
+
+  spec state = read_up_to(syntax, text, at)
+  claim text.is_boundary(at + char.utf8_size())
+  claim read_up_to(syntax, text, at + char.utf8_size())
+    == if at < state.marker_end { state } else { state.after_token(syntax, text[..at], text[at..]) }
+
+  prove every inside in at + 1..at + char.utf8_size() { not text.is_boundary(inside) }
+  prove every end in at + 1..=at + char.utf8_size() {
+    read_up_to(syntax, text, end) == read_up_to(syntax, text, at + 1)
+  }
+}
+
+// Whatever is open belongs to the syntax, and the innermost opener is the latest.
+pub proof fn is_orderly(syntax: Syntax, text: Str, position: Int) {
+  require position >= 0
+
+  spec state = read_up_to(syntax, text, position)
+
+  decreases position
+
+  claim state.place.is_of(syntax) and are_in_order(state.openers(), position)
+
+  if position > 0 {
+    is_orderly(syntax, text, position - 1)
+    earlier = read_up_to(syntax, text, position - 1)
+    if text.is_boundary(position - 1) {
+      stays_orderly(syntax, earlier, text[..position - 1], text[position - 1..])
+    }
+  }
+}
+
+proof fn stays_orderly(syntax: Syntax, state: State, before: Str, rest: Str) {
+  require state.place.is_of(syntax) and are_in_order(state.openers(), before.size)
+
+  spec next = state.after_token(syntax, before, rest)
+  claim next.place.is_of(syntax) and are_in_order(next.openers(), before.size + 1)
+
+  prove are_in_order(state.brackets, before.size)
+  if words.first_char(rest) is some(char) { closing_keeps_order(state.brackets, char, before.size) }
+}
+
+proof fn closing_keeps_order(brackets: [Opener], char: Char, end: Int) {
+  require are_in_order(brackets, end)
+  decreases brackets.size
+  claim are_in_order(closed_by(brackets, char), end)
+
+  if brackets.last() is some(last) {
+    closing_keeps_order(brackets[..brackets.size - 1], char, last.at)
+  }
+}
+
+// Nothing later in a text makes up for a mismatch.
+pub proof fn mismatch_stays(syntax: Syntax, text: Str, start: Int, at: Int, end: Int) {
+  require start <= at <= end and at >= 0 and read_up_to(syntax, text, end).mismatch_at < start
+  decreases end - at
+  claim read_up_to(syntax, text, at).mismatch_at < start
+
+  if at < end { mismatch_stays(syntax, text, start, at + 1, end) }
+}
+
+// An opener stays open until its closer comes, or there is a mismatch.
+pub proof fn stays_open(syntax: Syntax, state: State, before: Str, rest: Str, opener: Opener) {
+  require state.openers().has(opener)
+
+  spec next = state.after_token(syntax, before, rest)
+  claim next.openers().has(opener)
+    or next.mismatch_at == before.size
+    or (state.openers().last() == opener
+      and words.first_char(rest) == opener.pair.close
+      and state.opener_closed_by(opener.pair.close) == opener.at)
+}
+
+// Cutting a text short doesn't change how it's read, unless the cut is inside a marker.
+pub proof fn prefix_reads_the_same(syntax: Syntax, text: Str, cut: Int, position: Int) {
+  require text.is_boundary(cut) and 0 <= position <= cut
+  require read_up_to(syntax, text, position).marker_end <= cut
+  decreases position
+  claim read_up_to(syntax, text[..cut], position) == read_up_to(syntax, text, position)
+
+  if position > 0 {
+    at = position - 1
+    state = read_up_to(syntax, text, at)
+    prefix_reads_the_same(syntax, text, cut, at)
+    if at >= state.marker_end and text.is_boundary(at) {
+      token_reads_the_same(syntax, state, text[..at], text[at..], text[at..cut])
+      prove text[..cut][..at] == text[..at] and text[..cut][at..] == text[at..cut]
+    }
+  }
+}
+
+proof fn token_reads_the_same(syntax: Syntax, state: State, before: Str, rest: Str, prefix: Str) {
+  require prefix.size > 0 and rest.starts_with(prefix)
+  require state.after_token(syntax, before, rest).marker_end <= before.size + prefix.size
+  claim state.after_token(syntax, before, prefix) == state.after_token(syntax, before, rest)
+
+  prove words.first_char(prefix) == words.first_char(rest)
+
+  if state.can_open() { comment_is_the_same(syntax, before, rest, prefix) }
+}
+
+proof fn comment_is_the_same(syntax: Syntax, before: Str, rest: Str, prefix: Str) {
+  require rest.starts_with(prefix)
+  require if comment_at(syntax, before, rest) is some(comment) {
+    comment.opener().size <= prefix.size
+  }
+
+  claim comment_at(syntax, before, prefix) == comment_at(syntax, before, rest)
+
+  has_longest(syntax.comments, before, rest)
+  prove every comment in syntax.comments {
+    if starts(comment, before, rest) { comment.opener().size <= prefix.size }
+  }
+
+  prove every comment in syntax.comments {
+    starts(comment, before, prefix) == starts(comment, before, rest)
+  }
+
+  prove every comment in syntax.comments {
+    is_longest(syntax, comment, before, prefix) == is_longest(syntax, comment, before, rest)
+  }
+}
+
+proof fn has_longest(comments: [Comment], before: Str, rest: Str) {
+  decreases comments.size
+  claim (every comment in comments { not starts(comment, before, rest) })
+    or any longest in comments {
+      starts(longest, before, rest) and every other in comments {
+        if starts(other, before, rest) { other.opener().size <= longest.opener().size }
+      }
+    }
+
+  if comments.size > 0 { has_longest(comments[..comments.size - 1], before, rest) }
+}
+
+// A character inside an opening marker either completes it, or leaves more of it to come.
+pub proof fn marker_goes_on(comment: Comment, text: Str, start: Int, at: Int, char: Char) {
+  require starts_at(comment, text, start) and start <= at < start + comment.opener().size
+  require text.is_boundary(at) and words.first_char(text[at..]) == char
+  claim at + char.utf8_size() < start + comment.opener().size
+    or marker_start(comment, text[..at], char) == start
+
+  utf8_match(text, comment.opener(), start)
+  prove text.is_boundary(start + comment.opener().size)
+  prove at + char.utf8_size() <= start + comment.opener().size
+  prove text[..at][..start] == text[..start]
+}
+
+// If a character seems to open something in the middle of a marker, that is an opening marker.
+pub proof fn half_typed_marker(syntax: Syntax, text: Str, position: Int, cut: Int, char: Char) {
+  require syntax.is_valid() and 0 <= position <= cut
+  require text.is_boundary(cut) and words.first_char(text[cut..]) == char
+  require would_open(syntax, text[..cut], char)
+
+  spec end = read_up_to(syntax, text, position).marker_end
+
+  require cut < end
+  decreases position
+
+  claim is_in_marker(syntax, text, cut, end)
+
+  at = position - 1
+  state = read_up_to(syntax, text, at)
+  if at < state.marker_end or not text.is_boundary(at) {
+    half_typed_marker(syntax, text, at, cut, char)
+  } else if state.is_escaped {
+    prove cut == at + 1 and char == '\n'
+  } else if state.place is :comment(comment, _) {
+    is_orderly(syntax, text, at)
+    if comment.closer() is some(closer) and is_marker_at(text[..at], text[at..], closer) {
+      prefix_reads_the_same(syntax, text, cut, at)
+      stays_in_comment(syntax, text[..cut], comment, at, cut)
+    } else {
+      prove starts_at(comment, text, at) and end == at + comment.opener().size
+    }
+  } else if comment_at(syntax, text[..at], text[at..]) is some(comment) {
+    prove starts_at(comment, text, at) and end == at + comment.opener().size
+  }
+}
+
+// A comment can't end where there is no room left for its closing marker.
+proof fn stays_in_comment(syntax: Syntax, text: Str, comment: Comment, start: Int, end: Int) {
+  require text.size <= Size.max_items()
+  require 0 <= start <= end and comment.closer() is some(closer) and text.size < start + closer.size
+  require read_up_to(syntax, text, start).place is :comment(open, _) and open == comment
+  decreases end - start
+  claim read_up_to(syntax, text, end).place is :comment(open, _) and open == comment
+
+  if start < end { stays_in_comment(syntax, text, comment, start, end - 1) }
+}

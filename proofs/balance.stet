@@ -1,0 +1,122 @@
+// Why a balanced line leaves no closer over. The line is read as a whole, but the package only ever
+// sees the part that has been typed, and the two readings differ while a marker is half typed.
+part of proved
+
+// Whether each closer that is waiting will be gone by the end of the line. Its opener is either
+// still open, or part of a marker that is half typed.
+spec fn all_awaited(syntax: Syntax, line: Str, start: Int, at: Int, closers: [Supplied]) -> Bool {
+  every each in closers {
+    start <= each.opener_at < at and is_awaited(syntax, line, at, each)
+  }
+}
+
+spec fn is_awaited(syntax: Syntax, line: Str, at: Int, supplied: Supplied) -> Bool {
+  opener = plain.Opener { pair: supplied.pair, at: supplied.opener_at }
+  state = plain.read_up_to(syntax, line, at)
+  state.openers().has(opener)
+    or (at < state.marker_end and plain.is_in_marker(syntax, line, opener.at, state.marker_end))
+}
+
+proof fn none_awaited(syntax: Syntax, line: Str, start: Int, closers: [Supplied]) {
+  require plain.is_balanced(syntax, line, start)
+  require all_awaited(syntax, line, start, line.size, closers)
+  claim closers.is_empty()
+
+  if closers.first() is some(first) { prove is_awaited(syntax, line, line.size, first) }
+}
+
+proof fn stay_awaited(
+  syntax: Syntax,
+  line: Str,
+  start: Int,
+  at: Int,
+  char: Char,
+  earlier: [Supplied],
+  later: [Supplied],
+) {
+  spec next = at + char.utf8_size()
+
+  require syntax.is_valid() and plain.is_balanced(syntax, line, start)
+  require 0 <= start <= at and line.is_boundary(at) and words.first_char(line[at..]) == char
+  require all_awaited(syntax, line, start, at, earlier)
+  require every kept in later { may_remain(syntax, line[..at], char, earlier, kept) }
+
+  claim all_awaited(syntax, line, start, next, later)
+
+  prove every kept in later {
+    start <= kept.opener_at < next and is_awaited(syntax, line, next, kept)
+  } by {
+    stays_awaited(syntax, line, start, at, char, earlier, kept)
+  }
+}
+
+proof fn stays_awaited(
+  syntax: Syntax,
+  line: Str,
+  start: Int,
+  at: Int,
+  char: Char,
+  earlier: [Supplied],
+  kept: Supplied,
+) {
+  spec next = at + char.utf8_size()
+
+  require syntax.is_valid() and plain.is_balanced(syntax, line, start)
+  require 0 <= start <= at and line.is_boundary(at) and words.first_char(line[at..]) == char
+  require all_awaited(syntax, line, start, at, earlier)
+  require may_remain(syntax, line[..at], char, earlier, kept)
+
+  claim start <= kept.opener_at < next and is_awaited(syntax, line, next, kept)
+
+  state = plain.read_up_to(syntax, line, at)
+  opener = plain.Opener { pair: kept.pair, at: kept.opener_at }
+  plain.after_char(syntax, line, at, char)
+  if at < state.marker_end {
+    // The key is part of a marker, and takes back the marker's closers if it's the last part.
+    if kept.opener_at == at { plain.half_typed_marker(syntax, line, at, at, char) }
+    if not state.openers().has(opener) {
+      still_in_marker(syntax, line, at, char, kept.opener_at, state.marker_end)
+    }
+  } else if kept.opener_at == at {
+    // The key opened a pair, or began a marker.
+    plain.prefix_reads_the_same(syntax, line, at, at)
+    prove state.can_open()
+    if plain.comment_at(syntax, line[..at], line[at..]) is some(comment) {
+      prove plain.starts_at(comment, line, at)
+      plain.marker_goes_on(comment, line, at, at, char)
+      prove plain.is_in_marker(syntax, line, at, at + comment.opener().size)
+    } else {
+      prove not syntax.closes_bracket(char) and syntax.escape != char
+      prove state.after_token(syntax, line[..at], line[at..]).openers().has(opener)
+    }
+  } else {
+    // If the key had closed this opener, the closer would have been stepped over.
+    prove state.openers().has(opener)
+    plain.prefix_reads_the_same(syntax, line, at, at)
+    plain.mismatch_stays(syntax, line, start, next, line.size)
+    plain.stays_open(syntax, state, line[..at], line[at..], opener)
+    plain.is_orderly(syntax, line, at)
+    prove if state.openers().last() == opener {
+      every each in earlier { each.opener_at <= kept.opener_at }
+    }
+  }
+}
+
+proof fn still_in_marker(syntax: Syntax, line: Str, at: Int, char: Char, opener_at: Int, end: Int) {
+  require line.is_boundary(at) and words.first_char(line[at..]) == char
+  require opener_at <= at < end and plain.is_in_marker(syntax, line, opener_at, end)
+  require every comment in syntax.comments {
+    if plain.marker_start(comment, line[..at], char) is some(start) { opener_at < start }
+  }
+
+  claim at + char.utf8_size() < end
+
+  prove every comment in syntax.comments {
+    if plain.starts_at(comment, line, end - comment.opener().size)
+        and end - comment.opener().size <= opener_at {
+      at + char.utf8_size() < end
+    }
+  } by {
+    plain.marker_goes_on(comment, line, end - comment.opener().size, at, char)
+  }
+}

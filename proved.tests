@@ -1,0 +1,36 @@
+import ./core/languages { javascript }
+import ./tests/balanced_lines { balanced_line, samples }
+import ./tests/model { ending_of }
+
+expect retyped(javascript, "g(f(a))", 2, 6) == "g(f(a))"
+
+// A line that isn't balanced is left with the closer that was supplied.
+expect retyped(javascript, "f(a", 0, 3) == "f(a)"
+
+type SampleIndex = Int where 0 <= it < samples.size
+type FewPicks = List<u8> where it.size <= 16
+
+// The proof would say little if its "balanced" left lines out, so that definition is tried against
+// the tests' own.
+fn sample_line(index: SampleIndex, picks: FewPicks, is_balanced: Bool) -> Text {
+  spec syntax = samples[index].syntax
+  tested claim if is_balanced { plain.is_balanced(syntax, result, 0) }
+  tested claim ending_of(syntax, result).is_in_comment
+    or plain.is_balanced(syntax, result, 0) == ending_of(syntax, result).is_balanced()
+
+  keys = samples[index].keys.char_list()
+  if is_balanced { return balanced_line(samples[index], picks) }
+  Text.from_chars(picks.map(pick => keys[Int(pick) % keys.size]))
+}
+
+test "the proof means the same by a balanced line as these tests do" (
+  picks: FewPicks,
+  is_balanced: Bool,
+) {
+  for index, language in samples {
+    line = sample_line(index, picks, is_balanced)
+    if ending_of(language.syntax, line).is_balanced() {
+      expect retyped(language.syntax, line, 0, line.size) == line
+    }
+  }
+}
