@@ -86,8 +86,6 @@ fn Reading.read_on(edit self, syntax: Syntax, text: Str) {
 
   stops = token_starts(syntax)
   while @position < text.size {
-    invariant @fits(syntax, text)
-    invariant if old @position == text.size { identical(self, old self) }
     invariant if was_in_step { @is_in_step(syntax, text) }
     decreases text.size - @position
 
@@ -111,9 +109,6 @@ fn Reading.read_on(edit self, syntax: Syntax, text: Str) {
     spec state = plain.read_up_to(syntax, text, @position)
     prove if was_in_step { @agrees(syntax, state) and state.marker_end <= before.size }
     @position += @read_token(syntax, before, rest)
-    prove if was_in_step {
-      plain.read_up_to(syntax, text, before.size + 1) == state.after_token(syntax, before, rest)
-    }
 
     proof if was_in_step { rest_of_token(syntax, text, before.size, @position) }
   }

@@ -62,10 +62,6 @@ pub fn Syntax.check(self) fails BadSyntax {
   if @escape is some(escape) { meaningful_in_code.push(escape) }
   for at, pair in @pairs {
     invariant every char: Char {
-      meaningful_in_code.has(char) == (meanings(@escape, @pairs[..at], char) > 0)
-    }
-
-    invariant every char: Char {
       meaningful_in_code.count_of(char) == meanings(@escape, @pairs[..at], char)
     }
 

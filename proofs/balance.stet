@@ -21,8 +21,6 @@ proof fn none_awaited(syntax: Syntax, line: Str, start: Int, closers: [Supplied]
   require plain.is_balanced(syntax, line, start)
   require all_awaited(syntax, line, start, line.size, closers)
   claim closers.is_empty()
-
-  if closers.first() is some(first) { prove is_awaited(syntax, line, line.size, first) }
 }
 
 proof fn stay_awaited(

@@ -27,11 +27,6 @@ pub proof fn after_char(syntax: Syntax, text: Str, at: Int, char: Char) {
   claim text.is_boundary(at + char.utf8_size())
   claim read_up_to(syntax, text, at + char.utf8_size())
     == if at < state.marker_end { state } else { state.after_token(syntax, text[..at], text[at..]) }
-
-  prove every inside in at + 1..at + char.utf8_size() { not text.is_boundary(inside) }
-  prove every end in at + 1..=at + char.utf8_size() {
-    read_up_to(syntax, text, end) == read_up_to(syntax, text, at + 1)
-  }
 }
 
 // Whatever is open belongs to the syntax, and the innermost opener is the latest.
@@ -59,7 +54,6 @@ proof fn stays_orderly(syntax: Syntax, state: State, before: Str, rest: Str) {
   spec next = state.after_token(syntax, before, rest)
   claim next.place.is_of(syntax) and are_in_order(next.openers(), before.size + 1)
 
-  prove are_in_order(state.brackets, before.size)
   if words.first_char(rest) is some(char) { closing_keeps_order(state.brackets, char, before.size) }
 }
 
@@ -107,7 +101,6 @@ pub proof fn prefix_reads_the_same(syntax: Syntax, text: Str, cut: Int, position
     prefix_reads_the_same(syntax, text, cut, at)
     if at >= state.marker_end and text.is_boundary(at) {
       token_reads_the_same(syntax, state, text[..at], text[at..], text[at..cut])
-      prove text[..cut][..at] == text[..at] and text[..cut][at..] == text[at..cut]
     }
   }
 }
@@ -116,8 +109,6 @@ proof fn token_reads_the_same(syntax: Syntax, state: State, before: Str, rest: S
   require prefix.size > 0 and rest.starts_with(prefix)
   require state.after_token(syntax, before, rest).marker_end <= before.size + prefix.size
   claim state.after_token(syntax, before, prefix) == state.after_token(syntax, before, rest)
-
-  prove words.first_char(prefix) == words.first_char(rest)
 
   if state.can_open() { comment_is_the_same(syntax, before, rest, prefix) }
 }
@@ -131,16 +122,9 @@ proof fn comment_is_the_same(syntax: Syntax, before: Str, rest: Str, prefix: Str
   claim comment_at(syntax, before, prefix) == comment_at(syntax, before, rest)
 
   has_longest(syntax.comments, before, rest)
-  prove every comment in syntax.comments {
-    if starts(comment, before, rest) { comment.opener().size <= prefix.size }
-  }
 
   prove every comment in syntax.comments {
     starts(comment, before, prefix) == starts(comment, before, rest)
-  }
-
-  prove every comment in syntax.comments {
-    is_longest(syntax, comment, before, prefix) == is_longest(syntax, comment, before, rest)
   }
 }
 
@@ -164,9 +148,6 @@ pub proof fn marker_goes_on(comment: Comment, text: Str, start: Int, at: Int, ch
     or marker_start(comment, text[..at], char) == start
 
   utf8_match(text, comment.opener(), start)
-  prove text.is_boundary(start + comment.opener().size)
-  prove at + char.utf8_size() <= start + comment.opener().size
-  prove text[..at][..start] == text[..start]
 }
 
 // If a character seems to open something in the middle of a marker, that is an opening marker.

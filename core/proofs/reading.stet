@@ -39,12 +39,6 @@ proof fn ordinary_token(
   require state.place.is_of(syntax) and not state.is_escaped
   require rest.size > 0 and not stops[rest[0]]
   claim state.after_token(syntax, before, rest) == state
-
-  if words.first_char(rest) is some(char) {
-    prove "{char}".bytes[0] == rest[0]
-    prove not syntax.closes_bracket(char)
-    prove every comment in syntax.comments { not plain.starts(comment, before, rest) }
-  }
 }
 
 // The bytes that the reader passes over mean nothing to the plain reading either.
