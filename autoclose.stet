@@ -94,6 +94,9 @@ pub fn Session.press(edit self, key: Key, text: Str, selection: Selection) -> Re
       and @memory.text.bytes[..result.selection.start()] == text.bytes[..start] + "{char}".bytes
   }
 
+  // A character that is typed over a selection replaces or wraps just that selection.
+  claim if succeeds and key is :char(_) and start < end { result.replaces(start, end) }
+
   // A pair goes around the selection, which is kept, and nothing else changes.
   claim if succeeds and key is :char(char) and result.adds_pair(key) {
     @syntax.pair_opened_by(char) is some(pair)

@@ -24,7 +24,7 @@ test "a quote gets no partner if the line has a spare one" {
 }
 
 test "a quote gets a partner if the others on the line are accounted for" {
-  after = each(", 'a'", " don't", ` "'"`, " // '", "\n'", ` "a`)
+  after = each(", 'a'", " don't", ` "'"`, " // '", "\n'", "\r'", ` "a`)
   expect typing(javascript, "|{after}", "'") == "'|'{after}"
   expect typing(prose, "| “a", "“") == "“|” “a"
 }

@@ -52,7 +52,7 @@ test "an escaped opener gets no closer" {
 }
 
 test "an opener gets no closer just before a word or another opener" {
-  after = each("a", "é", "1", "[a]", `"a"`)
+  after = each("a", "é", "1", "_", "[a]", `"a"`)
   expect typing(javascript, "|{after}", "(") == "(|{after}"
 }
 
