@@ -38,9 +38,14 @@ pub data Response { change: Edit, selection: Selection }
 
 pub type Session { syntax: Syntax, layout: Layout, memory: Memory }
   claim @syntax.is_valid()
+  claim every pub method { identical(@syntax, old @syntax) and @layout == old @layout }
 
 pub fn Session.new(take syntax: Syntax, layout: Layout = Layout {}) -> Session fails BadSyntax {
   claim succeeds == (old syntax).is_valid()
+  claim if succeeds {
+    identical(result.syntax, old syntax) and result.layout == layout
+  }
+
   claim if succeeds {
     every position: Int { not result.memory.is_supplied(position) }
   }
@@ -139,8 +144,8 @@ pub fn Session.press(edit self, key: Key, text: Str, selection: Selection) -> Re
         and plain.read(@syntax, text[..end]).can_open())
   }
 
-  // A character takes only whole closers from after the caret, and only by completing a marker. It
-  // stops at none whose opener is part of that marker.
+  // A character removes closers from after the caret only by completing a marker, and then goes on
+  // until the next closer's opener isn't part of that marker.
   claim if succeeds and key is :char(char) and start == end {
     closers = (old self).closers_in(text)
     (result.change.end == start

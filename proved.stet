@@ -16,8 +16,9 @@ pub fn retyped(syntax: Syntax, text: Str, start: Size, end: Size) -> Text fails 
   require edits.is_range(text, start, end)
   spec is_balanced = plain.is_balanced(syntax, text[..end], start)
 
-  // Typing a balanced line produces exactly that line, whatever is before and after it.
   claim succeeds == syntax.is_valid()
+
+  // Typing a balanced line produces exactly that line, whatever is before and after it.
   claim if succeeds and is_balanced { result == text }
 
   line = text[..end]
