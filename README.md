@@ -64,17 +64,36 @@ If the text changes and the session isn't told, it forgets its closers. It can't
 A session keeps a copy of the text, and a delimiter key reads the text from its start, which takes about 3 ms for each megabyte.
 
 ## What's proved
-These hold for any syntax, text, selection and key.
+These hold for any accepted syntax, text, selection and key.
+
+**The writer's closers**
 - Whatever a key steps over, or removes from after the selection, is a closer that the package inserted. Nothing else ever counts as one, whether it was typed, pasted or there already. This relies on the host to report a change that leaves the same text.
-- A typed character ends up where it was typed. Only Backspace touches the text before the selection.
+- Backspace deletes the selection. With none, it deletes an empty pair whose closer was supplied, or else one grapheme. Where a grapheme starts is left to Stet's `unicode` package, but after two printable ASCII characters it's proved that the first one stays.
+
+**Balanced lines**
+- Typing a balanced line key by key produces exactly that line, whatever text is before and after it, and however the comment markers are spelled. A line is balanced if it closes each bracket and string that it opens, in the right order. The proof covers characters that are typed one after another into a new session.
+- A supplied closer at the caret is stepped over when the key would close the opener that it was supplied for, and never otherwise. If that key also completes a comment marker, it may replace the closer instead.
+- A supplied closer is remembered through keys and reported edits, until it's stepped over, or it or its opener is replaced. That a wrap keeps the earlier ones is only tested.
+
+**Pairs**
+- No pair is added in a comment or a string, or for an opener that is escaped.
+- No pair is added for a `'` or a `’` that follows a letter, even one that is stored with separate accents.
+- An opener in code does wrap a selection whose other end is in code, and does get its closer at the end of the text, unless it's an apostrophe or completes a comment marker.
 - A pair goes around the selection, which is kept whole, and no other text changes.
-- No pair is added for an apostrophe that follows a letter.
-- No pair is added where the package finds a comment or a string. Finding them is only tested.
-- A key or an edit is refused exactly when its range doesn't fit the text, and then the session is unchanged.
+
+**Every key**
+- A typed character ends up where it was typed. Only Backspace touches the text before the selection.
+- Enter replaces the selection with a line break and that line's indentation. Between a bracket and its closer in code, it first adds a line that is one level deeper, and leaves the caret there.
+- The edit that comes back fits the text, and the selection fits the edited text.
+- A key or an edit is refused exactly when its range doesn't fit the text, and then the session is unchanged. A syntax is refused exactly for the reasons above.
+- No call panics or runs forever, short of running out of memory. How long one takes isn't proved.
+
+What counts as code, a string, a comment or a balanced line is defined in core/plain.stet, and the package's own reader is proved to agree with it. The claims are in autoclose.stet, and the one about balanced lines is in proved.stet. They take Stet's Unicode tables as given.
 
 ## What's only tested
-- Typing a balanced line key by key produces exactly that line. This is tried on every line of up to six keys from the meaningful characters of five syntaxes, on longer generated lines, and with generated comment markers.
-- Strings and comments are found correctly, by examples and against a plain reading of the text.
-- Closers do get added, stepped over and removed when they should, and a spare closer is noticed.
-- Backspace deletes the right text before the caret, and Enter inserts the right lines.
-- No call panics. Ranges and sums inside the package are checked at run time.
+- The definitions in core/plain.stet say what a person would expect. The reader is tried on examples, and against another plain reading on every text of up to five pieces from eight alphabets and on longer generated ones. "Balanced" is compared with that reading too.
+- When an opener with more text after it gets a closer: it does unless a word or another opener comes next, or the text has a spare closer.
+- A comment marker takes back no more supplied closers than its own.
+- A balanced line also comes out as typed inside a pair that the session supplied earlier.
+- A wrapped selection keeps its direction.
+- The one-line helpers that the claims share with the code are right: a selection's start and end, whether a range fits, a comment's markers, and the pair that a character opens.
