@@ -1,5 +1,5 @@
 import autoclose { Selection }
-import ../core/languages { javascript, prose }
+import ../core/languages { javascript, ocaml, prose }
 import ./editor { Editor, typing }
 
 test "an opener wraps the selection, which keeps its direction" {
@@ -12,6 +12,12 @@ test "an opener wraps the selection, which keeps its direction" {
 test "the closer of a wrap is a supplied one" {
   expect typing(javascript, "^a|", "(→)") == "(a)|"
   expect typing(javascript, "^a|", "(⌫⌫") == "|"
+}
+
+test "a balanced line that is typed over a selection leaves no closer over" {
+  line = each("[]", `""`, "(() => 1)", `[""]`, "(a)")
+  expect typing(javascript, "x = ^null|;", line) == "x = {line}|;"
+  expect typing(ocaml, "^old|", "(* a *)") == "(* a *)|"
 }
 
 test "supplied closers inside a wrapped selection stay supplied" {
