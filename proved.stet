@@ -11,25 +11,31 @@ import ./core/memory { Supplied }
 import ./core/plain
 import ./core/words
 
-// Takes a range out of a text, and types it back in, key by key, in a new session.
-pub fn retyped(syntax: Syntax, text: Str, start: Size, end: Size) -> Text fails BadSyntax {
+// Takes a range out of a text, and types it back in, key by key, in a new session. Any other text
+// may be selected in its place when the typing begins.
+pub fn retyped(syntax: Syntax, text: Str, start: Size, end: Size, selected: Str = "") -> Text
+    fails BadSyntax {
   require edits.is_range(text, start, end)
   spec is_balanced = plain.is_balanced(syntax, text[..end], start)
 
   claim succeeds == syntax.is_valid()
 
-  // Typing a balanced line produces exactly that line, whatever is before and after it.
-  claim if succeeds and is_balanced { result == text }
+  // Typing a balanced line produces exactly that line, whatever is before and after it. An empty
+  // line takes no key, and so can't replace a selection.
+  claim if succeeds and is_balanced and (start < end or selected.is_empty()) { result == text }
 
   line = text[..end]
   spec tail = text.size - end
-  var session = Session.new(syntax), typed = text[..start] + text[end..]
-  var selection = Selection.at(start), at = start
+  var session = Session.new(syntax), typed = text[..start] + selected + text[end..]
+  var selection = Selection { anchor: start, caret: start + selected.size }, at = start
   while words.first_char(line[at..]) is some(char) {
     invariant identical(session.language(), syntax)
-    invariant start <= at and line.is_boundary(at) and typed.is_boundary(at)
-    invariant selection.anchor == at and selection.caret == at
-    invariant are_ahead(session.closers_in(typed), at, typed.size - tail)
+    invariant start <= at and line.is_boundary(at)
+    invariant selection.start() == at and edits.is_range(typed, at, selection.end())
+    invariant are_ahead(session.closers_in(typed), selection, typed.size - tail)
+    invariant selection.is_empty()
+      or (at == start and not selected.is_empty())
+      or not session.closers_in(typed).is_empty()
     invariant typed.bytes[..at] == line.bytes[..at]
     invariant typed.bytes[typed.size - tail..] == text.bytes[end..]
     invariant if is_balanced {
@@ -65,18 +71,18 @@ fn type_char(
   char: Char,
   tail: ProofOnly<Int>,
 ) -> Selection {
-  spec caret = selection.caret
+  spec caret = selection.start()
   spec syntax = (old session).language()
   spec before = (old text)[..caret]
   spec earlier = (old session).closers_in(old text)
-  proved require selection.is_empty() and text.is_boundary(caret) and tail >= 0
-  proved require are_ahead(session.closers_in(text), caret, text.size - tail)
+  proved require edits.is_range(text, caret, selection.end()) and tail >= 0
+  proved require are_ahead(session.closers_in(text), selection, text.size - tail)
   claim identical(session.language(), syntax)
-  claim result.anchor == result.caret
-    and result.caret == caret + char.utf8_size()
-    and text.is_boundary(result.caret)
-  claim text.bytes[..result.caret] == before.bytes + "{char}".bytes
-  claim are_ahead(session.closers_in(text), result.caret, text.size - tail)
+  claim result.start() == caret + char.utf8_size()
+    and edits.is_range(text, result.start(), result.end())
+  claim result.is_empty() or not session.closers_in(text).is_empty()
+  claim text.bytes[..result.start()] == before.bytes + "{char}".bytes
+  claim are_ahead(session.closers_in(text), result, text.size - tail)
   claim text.bytes[text.size - tail..] == (old text).bytes[old text.size - tail..]
   claim every kept in session.closers_in(text) { may_remain(syntax, before, char, earlier, kept) }
 
@@ -87,13 +93,14 @@ fn type_char(
   response.selection
 }
 
-// Whether the closers fill the text from the caret up to a limit, innermost first, and their
-// openers are all behind the caret.
-spec fn are_ahead(closers: [Supplied], caret: Int, limit: Int) -> Bool {
-  caret <= limit
-    and leads_on(closers, caret, limit)
+// Whether the closers fill the text from the selection up to a limit, innermost first, and their
+// openers are all before the selection.
+spec fn are_ahead(closers: [Supplied], selection: Selection, limit: Int) -> Bool {
+  selection.end() <= limit
+    and leads_on(closers, selection.end(), limit)
     and (every each in closers {
-      each.opener_end() <= caret <= each.closer_at
+      each.opener_end() <= selection.start()
+        and selection.end() <= each.closer_at
         and each.closer_end() <= limit
         and leads_on(closers, each.closer_end(), limit)
     })

@@ -58,6 +58,17 @@ test "every balanced line of up to six keys comes out as it was typed" {
   expect check_lines(language, Editor.new(language.syntax, "|"), "", 6) > 2000
 }
 
+test "every balanced line of up to five keys replaces a selection, whichever way that was made" {
+  set_time_limit(120s)
+  language = samples[each(0..samples.size)]
+  editor = Editor.new(language.syntax, each("^old|", "|(a) é^"))
+  for key in language.keys.chars {
+    var next = copy editor
+    next.press(:char(key))
+    _ = check_lines(language, next, "{key}", 4)
+  }
+}
+
 type Spelling = List<u8> where 1 <= it.size <= 3
 
 test "short balanced lines come out as typed, however comment markers are spelled" (
@@ -111,6 +122,10 @@ test "a long balanced line comes out as it was typed, wherever that is" (picks: 
     line = balanced_line(language, picks)
     for (before, after) in [("", ""), ("g( ", ""), ("g( ", ")"), ("", " )\"]"), ("", "a")] {
       expect typing(language.syntax, "{before}|{after}", line) == "{before}{line}|{after}"
+    }
+
+    if not line.is_empty() {
+      expect typing(language.syntax, "g( ^old|)", line) == "g( {line}|)"
     }
 
     // The line takes nothing from a pair that was supplied around it.
