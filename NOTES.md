@@ -20,7 +20,8 @@
 - A `'` or `’` after a digit, an underscore or an accent is an apostrophe too.
 - The escape character works in code and in strings, but not in comments. Before a line break, it carries a string on to the next line.
 - The longest comment marker wins, and a marker wins over a delimiter. An opening or closing marker that begins with a letter, a digit or an underscore, such as `REM `, doesn't count inside a word.
-- When a key turns an opener into part of a comment marker, as the `*` of `(*` does, the closer that was supplied for it is removed. An opener that completes a marker gets no closer.
+- When a key turns an opener into part of a comment marker, as the `*` of `(*` does, the closer that was supplied for it is removed, if it's next after the caret or the selection. An opener that completes a marker gets no closer.
+- A closer that is typed over a selection deletes the selection, and then steps over a supplied closer as it would at a caret.
 - A supplied closer is remembered wherever the caret goes. It becomes the writer's own once it's stepped over, or its opener is deleted.
 - Enter splits any empty pair of brackets in code, whoever typed them. It doesn't split quotes, since that would indent the string's contents.
 - Any other Enter keeps the line's indentation, and any other Backspace deletes the selection or one grapheme.

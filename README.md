@@ -71,8 +71,8 @@ These hold for any accepted syntax, text, selection and key.
 - Backspace deletes the selection. With none, it deletes an empty pair whose closer was supplied, or else one grapheme. Where a grapheme starts is left to Stet's `unicode` package, but after two printable ASCII characters it's proved that the first one stays.
 
 **Balanced lines**
-- Typing a balanced line key by key produces exactly that line, whatever text is before and after it, and however the comment markers are spelled. A line is balanced if it closes each bracket and string that it opens, in the right order. The proof covers characters that are typed one after another into a new session.
-- A supplied closer at the caret is stepped over when the key would close the opener that it was supplied for, and never otherwise. If that key also completes a comment marker, it may replace the closer instead.
+- Typing a balanced line key by key produces exactly that line, whatever text is before and after it or selected in its place, and however the comment markers are spelled. A line is balanced if it closes each bracket and string that it opens, in the right order. The proof covers characters that are typed one after another into a new session.
+- A supplied closer just after the caret or the selection is stepped over when the key would close the opener that it was supplied for, and never otherwise. If that key also completes a comment marker, it may replace the closer instead.
 - A supplied closer is remembered through keys and reported edits, until it's stepped over, or it or its opener is replaced. That a wrap keeps the earlier ones is only tested.
 
 **Pairs**

@@ -99,9 +99,6 @@ pub fn Session.press(edit self, key: Key, text: Str, selection: Selection) -> Re
       and @memory.text.bytes[..result.selection.start()] == text.bytes[..start] + "{char}".bytes
   }
 
-  // A character that is typed over a selection replaces or wraps just that selection.
-  claim if succeeds and key is :char(_) and start < end { result.replaces(start, end) }
-
   // A pair goes around the selection, which is kept, and nothing else changes.
   claim if succeeds and key is :char(char) and result.adds_pair(key) {
     @syntax.pair_opened_by(char) is some(pair)
@@ -120,20 +117,20 @@ pub fn Session.press(edit self, key: Key, text: Str, selection: Selection) -> Re
     not result.adds_pair(key)
   }
 
-  // A key steps over a closer exactly when it would close the opener that the closer was supplied
-  // for. If it also completes a comment marker, it may replace the closer instead.
+  // A key steps over the closer after the selection exactly when it would close the opener that the
+  // closer was supplied for. If it also completes a comment marker, it may replace the closer.
   claim if succeeds and key is :char(char) {
-    is_its_turn = start == end and any supplied in (old self).closers_in(text) {
-      supplied.closer_at == start
+    is_its_turn = any supplied in (old self).closers_in(text) {
+      supplied.closer_at == end
         and supplied.pair.close == char
         and plain.read(@syntax, text[..start]).opener_closed_by(char) == supplied.opener_at
     }
 
     if result.change.inserted.is_empty() {
-      is_its_turn and result.replaces(start, start)
+      is_its_turn and result.replaces(start, end)
     } else {
       not is_its_turn
-        or (plain.completes_marker(@syntax, text[..start], char) and result.change.end > start)
+        or (plain.completes_marker(@syntax, text[..start], char) and result.change.end > end)
     }
   }
 
@@ -144,17 +141,17 @@ pub fn Session.press(edit self, key: Key, text: Str, selection: Selection) -> Re
         and plain.read(@syntax, text[..end]).can_open())
   }
 
-  // A character removes closers from after the caret only by completing a marker, and then goes on
-  // until the next closer's opener isn't part of that marker.
-  claim if succeeds and key is :char(char) and start == end {
+  // A character replaces or wraps just the selection. It removes closers after that only by
+  // completing a marker, and then goes on until the next closer's opener isn't part of that marker.
+  claim if succeeds and key is :char(char) {
     closers = (old self).closers_in(text)
-    (result.change.end == start
+    (result.change.end == end
         or (plain.completes_marker(@syntax, text[..start], char)
           and any supplied in closers { supplied.closer_end() == result.change.end }))
       and every comment in @syntax.comments {
         if plain.marker_start(comment, text[..start], char) is some(at) {
           every supplied in closers {
-            supplied.closer_at != result.change.end or supplied.opener_at < at
+            supplied.closer_at != result.change.end or not (at <= supplied.opener_at < start)
           }
         }
       }
@@ -213,8 +210,7 @@ pub fn Session.press(edit self, key: Key, text: Str, selection: Selection) -> Re
   edits.check_range(text, selection.start(), selection.end())
   @memory.catch_up(text)
   match key {
-    :char(char) if selection.is_empty() => @type_at_caret(char, text, selection.caret)
-    :char(char) => @type_over_selection(char, text, selection)
+    :char(char) => @type_char(char, text, selection)
     :backspace => @backspace(text, selection)
     :enter => @enter(text, selection.start(), selection.end())
   }
@@ -258,50 +254,46 @@ pub fn Session.forget(edit self) {
   @memory = Memory.new()
 }
 
-fn Session.type_at_caret(edit self, char: Char, text: Str, caret: Size) -> Response {
-  proved require @is_editing(text, caret, caret)
-
-  // The * of (* turns a bracket into a comment marker, so its closer would be left over.
-  if @syntax.marker_completed_by(text[..caret], char) is some(marker_start) {
-    end = @memory.end_of_closers(caret, marker_start)
-    if end > caret { return @replace(caret, end, "{char}") }
-  }
-
-  if @steps_over(char, text, caret) {
-    @memory.hand_over(caret)
-    return Response {
-      change: Edit { start: caret, end: caret, inserted: "" },
-      selection: Selection.at(caret + char.utf8_size()),
-    }
-  }
-
-  if pairing.pair_to_insert(@syntax, text, caret, char) is some(pair) {
-    return @surround(pair, text, Selection.at(caret))
-  }
-
-  @replace(caret, caret, "{char}")
-}
-
-fn Session.type_over_selection(edit self, char: Char, text: Str, selection: Selection) -> Response {
+fn Session.type_char(edit self, char: Char, text: Str, selection: Selection) -> Response {
   proved require @is_editing(text, selection.start(), selection.end())
 
   start = selection.start()
   end = selection.end()
-  if pairing.pair_to_wrap(@syntax, text, start, end, char) is some(pair) {
-    return @surround(pair, text, selection)
+
+  // The * of (* turns a bracket into a comment marker, so its closer would be left over.
+  if @syntax.marker_completed_by(text[..start], char) is some(marker_start) {
+    closers_end = @memory.end_of_closers(end, marker_start, start)
+    if closers_end > end { return @replace(start, closers_end, "{char}") }
   }
 
-  @replace(start, end, "{char}")
+  if @steps_over(char, text, start, end) {
+    @memory.hand_over(end)
+    response = @replace(start, end, "")
+    return Response { ..response, selection: Selection.at(start + char.utf8_size()) }
+  }
+
+  pair = if selection.is_empty() {
+    pairing.pair_to_insert(@syntax, text, start, char)
+  } else {
+    pairing.pair_to_wrap(@syntax, text, start, end, char)
+  }
+
+  if pair is some(added) {
+    @surround(added, text, selection)
+  } else {
+    @replace(start, end, "{char}")
+  }
 }
 
-// A closer is stepped over only if the key would close the very opener that it was supplied for.
-// Otherwise the writer means another one, or a character of a string or a comment.
-fn Session.steps_over(self, char: Char, text: Str, caret: Size) -> Bool {
-  proved require text.is_boundary(caret)
+// The closer after the selection is stepped over only if the key would close the very opener that
+// it was supplied for. Otherwise the writer means another one, or a character of a string or a
+// comment.
+fn Session.steps_over(self, char: Char, text: Str, start: Size, end: Size) -> Bool {
+  proved require text.is_boundary(start)
 
-  supplied = @memory.closer_at(caret) else return false
+  supplied = @memory.closer_at(end) else return false
   supplied.pair.close == char
-    and Reading.of(@syntax, text[..caret]).opener_closed_by(char) == supplied.opener_at
+    and Reading.of(@syntax, text[..start]).opener_closed_by(char) == supplied.opener_at
 }
 
 fn Session.backspace(edit self, text: Str, selection: Selection) -> Response {
@@ -404,7 +396,7 @@ spec fn Response.supplies(self, key: Key, supplied: Supplied) -> Bool {
 }
 
 spec fn Response.steps_over(self, key: Key, supplied: Supplied) -> Bool {
-  key is :char(_) and @change.inserted.is_empty() and supplied.closer_at == @change.start
+  key is :char(_) and @change.inserted.is_empty() and supplied.closer_at == @change.end
 }
 
 // Whether the later closers are the earlier ones that the key left alone, and any that it added.

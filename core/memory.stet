@@ -45,17 +45,17 @@ pub fn Memory.closer_at(self, position: Int) -> Supplied? {
   @supplied.first_where(supplied => supplied.closer_at == position)
 }
 
-// Returns the end of the run of supplied closers that starts at the caret, counting only those
-// whose openers are at or after first_opener.
-pub fn Memory.end_of_closers(self, caret: Size, first_opener: Size) -> Size {
-  claim result >= caret and every position in caret..result { @is_supplied(position) }
-  claim result == caret or any supplied in @supplied { supplied.closer_end() == result }
+// Returns the end of the run of supplied closers that begins at start, counting only those whose
+// openers are in a marker.
+pub fn Memory.end_of_closers(self, start: Size, marker_start: Size, marker_end: Size) -> Size {
+  claim result >= start and every position in start..result { @is_supplied(position) }
+  claim result == start or any supplied in @supplied { supplied.closer_end() == result }
   claim every supplied in @supplied {
-    supplied.closer_at != result or supplied.opener_at < first_opener
+    supplied.closer_at != result or not (marker_start <= supplied.opener_at < marker_end)
   }
 
-  var end = caret
-  while @closer_at(end) is some(supplied) and supplied.opener_at >= first_opener {
+  var end = start
+  while @closer_at(end) is some(supplied) and marker_start <= supplied.opener_at < marker_end {
     // With the text's size here, `stet add` would warn that this loop may not end.
     decreases Int.max_value() - end
 

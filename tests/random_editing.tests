@@ -49,8 +49,8 @@ fn Trial.record_char(edit self, char: Char, start: Int, end: Int, response: Resp
   change = response.change
   size = char.utf8_size()
   if change.inserted.is_empty() {
-    @expect_supplied(start, start + size)
-    @record(Edit { ..change, end: start + size }, by(:writer, size))
+    @expect_supplied(end, end + size)
+    @record(Edit { ..change, end: end + size }, by(:writer, size))
   } else if change.inserted == "{char}" {
     @record(change, by(:writer, size))
   } else {

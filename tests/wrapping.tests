@@ -20,6 +20,20 @@ test "a balanced line that is typed over a selection leaves no closer over" {
   expect typing(ocaml, "^old|", "(* a *)") == "(* a *)|"
 }
 
+test "a key that replaces a selection leaves alone a closer whose opener was selected" {
+  var editor = Editor.new(ocaml, "(|")
+  editor.type_keys("(a")
+  editor.selection = Selection { anchor: 1, caret: 3 }
+  key = each(")", "*")
+  editor.type_keys(key)
+  expect editor.picture() == "({key}|)"
+}
+
+test "nor does it touch the writer's own closer after the selection" {
+  key = each(")", "*")
+  expect typing(ocaml, "(^a|)", key) == "({key}|)"
+}
+
 test "supplied closers inside a wrapped selection stay supplied" {
   var editor = Editor.new(javascript, "|")
   editor.type_keys("(a")
