@@ -23,6 +23,11 @@ test "a quote gets no partner if the line has a spare one" {
   expect typing(prose, "| a”", "“") == "“| a”"
 }
 
+test "a quote at the end of a word can be the spare one" {
+  expect typing(javascript, "'hello | world'", "' + name + '") == "'hello ' + name + '| world'"
+  expect typing(javascript, "'the dogs| bowl'", "''") == "'the dogs''| bowl'"
+}
+
 test "a quote gets a partner if the others on the line are accounted for" {
   after = each(", 'a'", " don't", ` "'"`, " // '", "\n'", "\r'", ` "a`)
   expect typing(javascript, "|{after}", "'") == "'|'{after}"
