@@ -1,0 +1,34 @@
+// An opener that is typed back into a line finds the closer that it had, and adds no other.
+import autoclose { Pair, Syntax }
+import ../core/languages { javascript, prose, python, swedish }
+import ./editor { typing }
+
+const british = Syntax { pairs: [Pair { open: '‘', close: '’', kind: :quote }] }
+
+// No piece is a comment marker, since a closer after one is taken to be in a comment.
+const pieces: List<Text> = ["a", "f", "e\u{301}", "1", "_", " ", ".", "(b)"]
+
+type Picks = List<u8> where it.size <= 6
+
+fn spelled(choices: [Text], picks: [u8]) -> Text {
+  picks.map(pick => choices[Int(pick) % choices.size][..]).join("")
+}
+
+test "an opener that is typed back in front of its closer restores the line" (
+  contents: Picks,
+  later_contents: Picks,
+) {
+  for syntax in [javascript, python, prose, swedish, british] {
+    for pair in syntax.pairs {
+      // A string may hold any other delimiter, whether or not that has a partner.
+      others = syntax.pairs
+        .filter(other => pair.kind != :bracket and other != pair)
+        .map(other => "{other.open}")
+      enclosed = "{spelled(pieces + others, contents)}{pair.close}"
+      for tail in ["", ";", " + {pair.open}{spelled(pieces, later_contents)}{pair.close}"] {
+        rest = enclosed + tail
+        expect typing(syntax, "x = |{rest}", "{pair.open}") == "x = {pair.open}|{rest}"
+      }
+    }
+  }
+}
