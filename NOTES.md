@@ -17,6 +17,7 @@
 ## Other rules
 - An opener that is typed just before a word or another opener gets no closer.
 - A spare closer is looked for in all of the text after the caret, but for a quote that isn't multiline, only on the same line. Each kind of bracket is counted by itself.
+- A quote that could be spare is taken to be. That includes a `'` or `’` at the end of a word, as in `dogs'`, and any that is there when a string or a block comment is left unfinished.
 - A `'` or `’` after a digit, an underscore or an accent is an apostrophe too.
 - The escape character works in code and in strings, but not in comments. Before a line break, it carries a string on to the next line.
 - The longest comment marker wins, and a marker wins over a delimiter. An opening or closing marker that begins with a letter, a digit or an underscore, such as `REM `, doesn't count inside a word.

@@ -72,8 +72,21 @@ pub fn Reading.finds_spare_closer(take self, syntax: Syntax, text: Str, pair: Pa
   var ahead = Reading { ..self, strays: Set() }
   ahead.read_on(syntax, text[..text.size - rest.size + reach.size])
 
-  // A spare " looks like the start of a string that never ends.
-  ahead.strays.has(pair.close) or (ahead.mode is :string(string) and string.pair.open == pair.close)
+  // A spare quote looks like the start of a string that never ends. Or the rest of its own string
+  // seems to open something, as `">'` and `/*.js'` do, and it hides in that.
+  ahead.strays.has(pair.close)
+    or (pair.kind != :bracket and ahead.awaits_closer(syntax) and reach.contains("{pair.close}"))
+}
+
+// Whether this is inside a string, or a comment that needs a marker to end it.
+fn Reading.awaits_closer(self, syntax: Syntax) -> Bool {
+  proved require @mode.fits(syntax, @position)
+
+  match @mode {
+    :code => false
+    :string(_) => true
+    :comment(open) => syntax.comments[open.index].closer() is not none
+  }
 }
 
 // Reads to the end of a text that begins with what has been read so far.
@@ -167,7 +180,7 @@ fn Reading.read_token(edit self, syntax: Syntax, before: Str, rest: Str) -> Toke
         return syntax.comments[index].opener().size
       }
 
-      @read_code(syntax, before, char)
+      @read_code(syntax, before, char, rest[char.utf8_size()..])
     }
     :string(string) => @read_string(syntax, string.pair, char)
     :comment(comment) => {
@@ -178,7 +191,7 @@ fn Reading.read_token(edit self, syntax: Syntax, before: Str, rest: Str) -> Toke
   char.utf8_size()
 }
 
-fn Reading.read_code(edit self, syntax: Syntax, before: Str, char: Char) {
+fn Reading.read_code(edit self, syntax: Syntax, before: Str, char: Char, after: Str) {
   proved require syntax.is_valid() and @mode is :code and not @is_escaped
   claim @position == old @position and @mode is not :comment(_)
   claim every state: plain.State {
@@ -190,7 +203,8 @@ fn Reading.read_code(edit self, syntax: Syntax, before: Str, char: Char) {
   } else if edit @unclosed.get(char) is some(openers) and not openers.is_empty() {
     _ = openers.pop()
   } else if words.is_apostrophe(before, char) and not ends_in_string_prefix(syntax, before) {
-    // It's part of a word.
+    // It's part of a word, but at the end of one it may be a closer that has lost its opener.
+    if not words.starts_with_word(after) { @strays.add(char) }
   } else if syntax.pair_opened_by(char) is some(pair) {
     if pair.kind == :bracket {
       @unclosed.get_or_insert(pair.close, []).push(before.size)

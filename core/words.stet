@@ -27,7 +27,7 @@ pub fn last_char(text: Str) -> Char? {
   rest.next_back()
 }
 
-fn starts_with_word(text: Str) -> Bool { first_char(text) is some(char) and is_word_char(char) }
+pub fn starts_with_word(text: Str) -> Bool { first_char(text) is some(char) and is_word_char(char) }
 
 pub fn ends_in_word(text: Str) -> Bool { last_char(text) is some(char) and is_word_char(char) }
 

@@ -1,4 +1,4 @@
-import ../core/languages { javascript, prose }
+import ../core/languages { javascript, prose, python }
 import ./editor { typing }
 
 test "an opener gets no closer if a spare one is waiting for it" {
@@ -26,6 +26,12 @@ test "a quote gets no partner if the line has a spare one" {
 test "a quote at the end of a word can be the spare one" {
   expect typing(javascript, "'hello | world'", "' + name + '") == "'hello ' + name + '| world'"
   expect typing(javascript, "'the dogs| bowl'", "''") == "'the dogs''| bowl'"
+}
+
+test "so can one that seems to be in a string or a comment that never ends" {
+  expect typing(javascript, `"|/*.js"`, `" + a + "`) == `"" + a + "|/*.js"`
+  expect typing(python, `x = | """'`, "'") == `x = '| """'`
+  expect typing(javascript, `'<a href="|/x">'`, "' + a + '") == `'<a href="' + a + '|/x">'`
 }
 
 test "a quote gets a partner if the others on the line are accounted for" {

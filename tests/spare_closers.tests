@@ -5,7 +5,7 @@ import ./editor { typing }
 
 const british = Syntax { pairs: [Pair { open: '‘', close: '’', kind: :quote }] }
 
-// No piece is a comment marker, since a closer after one is taken to be in a comment.
+// No piece starts a line comment, since a closer after one is taken to be part of it.
 const pieces: List<Text> = ["a", "f", "e\u{301}", "1", "_", " ", ".", "(b)"]
 
 type Picks = List<u8> where it.size <= 6
