@@ -37,6 +37,18 @@ test "a marker that begins with a letter doesn't end or deepen a comment from in
   expect typing(algol, "begin rebegin end |", "(") == "begin rebegin end (|)"
 }
 
+test "nor does it count at the start of a longer word" {
+  syntax = Syntax {
+    pairs: [Pair.bracket('(', ')')],
+    comments: [:block("co", "co"), :nested("begin", "end"), :line("REM")],
+  }
+
+  expect typing(syntax, "begin an endless |", "(") == "begin an endless (|"
+  expect typing(syntax, "co the count |", "(") == "co the count (|"
+  expect typing(syntax, "begin beginner end|", "(") == "begin beginner end(|)"
+  expect typing(syntax, "REMAINDER|", "(") == "REMAINDER(|)"
+}
+
 test "nor does it take an opener's closer from inside a word" {
   expect typing(batch, "|", "R(1") == "R(1|"
   expect typing(batch, "|", "FOR(1") == "FOR(1|)"
