@@ -46,3 +46,9 @@ pub const batch = Syntax {
   escape: '^',
   comments: [:line("R "), :nested("R(1", "R)")],
 }
+
+// Markers that are whole words, and a quote that could be part of a word.
+pub const algol = Syntax {
+  pairs: brackets + [Pair.quote('_')],
+  comments: [:block("co", "co"), :nested("b", "e")],
+}

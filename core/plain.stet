@@ -140,7 +140,7 @@ pub spec fn State.after_token(self, syntax: Syntax, before: Str, rest: Str) -> S
       @after_code(syntax, before, char)
     }
     :string(opener) => @after_string(syntax, opener.pair, before, char)
-    :comment(comment, depth) => @after_comment(comment, depth, before, rest)
+    :comment(comment, depth) => @after_comment(syntax, comment, depth, before, rest)
   }
 }
 
@@ -173,13 +173,20 @@ spec fn State.after_string(self, syntax: Syntax, pair: Pair, before: Str, char: 
   self
 }
 
-spec fn State.after_comment(self, comment: Comment, depth: Int, before: Str, rest: Str) -> State {
+spec fn State.after_comment(
+  self,
+  syntax: Syntax,
+  comment: Comment,
+  depth: Int,
+  before: Str,
+  rest: Str,
+) -> State {
   outside: Place = if depth > 1 { :comment(comment, depth - 1) } else { :code }
   match comment {
     :line(_) if rest.starts_with("\r") or rest.starts_with("\n") => State { ..self, place: :code }
-    :block(_, close) | :nested(_, close) if is_marker_at(before, rest, close) =>
+    :block(_, close) | :nested(_, close) if is_marker_at(syntax, before, rest, close) =>
       @after_marker(before, close, outside)
-    :nested(open, _) if is_marker_at(before, rest, open) =>
+    :nested(open, _) if is_marker_at(syntax, before, rest, open) =>
       @after_marker(before, open, :comment(comment, depth + 1))
     else => self
   }
@@ -195,18 +202,26 @@ pub spec fn comment_at(syntax: Syntax, before: Str, rest: Str) -> Comment? {
 }
 
 pub spec fn is_longest(syntax: Syntax, comment: Comment, before: Str, rest: Str) -> Bool {
-  starts(comment, before, rest) and every other in syntax.comments {
-    if starts(other, before, rest) { other.opener().size <= comment.opener().size }
+  starts(syntax, comment, before, rest) and every other in syntax.comments {
+    if starts(syntax, other, before, rest) { other.opener().size <= comment.opener().size }
   }
 }
 
-pub spec fn starts(comment: Comment, before: Str, rest: Str) -> Bool {
-  is_marker_at(before, rest, comment.opener())
+pub spec fn starts(syntax: Syntax, comment: Comment, before: Str, rest: Str) -> Bool {
+  is_marker_at(syntax, before, rest, comment.opener())
 }
 
-// A marker that begins with a letter doesn't count inside a word.
-pub spec fn is_marker_at(before: Str, rest: Str, marker: Str) -> Bool {
-  rest.starts_with(marker) and not is_inside_word(before, marker)
+// A marker doesn't count if it would begin or end inside a word.
+pub spec fn is_marker_at(syntax: Syntax, before: Str, rest: Str, marker: Str) -> Bool {
+  after = rest.strip_prefix(marker) else return false
+  not is_inside_word(before, marker)
+    and not (is_in_word(words.last_char(marker)) and continues_word(syntax, after))
+}
+
+// Whether a text starts with more of a word. A delimiter such as _ is never that.
+pub spec fn continues_word(syntax: Syntax, text: Str) -> Bool {
+  char = words.first_char(text) else return false
+  is_in_word(char) and every pair in syntax.pairs { pair.open != char and pair.close != char }
 }
 
 spec fn is_inside_word(before: Str, marker: Str) -> Bool {

@@ -243,7 +243,7 @@ fn Reading.read_marker(
     return 1
   }
 
-  if is_marker_at(before, rest, closer) {
+  if is_marker_at(syntax, before, rest, closer) {
     @mode = if open.depth > 1 {
       :comment(OpenComment { ..open, depth: open.depth - 1 })
     } else {
@@ -253,7 +253,7 @@ fn Reading.read_marker(
     return closer.size
   }
 
-  if comment is :nested(opener, _) and is_marker_at(before, rest, opener) {
+  if comment is :nested(opener, _) and is_marker_at(syntax, before, rest, opener) {
     @mode = :comment(OpenComment { ..open, depth: open.depth + 1 })
     return opener.size
   }
@@ -275,22 +275,22 @@ fn comment_at(syntax: Syntax, before: Str, rest: Str) -> Size? {
   var found: Size? = none, longest = 0
   for index, comment in syntax.comments {
     invariant every other in syntax.comments[..index] {
-      if plain.starts(other, before, rest) { other.opener().size <= longest }
+      if plain.starts(syntax, other, before, rest) { other.opener().size <= longest }
     }
 
     invariant if found is some(best) {
       best < index
-        and plain.starts(syntax.comments[best], before, rest)
+        and plain.starts(syntax, syntax.comments[best], before, rest)
         and syntax.comments[best].opener().size == longest
         and every other in syntax.comments[..best] {
-          if plain.starts(other, before, rest) { other.opener().size < longest }
+          if plain.starts(syntax, other, before, rest) { other.opener().size < longest }
         }
     } else {
       longest == 0
     }
 
     marker = comment.opener()
-    if marker.size <= longest or not is_marker_at(before, rest, marker) { continue }
+    if marker.size <= longest or not is_marker_at(syntax, before, rest, marker) { continue }
     found = index
     longest = marker.size
   }
@@ -298,8 +298,8 @@ fn comment_at(syntax: Syntax, before: Str, rest: Str) -> Size? {
   found
 }
 
-fn is_marker_at(before: Str, rest: Str, marker: Str) -> Bool {
-  claim result == plain.is_marker_at(before, rest, marker)
+fn is_marker_at(syntax: Syntax, before: Str, rest: Str, marker: Str) -> Bool {
+  claim result == plain.is_marker_at(syntax, before, rest, marker)
 
   rest.starts_with(marker) and not words.joins_word(before, marker)
 }

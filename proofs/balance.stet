@@ -80,8 +80,8 @@ proof fn stays_awaited(
     plain.prefix_reads_the_same(syntax, line, at, at)
     prove state.can_open()
     if plain.comment_at(syntax, line[..at], line[at..]) is some(comment) {
-      prove plain.starts_at(comment, line, at)
-      plain.marker_goes_on(comment, line, at, at, char)
+      prove plain.starts_at(syntax, comment, line, at)
+      plain.marker_goes_on(syntax, comment, line, at, at, char)
       prove plain.is_in_marker(syntax, line, at, at + comment.opener().size)
     } else {
       prove not syntax.closes_bracket(char) and syntax.escape != char
@@ -90,10 +90,13 @@ proof fn stays_awaited(
   } else {
     // If the key had closed this opener, the closer would have been stepped over.
     prove state.openers().has(opener)
-    plain.prefix_reads_the_same(syntax, line, at, at)
+    if not plain.continues_word(syntax, line[at..]) {
+      plain.prefix_reads_the_same(syntax, line, at, at)
+    }
+
     plain.mismatch_stays(syntax, line, start, next, line.size)
-    plain.stays_open(syntax, state, line[..at], line[at..], opener)
     plain.is_orderly(syntax, line, at)
+    plain.stays_open(syntax, state, line[..at], line[at..], opener)
     prove if state.openers().last() == opener {
       every each in earlier { each.opener_at <= kept.opener_at }
     }
@@ -110,11 +113,11 @@ proof fn still_in_marker(syntax: Syntax, line: Str, at: Int, char: Char, opener_
   claim at + char.utf8_size() < end
 
   prove every comment in syntax.comments {
-    if plain.starts_at(comment, line, end - comment.opener().size)
+    if plain.starts_at(syntax, comment, line, end - comment.opener().size)
         and end - comment.opener().size <= opener_at {
       at + char.utf8_size() < end
     }
   } by {
-    plain.marker_goes_on(comment, line, end - comment.opener().size, at, char)
+    plain.marker_goes_on(syntax, comment, line, end - comment.opener().size, at, char)
   }
 }

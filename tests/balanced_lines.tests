@@ -1,6 +1,6 @@
 // Typing a balanced line key by key produces exactly that line.
 import autoclose { Comment, Pair, Syntax }
-import ../core/languages { basic, batch, javascript, lua, ocaml, prose, python, swedish }
+import ../core/languages { algol, basic, batch, javascript, lua, ocaml, prose, python, swedish }
 import ./editor { Editor, typing }
 import ./model { ending_of }
 
@@ -32,6 +32,7 @@ pub const samples: List<Language> = [
   Language { syntax: prose, keys: "「」“”'é " },
   Language { syntax: swedish, keys: "()’'\u{301}1 " },
   Language { syntax: batch, keys: `()"R1_ ` },
+  Language { syntax: algol, keys: "()_be " },
 ]
 
 // Types every line that adds up to `more` keys to this one, and returns how many were balanced.

@@ -33,10 +33,14 @@ fn opener_of(comment: Comment) -> Str {
   }
 }
 
-// Whether the rest of a text starts with a marker, and not in the middle of a word.
-fn has_marker(text: Str, rest: Str, marker: Str) -> Bool {
-  rest.starts_with(marker)
-    and not (ends_in_word(text[..text.size - rest.size]) and ends_in_word(rest.first_chars(1)))
+// Whether the rest of a text starts with a marker that doesn't cut a word in two. A delimiter after
+// the marker isn't part of its word.
+fn has_marker(syntax: Syntax, text: Str, rest: Str, marker: Str) -> Bool {
+  after = rest.strip_prefix(marker) else return false
+  next = after.first_chars(1)
+  is_delimiter = syntax.pairs.any(pair => next == "{pair.open}" or next == "{pair.close}")
+  not (ends_in_word(text[..text.size - rest.size]) and ends_in_word(rest.first_chars(1)))
+    and not (ends_in_word(marker) and ends_in_word(next) and not is_delimiter)
 }
 
 pub fn ending_of(syntax: Syntax, text: Str) -> Ending {
@@ -44,15 +48,15 @@ pub fn ending_of(syntax: Syntax, text: Str) -> Ending {
   while not rest.is_empty() {
     before = text[..text.size - rest.size]
     comment = syntax.comments
-      .filter(each => has_marker(text, rest, opener_of(each)))
+      .filter(each => has_marker(syntax, text, rest, opener_of(each)))
       .max_by(each => opener_of(each).size)
 
     match comment {
       some(:line(_)) => {
         rest = rest.cut_in(line_breaks).1 else return Ending { ..ending, is_in_comment: true }
       }
-      some(:block(open, close)) => ending.skip_block(edit rest, text, open, close, false)
-      some(:nested(open, close)) => ending.skip_block(edit rest, text, open, close, true)
+      some(:block(open, close)) => ending.skip_block(edit rest, syntax, text, open, close, false)
+      some(:nested(open, close)) => ending.skip_block(edit rest, syntax, text, open, close, true)
       none => ending.skip_code(edit rest, syntax, before)
     }
   }
@@ -60,18 +64,26 @@ pub fn ending_of(syntax: Syntax, text: Str) -> Ending {
   ending
 }
 
-fn Ending.skip_block(edit self, edit rest: Str, text: Str, open: Str, close: Str, nests: Bool) {
+fn Ending.skip_block(
+  edit self,
+  edit rest: Str,
+  syntax: Syntax,
+  text: Str,
+  open: Str,
+  close: Str,
+  nests: Bool,
+) {
   rest = rest[open.size..]
   @missing.push(close)
   while not rest.is_empty() {
-    if has_marker(text, rest, close) {
+    if has_marker(syntax, text, rest, close) {
       rest = rest[close.size..]
       _ = @missing.pop()
       return
     }
 
-    if nests and has_marker(text, rest, open) {
-      @skip_block(edit rest, text, open, close, nests)
+    if nests and has_marker(syntax, text, rest, open) {
+      @skip_block(edit rest, syntax, text, open, close, nests)
       if @is_in_comment { return }
     } else {
       _ = rest.next_char()

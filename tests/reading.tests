@@ -1,6 +1,6 @@
 // The package's reader against the plain one, on texts that needn't be balanced.
 import autoclose { Syntax }
-import ../core/languages { basic, batch, javascript, lua, ocaml, python, swedish }
+import ../core/languages { algol, basic, batch, javascript, lua, ocaml, python, swedish }
 import ../core/reading { Reading }
 import ./model { ending_of }
 
@@ -18,6 +18,7 @@ const samples: List<Sample> = [
   Sample { syntax: lua, pieces: ["-", "--", "[", "[[", "]", "\r", "\n"] },
   Sample { syntax: basic, pieces: ["REM ", "A", "1", "\u{301}", "'", `"`, "\r", " "] },
   Sample { syntax: batch, pieces: ["R", " ", "R(1", "R)", "_", "^", `"`, "\n"] },
+  Sample { syntax: algol, pieces: ["co", "b", "e", "\u{301}", "1", "_", " "] },
   Sample { syntax: swedish, pieces: ["’", "'", "e", "\u{301}", "1", " ", "“", "\r"] },
 ]
 

@@ -1,14 +1,14 @@
 // Facts about the plain reading, which the proof about balanced lines rests on.
 part of plain
 
-pub spec fn starts_at(comment: Comment, text: Str, at: Int) -> Bool {
-  text.is_boundary(at) and starts(comment, text[..at], text[at..])
+pub spec fn starts_at(syntax: Syntax, comment: Comment, text: Str, at: Int) -> Bool {
+  text.is_boundary(at) and starts(syntax, comment, text[..at], text[at..])
 }
 
 // Whether an opening marker starts at or before one position, and ends at another.
 pub spec fn is_in_marker(syntax: Syntax, text: Str, position: Int, end: Int) -> Bool {
   any comment in syntax.comments {
-    starts_at(comment, text, end - comment.opener().size)
+    starts_at(syntax, comment, text, end - comment.opener().size)
       and end - comment.opener().size <= position
   }
 }
@@ -78,19 +78,20 @@ pub proof fn mismatch_stays(syntax: Syntax, text: Str, start: Int, at: Int, end:
 
 // An opener stays open until its closer comes, or there is a mismatch.
 pub proof fn stays_open(syntax: Syntax, state: State, before: Str, rest: Str, opener: Opener) {
-  require state.openers().has(opener)
+  require state.openers().has(opener) and state.place.is_of(syntax)
 
   spec next = state.after_token(syntax, before, rest)
   claim next.openers().has(opener)
     or next.mismatch_at == before.size
     or (state.openers().last() == opener
       and words.first_char(rest) == opener.pair.close
+      and not continues_word(syntax, rest)
       and state.opener_closed_by(opener.pair.close) == opener.at)
 }
 
-// Cutting a text short doesn't change how it's read, unless the cut is inside a marker.
+// Cutting a text short doesn't change how it's read, unless the cut is inside a marker or a word.
 pub proof fn prefix_reads_the_same(syntax: Syntax, text: Str, cut: Int, position: Int) {
-  require text.is_boundary(cut) and 0 <= position <= cut
+  require text.is_boundary(cut) and 0 <= position <= cut and not continues_word(syntax, text[cut..])
   require read_up_to(syntax, text, position).marker_end <= cut
   decreases position
   claim read_up_to(syntax, text[..cut], position) == read_up_to(syntax, text, position)
@@ -105,44 +106,69 @@ pub proof fn prefix_reads_the_same(syntax: Syntax, text: Str, cut: Int, position
   }
 }
 
+spec fn is_cut_from(syntax: Syntax, prefix: Str, text: Str) -> Bool {
+  text.strip_prefix(prefix) is some(after) and not continues_word(syntax, after)
+}
+
+proof fn marker_is_the_same(syntax: Syntax, before: Str, rest: Str, prefix: Str, marker: Str) {
+  require is_cut_from(syntax, prefix, rest)
+  claim is_marker_at(syntax, before, prefix, marker)
+    == (is_marker_at(syntax, before, rest, marker) and marker.size <= prefix.size)
+}
+
 proof fn token_reads_the_same(syntax: Syntax, state: State, before: Str, rest: Str, prefix: Str) {
-  require prefix.size > 0 and rest.starts_with(prefix)
+  require prefix.size > 0 and is_cut_from(syntax, prefix, rest)
   require state.after_token(syntax, before, rest).marker_end <= before.size + prefix.size
   claim state.after_token(syntax, before, prefix) == state.after_token(syntax, before, rest)
 
   if state.can_open() { comment_is_the_same(syntax, before, rest, prefix) }
+  if state.place is :comment(comment, _) {
+    marker_is_the_same(syntax, before, rest, prefix, comment.opener())
+    if comment.closer() is some(closer) { marker_is_the_same(syntax, before, rest, prefix, closer) }
+  }
 }
 
 proof fn comment_is_the_same(syntax: Syntax, before: Str, rest: Str, prefix: Str) {
-  require rest.starts_with(prefix)
+  require is_cut_from(syntax, prefix, rest)
   require if comment_at(syntax, before, rest) is some(comment) {
     comment.opener().size <= prefix.size
   }
 
   claim comment_at(syntax, before, prefix) == comment_at(syntax, before, rest)
 
-  has_longest(syntax.comments, before, rest)
+  has_longest(syntax, syntax.comments, before, rest)
 
   prove every comment in syntax.comments {
-    starts(comment, before, prefix) == starts(comment, before, rest)
+    starts(syntax, comment, before, prefix) == starts(syntax, comment, before, rest)
+  } by {
+    marker_is_the_same(syntax, before, rest, prefix, comment.opener())
   }
 }
 
-proof fn has_longest(comments: [Comment], before: Str, rest: Str) {
+proof fn has_longest(syntax: Syntax, comments: [Comment], before: Str, rest: Str) {
   decreases comments.size
-  claim (every comment in comments { not starts(comment, before, rest) })
+  claim (every comment in comments { not starts(syntax, comment, before, rest) })
     or any longest in comments {
-      starts(longest, before, rest) and every other in comments {
-        if starts(other, before, rest) { other.opener().size <= longest.opener().size }
+      starts(syntax, longest, before, rest) and every other in comments {
+        if starts(syntax, other, before, rest) { other.opener().size <= longest.opener().size }
       }
     }
 
-  if comments.size > 0 { has_longest(comments[..comments.size - 1], before, rest) }
+  if comments.size > 0 {
+    has_longest(syntax, comments[..comments.size - 1], before, rest)
+  }
 }
 
 // A character inside an opening marker either completes it, or leaves more of it to come.
-pub proof fn marker_goes_on(comment: Comment, text: Str, start: Int, at: Int, char: Char) {
-  require starts_at(comment, text, start) and start <= at < start + comment.opener().size
+pub proof fn marker_goes_on(
+  syntax: Syntax,
+  comment: Comment,
+  text: Str,
+  start: Int,
+  at: Int,
+  char: Char,
+) {
+  require starts_at(syntax, comment, text, start) and start <= at < start + comment.opener().size
   require text.is_boundary(at) and words.first_char(text[at..]) == char
   claim at + char.utf8_size() < start + comment.opener().size
     or marker_start(comment, text[..at], char) == start
@@ -171,14 +197,14 @@ pub proof fn half_typed_marker(syntax: Syntax, text: Str, position: Int, cut: In
     prove cut == at + 1 and char == '\n'
   } else if state.place is :comment(comment, _) {
     is_orderly(syntax, text, at)
-    if comment.closer() is some(closer) and is_marker_at(text[..at], text[at..], closer) {
+    if comment.closer() is some(closer) and is_marker_at(syntax, text[..at], text[at..], closer) {
       prefix_reads_the_same(syntax, text, cut, at)
       stays_in_comment(syntax, text[..cut], comment, at, cut)
     } else {
-      prove starts_at(comment, text, at) and end == at + comment.opener().size
+      prove starts_at(syntax, comment, text, at) and end == at + comment.opener().size
     }
   } else if comment_at(syntax, text[..at], text[at..]) is some(comment) {
-    prove starts_at(comment, text, at) and end == at + comment.opener().size
+    prove starts_at(syntax, comment, text, at) and end == at + comment.opener().size
   }
 }
 
