@@ -20,7 +20,7 @@
 - A quote that could be spare is taken to be. That includes a `'` or `’` at the end of a word, as in `dogs'`, and any that is there when a string or a block comment is left unfinished.
 - A `'` or `’` after a digit, an underscore or an accent is an apostrophe too.
 - The escape character works in code and in strings, but not in comments. Before a line break, it carries a string on to the next line.
-- The longest comment marker wins, and a marker wins over a delimiter. An opening or closing marker that begins with a letter, a digit or an underscore, such as `REM `, doesn't count inside a word.
+- The longest comment marker wins, and a marker wins over a delimiter. An opening or closing marker doesn't count where it would begin or end inside a word, so `REM` isn't one in `THEOREM` or `REMAINDER`. A word is letters, digits, underscores and accents, but a delimiter just after a marker isn't part of it.
 - When a key turns an opener into part of a comment marker, as the `*` of `(*` does, the closer that was supplied for it is removed, if it's next after the caret or the selection. An opener that completes a marker gets no closer.
 - A closer that is typed over a selection deletes the selection, and then steps over a supplied closer as it would at a caret.
 - A supplied closer is remembered wherever the caret goes. It becomes the writer's own once it's stepped over, or its opener is deleted.

@@ -301,7 +301,15 @@ fn comment_at(syntax: Syntax, before: Str, rest: Str) -> Size? {
 fn is_marker_at(syntax: Syntax, before: Str, rest: Str, marker: Str) -> Bool {
   claim result == plain.is_marker_at(syntax, before, rest, marker)
 
-  rest.starts_with(marker) and not words.joins_word(before, marker)
+  after = rest.strip_prefix(marker) else return false
+  not words.joins_word(before, marker)
+    and not (words.ends_in_word(marker) and continues_word(syntax, after))
+}
+
+// A delimiter such as _ ends a word, so that typing one can't undo the marker just before it.
+fn continues_word(syntax: Syntax, text: Str) -> Bool {
+  char = words.first_char(text) else return false
+  words.is_word_char(char) and not syntax.pairs.any(pair => pair.open == char or pair.close == char)
 }
 
 fn ends_in_string_prefix(syntax: Syntax, text: Str) -> Bool {
