@@ -68,18 +68,19 @@ These hold for any accepted syntax, text, selection and key.
 
 **The writer's closers**
 - Whatever a key steps over, or removes from after the selection, is a closer that the package inserted. Nothing else ever counts as one, whether it was typed, pasted or there already. This relies on the host to report a change that leaves the same text.
+- A character removes a closer only by completing a comment marker that the closer's opener is part of.
 - Backspace deletes the selection. With none, it deletes an empty pair whose closer was supplied, or else one grapheme. Where a grapheme starts is left to Stet's `unicode` package, but after two printable ASCII characters it's proved that the first one stays.
 
 **Balanced lines**
 - Typing a balanced line key by key produces exactly that line, whatever text is before and after it or selected in its place, and however the comment markers are spelled. A line is balanced if it closes each bracket and string that it opens, in the right order. The proof covers characters that are typed one after another into a new session.
 - A supplied closer just after the caret or the selection is stepped over when the key would close the opener that it was supplied for, and never otherwise. If that key also completes a comment marker, it may replace the closer instead.
-- A supplied closer is remembered through keys and reported edits, until it's stepped over, or it or its opener is replaced. That a wrap keeps the earlier ones is only tested.
+- A supplied closer is remembered through keys and reported edits, until it's stepped over, or it or its opener is replaced.
 
 **Pairs**
 - No pair is added in a comment or a string, or for an opener that is escaped.
 - No pair is added for a `'` or a `’` that follows a letter, even one that is stored with separate accents.
 - An opener in code does wrap a selection whose other end is in code, and does get its closer at the end of the text, unless it's an apostrophe or completes a comment marker.
-- A pair goes around the selection, which is kept whole, and no other text changes.
+- A pair goes around the selection, which is kept whole and keeps its direction, and no other text changes.
 
 **Every key**
 - A typed character ends up where it was typed. Only Backspace touches the text before the selection.
@@ -93,7 +94,5 @@ What counts as code, a string, a comment or a balanced line is defined in core/p
 ## What's only tested
 - The definitions in core/plain.stet say what a person would expect. The reader is tried on examples, and against another plain reading on every text of up to five pieces from eight alphabets and on longer generated ones. "Balanced" is compared with that reading too.
 - When an opener with more text after it gets a closer: it does unless a word or another opener comes next, or the text has a spare closer.
-- A comment marker takes back no more supplied closers than its own.
 - A balanced line also comes out as typed inside a pair that the session supplied earlier.
-- A wrapped selection keeps its direction.
 - The one-line helpers that the claims share with the code are right: a selection's start and end, whether a range fits, a comment's markers, and the pair that a character opens.

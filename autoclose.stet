@@ -99,13 +99,14 @@ pub fn Session.press(edit self, key: Key, text: Str, selection: Selection) -> Re
       and @memory.text.bytes[..result.selection.start()] == text.bytes[..start] + "{char}".bytes
   }
 
-  // A pair goes around the selection, which is kept, and nothing else changes.
+  // A pair goes around the selection, which is kept with its direction, and nothing else changes.
   claim if succeeds and key is :char(char) and result.adds_pair(key) {
     @syntax.pair_opened_by(char) is some(pair)
       and result.change.start == start
       and result.change.end == end
       and result.change.inserted == "{char}{text[start..end]}{pair.close}"
-      and result.selection.end() - result.selection.start() == end - start
+      and result.selection.anchor == selection.anchor + char.utf8_size()
+      and result.selection.caret == selection.caret + char.utf8_size()
   }
 
   // A pair is only added in code, and never for an apostrophe that follows a letter.
@@ -157,12 +158,34 @@ pub fn Session.press(edit self, key: Key, text: Str, selection: Selection) -> Re
       }
   }
 
+  // It removes no closer but those whose openers are part of a marker that it completes.
+  claim if succeeds and key is :char(char) {
+    every position in end..result.change.end {
+      any comment in @syntax.comments {
+        plain.marker_start(comment, text[..start], char) is some(at)
+          and any supplied in (old self).closers_in(text) {
+            supplied.closer_at <= position < supplied.closer_end()
+              and at <= supplied.opener_at < start
+          }
+      }
+    }
+  }
+
   // A closer is remembered until it's stepped over, or it or its opener is replaced.
   claim if succeeds and (start == end or not result.adds_pair(key)) {
     result.carries_over(key, (old self).closers_in(text), @memory.supplied)
   }
 
-  // So is the closer that this key adds.
+  // A wrap replaces nothing, so it keeps every one.
+  claim if succeeds and result.adds_pair(key) {
+    any added in @memory.supplied {
+      result.supplies(key, added) and every earlier in (old self).closers_in(text) {
+        any kept in @memory.supplied { earlier.becomes_beside(kept, added, end) }
+      }
+    }
+  }
+
+  // The closer that this key adds is remembered too.
   claim if succeeds and key is :char(char) and result.adds_pair(key) {
     any supplied in @memory.supplied {
       result.supplies(key, supplied) and @syntax.pair_opened_by(char) == supplied.pair

@@ -48,7 +48,13 @@ pub fn Memory.closer_at(self, position: Int) -> Supplied? {
 // Returns the end of the run of supplied closers that begins at start, counting only those whose
 // openers are in a marker.
 pub fn Memory.end_of_closers(self, start: Size, marker_start: Size, marker_end: Size) -> Size {
-  claim result >= start and every position in start..result { @is_supplied(position) }
+  claim result >= start and every position in start..result {
+    any supplied in @supplied {
+      supplied.closer_at <= position < supplied.closer_end()
+        and marker_start <= supplied.opener_at < marker_end
+    }
+  }
+
   claim result == start or any supplied in @supplied { supplied.closer_end() == result }
   claim every supplied in @supplied {
     supplied.closer_at != result or not (marker_start <= supplied.opener_at < marker_end)

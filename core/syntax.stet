@@ -104,6 +104,10 @@ pub fn Syntax.pair_opened_by(self, char: Char) -> Pair? {
 // starts.
 pub fn Syntax.marker_completed_by(self, before: Str, char: Char) -> Size? {
   claim (result is not none) == plain.completes_marker(self, before, char)
+  claim if result is some(first) {
+    any comment in @comments { plain.marker_start(comment, before, char) == first }
+  }
+
   claim every comment in @comments {
     if plain.marker_start(comment, before, char) is some(at) {
       result is some(first) and first <= at
