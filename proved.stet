@@ -90,6 +90,16 @@ fn type_char(
   response.change.apply(edit text) catch _ { never }
   spec later = session.closers_in(text)
   prove response.carries_over(:char(char), earlier, later)
+
+  // The closers after the edit all move by the same amount, so they still leave no gap.
+  spec growth = text.size - old text.size
+  prove every each in earlier {
+    if each.closer_at > response.change.end
+        or (each.closer_at == response.change.end and not response.change.inserted.is_empty()) {
+      any kept in later { kept.closer_at == each.closer_at + growth }
+    }
+  }
+
   response.selection
 }
 

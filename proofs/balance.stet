@@ -111,13 +111,4 @@ proof fn still_in_marker(syntax: Syntax, line: Str, at: Int, char: Char, opener_
   }
 
   claim at + char.utf8_size() < end
-
-  prove every comment in syntax.comments {
-    if plain.starts_at(syntax, comment, line, end - comment.opener().size)
-        and end - comment.opener().size <= opener_at {
-      at + char.utf8_size() < end
-    }
-  } by {
-    plain.marker_goes_on(syntax, comment, line, end - comment.opener().size, at, char)
-  }
 }

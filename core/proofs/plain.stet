@@ -122,6 +122,8 @@ proof fn token_reads_the_same(syntax: Syntax, state: State, before: Str, rest: S
   claim state.after_token(syntax, before, prefix) == state.after_token(syntax, before, rest)
 
   if state.can_open() { comment_is_the_same(syntax, before, rest, prefix) }
+
+  // In a comment, only its own two markers mean anything.
   if state.place is :comment(comment, _) {
     marker_is_the_same(syntax, before, rest, prefix, comment.opener())
     if comment.closer() is some(closer) { marker_is_the_same(syntax, before, rest, prefix, closer) }
@@ -172,8 +174,6 @@ pub proof fn marker_goes_on(
   require text.is_boundary(at) and words.first_char(text[at..]) == char
   claim at + char.utf8_size() < start + comment.opener().size
     or marker_start(comment, text[..at], char) == start
-
-  utf8_match(text, comment.opener(), start)
 }
 
 // If a character seems to open something in the middle of a marker, that is an opening marker.
