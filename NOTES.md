@@ -1,9 +1,13 @@
 # Notes
 
 ## Open questions
-- **Is the `'` in Python's `f'{x}'` an apostrophe?** The spec says that an apostrophe after a letter gets no pair, but not whether it can start a string. Here it starts one only after a word that the host lists in `string_prefixes`. Without that list, `f'{x}'` isn't a balanced line, since its second `'` opens a string.
-- **Does an apostrophe end a string in single quotes?** Here it does, as in programming languages. So the prose `'it's fine.'` isn't a balanced line.
-- **May a selection be wrapped inside a comment or a string?** Here it may not, since that would add a pair. The key replaces the selection, as any other key does.
+- **Is the `'` in Python's `f'{x}'` an apostrophe?** The spec says that an apostrophe after a letter gets no pair, but not whether it can start a string. Here it starts one only after a word that the host lists in `string_prefixes`. Without that list, `f'{x}'` isn't a balanced line, since its second `'` opens a string, and typing it leaves an extra `'`. So does `f''(x)`.
+- **Does an apostrophe end a string in single quotes?** Here it does, as in programming languages. So the prose `'it's fine.'` isn't a balanced line, and typing it leaves an extra `'`.
+- **May a selection be wrapped inside a comment or a string?** Here it may not, since that would add a pair. The key replaces the selection, as any other key does. So `(` also replaces a selected `f(a) // note`, whose end is in a comment.
+- **Should a syntax be able to describe Python's `"""` strings, or regular expressions such as `/"/`?** The spec names only pairs, an escape and comments. Listed as a comment, a `"""` string ends at an escaped `\"""`, so a pair can be added in the rest of it. The `"` of `/"/` starts a string. Either can leave an extra quote.
+- **Is a quote after a line comment's marker a spare one?** Here it isn't, so that `// it's` doesn't stop a pair being added before it. The cost is that typing `" + a + "` after the first quote of `"/to?url=http://x"` leaves an extra `"`.
+- **Should a closer that is typed straight after a wrap keep the selected text?** Here it replaces it, so that `[]` typed over a selection gives `[]`, as the spec's rule about balanced lines asks.
+- **Is `‘` after a letter an apostrophe?** Here only `'` and `’` are. So where `‘` opens a quote, `Hawai‘i` gets a `’`.
 
 ## Rules that must always hold
 1. A closer that I wrote myself is never stepped over, and never removed unless I delete it.

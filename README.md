@@ -56,23 +56,23 @@ If the text changes and the session isn't told, it forgets its closers. It can't
 
 | In a `Syntax` | What it holds |
 |-|-|
-| `pairs` | `Pair.bracket('(', ')')`, `Pair.quote('"')`, `Pair.multiline_quote(mark)`, or `Pair { open: '“', close: '”', kind: :quote }`. Each delimiter is one character. List Python's `"""` as a block comment. |
+| `pairs` | `Pair.bracket('(', ')')`, `Pair.quote('"')`, `Pair.multiline_quote(mark)`, or `Pair { open: '“', close: '”', kind: :quote }`. Each delimiter is one character. List Python's `"""` as a block comment, which is right unless the string holds an escaped `\"""`. |
 | `escape` | A character such as `\`. Leave it out where a quote is escaped by doubling it, as in a spreadsheet. |
 | `comments` | `:line("//")`, `:block("/*", "*/")` or `:nested("(*", "*)")`. |
-| `string_prefixes` | Words after which `'` starts a string, such as `["f", "r", "b"]` for Python. |
+| `string_prefixes` | Words after which `'` starts a string, such as `["f", "r", "b"]` for Python. Without them, typing `f'{x}'` leaves an extra `'`. |
 
-A session keeps a copy of the text, and a delimiter key reads the text from its start, which takes about 3 ms for each megabyte.
+A session keeps a copy of the text, and a delimiter key reads the text from its start, which takes about 3 ms for each megabyte of code, and 10 for Japanese prose.
 
 ## What's proved
 These hold for any accepted syntax, text, selection and key.
 
 **The writer's closers**
 - Whatever a key steps over, or removes from after the selection, is a closer that the package inserted. Nothing else ever counts as one, whether it was typed, pasted or there already. This relies on the host to report a change that leaves the same text.
-- A character removes a closer only by completing a comment marker that the closer's opener is part of.
+- Apart from the selection, a typed character removes only closers whose openers it turns into a comment marker.
 - Backspace deletes the selection. With none, it deletes an empty pair whose closer was supplied, or else one grapheme. Where a grapheme starts is left to Stet's `unicode` package, but after two printable ASCII characters it's proved that the first one stays.
 
 **Balanced lines**
-- Typing a balanced line key by key produces exactly that line, whatever text is before and after it or selected in its place, and however the comment markers are spelled. A line is balanced if it closes each bracket and string that it opens, in the right order. The proof covers characters that are typed one after another into a new session.
+- Typing a balanced line key by key produces exactly that line, whatever text is before and after it or selected in its place, and however the comment markers are spelled. A line is balanced if it closes each bracket and string that it opens, in the right order, when it's read after the text before it. So `"b"` isn't balanced after `"a `. Nor is the line `'it's fine.'`, whose apostrophe ends its string. The proof covers characters that are typed one after another into a new session.
 - A supplied closer just after the caret or the selection is stepped over when the key would close the opener that it was supplied for, and never otherwise. If that key also completes a comment marker, it may replace the closer instead.
 - A supplied closer is remembered through keys and reported edits, until it's stepped over, or it or its opener is replaced.
 
@@ -92,7 +92,7 @@ These hold for any accepted syntax, text, selection and key.
 What counts as code, a string, a comment or a balanced line is defined in core/plain.stet, and the package's own reader is proved to agree with it. The claims are in autoclose.stet, and the one about balanced lines is in proved.stet. They take Stet's Unicode tables as given.
 
 ## What's only tested
-- The definitions in core/plain.stet say what a person would expect. The reader is tried on examples, and against another plain reading on every text of up to five pieces from eight alphabets and on longer generated ones. "Balanced" is compared with that reading too.
-- When an opener with more text after it gets a closer: it does unless a word or another opener comes next, or the text has a spare closer.
+- The definitions in core/plain.stet say what a person would expect. The reader is tried on examples, and against another plain reading on every text of up to five pieces from nine alphabets and on longer generated ones. "Balanced" is compared with that reading too.
+- When an opener with more text after it gets a closer: it does unless a word or another opener comes next, or the text has a spare closer. Finding a spare quote is a guess, which NOTES.md describes.
 - A balanced line also comes out as typed inside a pair that the session supplied earlier.
 - The one-line helpers that the claims share with the code are right: a selection's start and end, whether a range fits, a comment's markers, and the pair that a character opens.
