@@ -280,6 +280,15 @@ pub fn Session.forget(edit self) {
 fn Session.type_char(edit self, char: Char, text: Str, selection: Selection) -> Response {
   proved require @is_editing(text, selection.start(), selection.end())
 
+  // Without this claim, that of press needs a longer search than `stet add` makes.
+  claim every position: Int {
+    if @memory.is_supplied(position) {
+      result.is_new_closer(:char(char), position)
+        or (result.origin_of(:char(char), selection.start(), position) is some(origin)
+          and (old self).has_supplied(text, origin))
+    }
+  }
+
   start = selection.start()
   end = selection.end()
 
