@@ -1,0 +1,17 @@
+#!/bin/sh
+# Adds the package to a new project, and releases and runs the README's example there. A user's
+# project proves much of the package again, without proofs/found and with other callers, so this
+# can fail when the package's own proof passes. Run it after changing a claim or a proof.
+set -eu
+
+package=$(cd "$(dirname "$0")/.." && pwd)
+project=$(mktemp -d)
+trap 'rm -rf "$project"' EXIT
+cd "$project"
+
+stet new . tool empty
+stet add "$package" editing/autoclose
+rm -f src/*.tests
+awk '/^```stet/ { inside = 1; next } /^```/ { inside = 0 } inside' "$package/README.md" >src/main.stet
+stet release
+test "$(stet run src/main.stet)" = 'len("a)"|)'
