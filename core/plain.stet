@@ -31,6 +31,8 @@ pub spec fn read(syntax: Syntax, text: Str) -> State { read_up_to(syntax, text, 
 pub spec fn read_up_to(syntax: Syntax, text: Str, position: Int) -> State {
   decreases position
 
+  // No real text is this long, but a user's project has to be told so to prove the calls below.
+  if text.size > Size.max_items() { return State {} }
   if position <= 0 { return State {} }
   at = position - 1
   state = read_up_to(syntax, text, at)

@@ -38,6 +38,7 @@ proof fn ordinary_token(
   require syntax.is_valid() and has_token_starts(stops, syntax)
   require state.place.is_of(syntax) and not state.is_escaped
   require rest.size > 0 and not stops[rest[0]]
+  require before.size + rest.size <= Size.max_items()
   claim state.after_token(syntax, before, rest) == state
 }
 
@@ -55,7 +56,7 @@ proof fn ordinary_run(syntax: Syntax, stops: [Bool; 256], text: Str, start: Int,
 
   if start < end {
     ordinary_run(syntax, stops, text, start, end - 1)
-    if text.is_boundary(end - 1) {
+    if text.size <= Size.max_items() and text.is_boundary(end - 1) {
       ordinary_token(syntax, stops, state, text[..end - 1], text[end - 1..])
     }
   }
