@@ -87,7 +87,7 @@ These hold for any accepted syntax, text, selection and key.
 - Enter replaces the selection with a line break and that line's indentation. Between a bracket and its closer in code, it first adds a line that is one level deeper, and leaves the caret there.
 - The edit that comes back fits the text, and the selection fits the edited text.
 - A key or an edit is refused exactly when its range doesn't fit the text, and then the session is unchanged. A syntax is refused exactly for the reasons above.
-- No call panics or runs forever, short of running out of memory. How long one takes isn't proved.
+- No call panics or runs forever, short of running out of memory. How long one takes isn't proved. Stet doesn't carry this proof into your project, so a caller there can say `must only panic explicitly`, but not `must not panic`.
 
 What counts as code, a string, a comment or a balanced line is defined in core/plain.stet, and the package's own reader is proved to agree with it. The claims are in autoclose.stet, and the one about balanced lines is in proved.stet. They take Stet's Unicode tables as given.
 
