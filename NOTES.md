@@ -1,20 +1,14 @@
 # Notes
 
 ## Open questions
-- **Is the `'` in Python's `f'{x}'` an apostrophe?** The spec says that an apostrophe after a letter gets no pair, but not whether it can start a string. Here it starts one only after a word that the host lists in `string_prefixes`. Without that list, `f'{x}'` isn't a balanced line, since its second `'` opens a string, and typing it leaves an extra `'`. So does `f''(x)`.
-- **Does an apostrophe end a string in single quotes?** Here it does, as in programming languages. So the prose `'it's fine.'` isn't a balanced line, and typing it leaves an extra `'`.
-- **May a selection be wrapped inside a comment or a string?** Here it may not, since that would add a pair. The key replaces the selection, as any other key does. So `(` also replaces a selected `f(a) // note`, whose end is in a comment.
-- **Should a syntax be able to describe Python's `"""` strings, or regular expressions such as `/"/`?** The spec names only pairs, an escape and comments. Listed as a comment, a `"""` string ends at an escaped `\"""`, so a pair can be added in the rest of it. The `"` of `/"/` starts a string. Either can leave an extra quote.
-- **Is a quote after a line comment's marker a spare one?** Here it isn't, so that `// it's` doesn't stop a pair being added before it. The cost is that typing `" + a + "` after the first quote of `"/to?url=http://x"` leaves an extra `"`.
-- **Should a closer that is typed straight after a wrap keep the selected text?** Here it replaces it, so that `[]` typed over a selection gives `[]`, as the spec's rule about balanced lines asks.
-- **Is `‘` after a letter an apostrophe?** Here only `'` and `’` are. So where `‘` opens a quote, `Hawai‘i` gets a `’`.
+- **Should a closing bracket be indented when it could be the start of a comment marker?** Here it isn't. If `)*` opens a comment, a `)` that starts a line keeps that line's indentation. The ticket would replace it, but then the balanced line `  )* note` wouldn't come out as typed, and rule 2 outranks that. No usual language has such a marker.
 
 ## Rules that must always hold
-1. A closer that I wrote myself is never stepped over, and never removed unless I delete it.
-2. If I type a balanced line key by key, I get exactly that line.
+1. A closer that I wrote myself is never stepped over or brought up, and never removed unless I delete it.
+2. If I type a balanced line key by key, I get exactly that line. If I type balanced text of several lines at the end of a line, I get exactly that text, apart from indentation.
 3. No pair is added inside a comment or a string.
 4. No pair is added for an apostrophe that follows a letter.
-5. Every character that I type ends up where I typed it.
+5. Every character that I type ends up where I typed it, except that a closing bracket may change the indentation before it.
 6. Wrapping a selection loses none of it.
 7. No key crashes or hangs my editor, and the edit and selection that come back fit my text.
 
@@ -23,10 +17,31 @@
 - A spare closer is looked for in all of the text after the caret, but for a quote that isn't multiline, only on the same line. Each kind of bracket is counted by itself.
 - A quote that could be spare is taken to be. That includes a `'` or `’` at the end of a word, as in `dogs'`, and any that is there when a string or a block comment is left unfinished.
 - A `'` or `’` after a digit, an underscore or an accent is an apostrophe too.
+- A `'` after a letter starts a string only after a word that the host lists in `string_prefixes`. Without that list, `f'{x}'` isn't a balanced line, and nor is `f''(x)`.
+- An apostrophe ends a string in single quotes, as in programming languages, so `'it's fine.'` isn't a balanced line.
+- Only `'` and `’` are apostrophes. Where `‘` opens a quote, `Hawai‘i` gets a `’`.
+- A quote after a line comment's marker is never a spare one, so `// it's` doesn't stop a pair being added before it.
+- A syntax has only pairs, an escape, comments and string prefixes. It can't describe a regular expression, or an escape in Python's `"""` strings.
+- A selection isn't wrapped if either end is in a comment or a string. The key replaces it, so `(` replaces a selected `f(a) // note`.
+- A closer that is typed straight after a wrap replaces the selected text, so `[]` typed over a selection gives `[]`.
 - The escape character works in code and in strings, but not in comments. Before a line break, it carries a string on to the next line.
 - The longest comment marker wins, and a marker wins over a delimiter. An opening or closing marker doesn't count where it would begin or end inside a word, so `REM` isn't one in `THEOREM` or `REMAINDER`. A word is letters, digits, underscores and accents, but a delimiter just after a marker isn't part of it.
 - When a key turns an opener into part of a comment marker, as the `*` of `(*` does, the closer that was supplied for it is removed, if it's next after the caret or the selection. An opener that completes a marker gets no closer.
-- A closer that is typed over a selection deletes the selection, and then steps over a supplied closer as it would at a caret.
-- A supplied closer is remembered wherever the caret goes. It becomes the writer's own once it's stepped over, or its opener is deleted.
+- A closer or Enter over a selection deletes the selection, and then acts as it would at a caret.
+- A supplied closer is remembered wherever the caret goes. It becomes the writer's own once it's stepped over or brought up, or its opener is deleted.
 - Enter splits any empty pair of brackets in code, whoever typed them. It doesn't split quotes, since that would indent the string's contents.
-- Any other Enter keeps the line's indentation, and any other Backspace deletes the selection or one grapheme.
+- Backspace deletes the selection or one grapheme, unless it deletes an empty pair or takes a split back.
+
+### Blocks
+Indentation is the spaces and tabs that start a line, and may be empty. A line break is LF, CR or CRLF. Brackets are those in code.
+
+- When the caret is at the end of its line, and the next line starts, after its indentation, with a supplied closing bracket, a key that would close that bracket's opener brings it up. The line break and that indentation go, the closer is stepped over, and whatever follows it is kept. With anything else in between, even a blank line, the key adds a closer. A quote is never brought up.
+- When nothing is selected, the caret ends a line that holds only indentation, the line above ends with an opening bracket, and the line below starts, after its indentation, with the closer supplied for it, Backspace joins the two. The caret is left between them, and the closer still counts as supplied.
+- A character that is typed between the CR and the LF of a CRLF makes them two line breaks, so a closer can be brought up there. To Backspace they are one.
+- The *home line* of a place is the nearest line, at or above it, such that no bracket opened before that line is closed between the line's start and the place. It may start inside a string or a comment.
+- The layout's `indents_blocks` is on unless the host turns it off. With it on:
+  - Enter gives the new line the indentation of the caret's home line, counting only what is before the caret. It goes one level deeper if any bracket opened from the start of that line on is still open at the caret.
+  - When Enter splits a pair, the closer's line gets the home line's indentation, and the middle line one level more.
+  - Enter in a line comment follows those rules too. In a string or a block comment, it keeps the line's indentation.
+  - A closing bracket that is typed with only indentation before it replaces that with the indentation of its opener's home line, copied exactly, whether it's added, stepped over or brought up. One that closes nothing changes no indentation.
+- With it off, Enter keeps the line's indentation, and only the middle line of a split is one level deeper. A closer changes no indentation.
