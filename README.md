@@ -63,6 +63,15 @@ If the text changes and the session isn't told, it forgets its closers. It can't
 
 A session keeps a copy of the text, and a delimiter key reads the text from its start, which takes about 3 ms for each megabyte of code, and 10 for Japanese prose.
 
+## Limits
+These can leave an extra quote, which the writer has to delete.
+- **Regular expressions.** A syntax can't describe them, so the `"` of `/"/` starts a string.
+- **Python's `"""` strings.** Listed as a comment, one ends at an escaped `\"""`, so a pair can be added in the rest of it.
+- **A `'` after a letter.** It's an apostrophe unless the word is in `string_prefixes`, so the second `'` of `f'{x}'` or of `f''(x)` opens a string.
+- **An apostrophe inside single quotes.** It ends the string, so the last `'` of `'it's fine.'` opens another.
+- **A `‘` inside a word.** Where `‘` opens a quote, `Hawai‘i` gets a `’`.
+- **A comment marker in a string that is being split.** A quote after `//` is never taken for a spare one, so typing `" + a + "` after the first quote of `"/to?url=http://x"` leaves an extra `"`.
+
 ## What's proved
 These hold for any accepted syntax, text, selection and key.
 
