@@ -12,6 +12,7 @@ must terminate
 import unicode
 import ./core/edits
 import ./core/layout as layouts
+import ./core/lines
 import ./core/memory { Memory, Supplied }
 import ./core/pairing
 import ./core/plain
@@ -70,9 +71,14 @@ pub fn Session.press(edit self, key: Key, text: Str, selection: Selection) -> Re
       and edits.is_range(@memory.text, result.selection.start(), result.selection.end())
   }
 
-  // Whatever is stepped over, or removed from beyond the selection, is a supplied closer.
+  // Whatever is stepped over, or removed from beyond the selection, is a supplied closer, or the
+  // line break and indentation between the selection and one.
   claim if succeeds {
-    every position in end..result.reach() { (old self).has_supplied(text, position) }
+    joins_lines = plain.is_new_line(text, end, result.change.end)
+      and (old self).has_supplied(text, result.change.end)
+    every position in end..result.reach() {
+      (old self).has_supplied(text, position) or (joins_lines and position < result.change.end)
+    }
   }
 
   // Only Backspace touches the text before the selection.
@@ -118,19 +124,19 @@ pub fn Session.press(edit self, key: Key, text: Str, selection: Selection) -> Re
     not result.adds_pair(key)
   }
 
-  // A key steps over the closer after the selection exactly when it would close the opener that the
-  // closer was supplied for. If it also completes a comment marker, it may replace the closer.
+  // A key steps over the next closer, bringing it up if need be, exactly when it would close the
+  // opener that the closer was supplied for. If it also completes a comment marker, it may replace
+  // the closer.
   claim if succeeds and key is :char(char) {
-    is_its_turn = any supplied in (old self).closers_in(text) {
-      supplied.closer_at == end
-        and supplied.pair.close == char
-        and plain.read(@syntax, text[..start]).opener_closed_by(char) == supplied.opener_at
-    }
-
-    if result.change.inserted.is_empty() {
-      is_its_turn and result.replaces(start, end)
+    closers = (old self).closers_in(text)
+    if result.steps(key) {
+      any supplied in closers {
+        is_its_turn(@syntax, supplied, char, text, start, end)
+          and supplied.closer_at == result.change.end
+          and supplied.closer_end() == result.reach()
+      }
     } else {
-      not is_its_turn
+      (every supplied in closers { not is_its_turn(@syntax, supplied, char, text, start, end) })
         or (plain.completes_marker(@syntax, text[..start], char) and result.change.end > end)
     }
   }
@@ -142,9 +148,10 @@ pub fn Session.press(edit self, key: Key, text: Str, selection: Selection) -> Re
         and plain.read(@syntax, text[..end]).can_open())
   }
 
-  // A character replaces or wraps just the selection. It removes closers after that only by
-  // completing a marker, and then goes on until the next closer's opener isn't part of that marker.
-  claim if succeeds and key is :char(char) {
+  // Unless it brings a closer up, a character replaces or wraps just the selection. It removes
+  // closers after that only by completing a marker, and then goes on until the next closer's opener
+  // isn't part of that marker.
+  claim if succeeds and key is :char(char) and not result.brings_up(key, end) {
     closers = (old self).closers_in(text)
     (result.change.end == end
         or (plain.completes_marker(@syntax, text[..start], char)
@@ -159,7 +166,7 @@ pub fn Session.press(edit self, key: Key, text: Str, selection: Selection) -> Re
   }
 
   // It removes no closer but those whose openers are part of a marker that it completes.
-  claim if succeeds and key is :char(char) {
+  claim if succeeds and key is :char(char) and not result.brings_up(key, end) {
     every position in end..result.change.end {
       any comment in @syntax.comments {
         plain.marker_start(comment, text[..start], char) is some(at)
@@ -298,9 +305,9 @@ fn Session.type_char(edit self, char: Char, text: Str, selection: Selection) -> 
     if closers_end > end { return @replace(start, closers_end, "{char}") }
   }
 
-  if @steps_over(char, text, start, end) {
-    @memory.hand_over(end)
-    response = @replace(start, end, "")
+  if @closer_to_step_over(char, text, start, end) is some(closer_at) {
+    @memory.hand_over(closer_at)
+    response = @replace(start, closer_at, "")
     return Response { ..response, selection: Selection.at(start + char.utf8_size()) }
   }
 
@@ -317,15 +324,21 @@ fn Session.type_char(edit self, char: Char, text: Str, selection: Selection) -> 
   }
 }
 
-// The closer after the selection is stepped over only if the key would close the very opener that
-// it was supplied for. Otherwise the writer means another one, or a character of a string or a
-// comment.
-fn Session.steps_over(self, char: Char, text: Str, start: Size, end: Size) -> Bool {
-  proved require text.is_boundary(start)
+// The next closer is stepped over only if the key would close the very opener that it was supplied
+// for. Otherwise the writer means another one, or a character of a string or a comment.
+fn Session.closer_to_step_over(self, char: Char, text: Str, start: Size, end: Size) -> Size? {
+  proved require @is_editing(text, start, end)
 
-  supplied = @memory.closer_at(end) else return false
-  supplied.pair.close == char
+  supplied = @memory.closer_at(end) else try @bracket_below(text, end)
+  is_closed = supplied.pair.close == char
     and Reading.of(@syntax, text[..start]).opener_closed_by(char) == supplied.opener_at
+  if is_closed { supplied.closer_at } else { none }
+}
+
+// If a line ends at a position, returns the supplied bracket that the next line starts with.
+fn Session.bracket_below(self, text: Str, position: Size) -> Supplied? {
+  supplied = try @memory.closer_at(try lines.past_new_line(text, position))
+  if supplied.pair.kind == :bracket { supplied } else { none }
 }
 
 fn Session.backspace(edit self, text: Str, selection: Selection) -> Response {
@@ -399,6 +412,20 @@ spec fn Session.empty_pair_at(self, text: Str, caret: Int) -> Pair? {
     .first_where(each => each.opener_end() == caret and each.closer_at == caret)?.pair
 }
 
+// Whether a character would close the opener of a closer that is next after the selection.
+internal spec fn is_its_turn(
+  syntax: Syntax,
+  supplied: Supplied,
+  char: Char,
+  text: Str,
+  start: Int,
+  end: Int,
+) -> Bool {
+  supplied.is_next(text, end)
+    and supplied.pair.close == char
+    and plain.read(syntax, text[..start]).opener_closed_by(char) == supplied.opener_at
+}
+
 // Whether the session has caught up with this text, and the range fits it.
 spec fn Session.is_editing(self, text: Str, start: Int, end: Int) -> Bool {
   @memory.text == text and edits.is_range(text, start, end)
@@ -427,8 +454,15 @@ spec fn Response.supplies(self, key: Key, supplied: Supplied) -> Bool {
   @adds_pair(key) and supplied.opener_at == @change.start and supplied.closer_at == @selection.end()
 }
 
+// Whether the caret ends up beyond what is inserted.
+internal spec fn Response.steps(self, key: Key) -> Bool {
+  key is :char(_) and @selection.start() > @change.start + @change.inserted.size
+}
+
+spec fn Response.brings_up(self, key: Key, end: Int) -> Bool { @steps(key) and @change.end > end }
+
 spec fn Response.steps_over(self, key: Key, supplied: Supplied) -> Bool {
-  key is :char(_) and @change.inserted.is_empty() and supplied.closer_at == @change.end
+  @steps(key) and supplied.closer_at == @change.end
 }
 
 // Whether the later closers are the earlier ones that the key left alone, and any that it added.

@@ -1,4 +1,5 @@
 // How new lines are written.
+import ./lines { blanks }
 
 pub type Indent = spaces(u8) | tab
 
@@ -24,8 +25,6 @@ pub fn Layout.one_level(self) -> Text {
     :tab => "\t"
   }
 }
-
-const blanks = ascii_set(" \t")
 
 fn last_indentation(text: Str) -> Str {
   claim result.bytes == indentation_at_end(text)

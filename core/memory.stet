@@ -1,5 +1,6 @@
 // Remembers which closers the package supplied, and follows them as the text changes.
 import ./edits { Edit, is_range }
+import ./plain
 import ./syntax { Pair }
 import ./words { has_char_at }
 
@@ -170,6 +171,12 @@ fn moved(start: Size, end: Int, change: Edit) -> Size? {
   if end <= change.start { return start }
   if start < change.end { return none }
   start - (change.end - change.start) + change.inserted.size
+}
+
+// Whether the closer is at a position, or is a bracket that starts the line after it.
+pub spec fn Supplied.is_next(self, text: [u8], position: Int) -> Bool {
+  @closer_at == position
+    or (@pair.kind == :bracket and plain.is_new_line(text, position, @closer_at))
 }
 
 // Whether an edit leaves both the opener and the closer alone.

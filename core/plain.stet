@@ -106,6 +106,13 @@ pub spec fn is_between_brackets(syntax: Syntax, before: Str, after: Str) -> Bool
   }
 }
 
+// Whether a range of a text is one line break, and then nothing but spaces and tabs.
+pub spec fn is_new_line(text: [u8], start: Int, end: Int) -> Bool {
+  0 <= start < end <= text.size and text[start] is '\r' | '\n' and every at in start + 1..end {
+    text[at] is ' ' | '\t' or (at == start + 1 and text[start] == '\r' and text[at] == '\n')
+  }
+}
+
 // The positions of the brackets that a character could close, innermost last.
 pub spec fn openers_for(brackets: [Opener], char: Char) -> [Int] {
   last = brackets.last() else return []

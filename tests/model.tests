@@ -27,6 +27,11 @@ pub fn ends_in_word(text: Str) -> Bool {
   text.char_list().last() is some(char) and is_in_words(char)
 }
 
+const blanks = ascii_set(" \t")
+
+// Whether a text is one line break and some indentation.
+pub fn is_new_line(text: Str) -> Bool { text.trim_end_chars(blanks) is "\n" | "\r" | "\r\n" }
+
 fn opener_of(comment: Comment) -> Str {
   match comment {
     :line(open) | :block(open, _) | :nested(open, _) => open

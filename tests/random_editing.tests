@@ -3,7 +3,7 @@ import autoclose { Edit, Key, Response, Selection, Session, Syntax }
 import random
 import ../core/languages { batch, javascript, ocaml, prose, python, swedish }
 import ./editor { Editor }
-import ./model { ending_of, ends_in_word }
+import ./model { ending_of, ends_in_word, is_new_line }
 
 type Author = writer | package
 
@@ -31,8 +31,13 @@ fn Trial.press(edit self, key: Key) {
   response = @editor.session.press(key, text, @editor.selection)
   change = response.change
 
-  // Whatever is removed beyond the selection was supplied.
-  @expect_supplied(end, change.end)
+  // Whatever is removed beyond the selection was supplied, or leads to a closer that was.
+  if is_new_line(text[end..change.end]) {
+    @expect_supplied(change.end, change.end + 1)
+  } else {
+    @expect_supplied(end, change.end)
+  }
+
   match key {
     :char(char) => @record_char(char, start, end, response)
     :backspace | :enter => @record(change, by(:writer, change.inserted.size))
@@ -49,8 +54,8 @@ fn Trial.record_char(edit self, char: Char, start: Int, end: Int, response: Resp
   change = response.change
   size = char.utf8_size()
   if change.inserted.is_empty() {
-    @expect_supplied(end, end + size)
-    @record(Edit { ..change, end: end + size }, by(:writer, size))
+    @expect_supplied(change.end, change.end + size)
+    @record(Edit { ..change, end: change.end + size }, by(:writer, size))
   } else if change.inserted == "{char}" {
     @record(change, by(:writer, size))
   } else {
