@@ -199,7 +199,8 @@ pub fn Session.press(edit self, key: Key, text: Str, selection: Selection) -> Re
     }
   }
 
-  // Backspace deletes the selection, or else an empty pair that was supplied, or else one grapheme.
+  // Backspace deletes the selection, or else an empty pair that was supplied, or else what a split
+  // put inside one, or else one grapheme.
   claim if succeeds and key is :backspace {
     result.change.inserted.is_empty()
       and result.selection == Selection.at(result.change.start)
@@ -208,6 +209,8 @@ pub fn Session.press(edit self, key: Key, text: Str, selection: Selection) -> Re
       } else if (old self).empty_pair_at(text, start) is some(pair) {
         result.replaces(start - pair.open.utf8_size(), start + pair.close.utf8_size())
           and text[result.change.start..result.change.end] == "{pair.open}{pair.close}"
+      } else if (old self).split_pair_at(text, start) is some(supplied) {
+        result.replaces(supplied.opener_end(), supplied.closer_at)
       } else {
         result.replaces(unicode.grapheme_start(text, start - 1), start)
       }
@@ -217,6 +220,9 @@ pub fn Session.press(edit self, key: Key, text: Str, selection: Selection) -> Re
   claim if succeeds and key is :backspace and start == end and start >= 2 {
     if text[start - 2] is ' '..='~' and text[start - 1] is ' '..='~' {
       result.change.start == start - 1
+        or every byte in text.bytes[result.change.start..result.change.end] {
+          byte is ' ' | '\t' | '\r' | '\n'
+        }
     }
   }
 
@@ -353,7 +359,21 @@ fn Session.backspace(edit self, text: Str, selection: Selection) -> Response {
     return @replace(supplied.opener_at, supplied.closer_end(), "")
   }
 
+  if @bracket_below(text, caret) is some(supplied) and @is_split_at(supplied, text, caret) {
+    return @replace(supplied.opener_end(), supplied.closer_at, "")
+  }
+
   @replace(unicode.grapheme_start(text, caret - 1), caret, "")
+}
+
+// Whether only a line break and indentation lie between the caret and an opener that is still in
+// code.
+fn Session.is_split_at(self, supplied: Supplied, text: Str, caret: Size) -> Bool {
+  proved require @memory.text == text and @memory.supplied.has(supplied)
+
+  opener_end = supplied.opener_end()
+  lines.past_new_line(text, opener_end) == caret
+    and pairing.is_between_brackets(@syntax, text[..opener_end], text[supplied.closer_at..])
 }
 
 fn Session.enter(edit self, text: Str, start: Size, end: Size) -> Response {
@@ -410,6 +430,22 @@ internal spec fn Session.closers_in(self, text: Str) -> [Supplied] {
 spec fn Session.empty_pair_at(self, text: Str, caret: Int) -> Pair? {
   @closers_in(text)
     .first_where(each => each.opener_end() == caret and each.closer_at == caret)?.pair
+}
+
+// The supplied pair of brackets that holds just a line of indentation, which the caret ends.
+spec fn Session.split_pair_at(self, text: Str, caret: Int) -> Supplied? {
+  @closers_in(text).first_where(each => is_split(@syntax, each, text, caret))
+}
+
+spec fn is_split(syntax: Syntax, supplied: Supplied, text: Str, caret: Int) -> Bool {
+  opener_end = supplied.opener_end()
+  supplied.pair.kind == :bracket
+    and plain.is_new_line(text, opener_end, caret)
+    and plain.is_new_line(text, caret, supplied.closer_at)
+    and not (text[caret - 1] == '\r' and text[caret] == '\n')
+    and text.is_boundary(opener_end)
+    and text.is_boundary(supplied.closer_at)
+    and plain.is_between_brackets(syntax, text[..opener_end], text[supplied.closer_at..])
 }
 
 // Whether a character would close the opener of a closer that is next after the selection.

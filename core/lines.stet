@@ -10,9 +10,10 @@ pub fn past_new_line(text: Str, position: Size) -> Size? {
   }
 
   claim every end in position..text.size {
-    if plain.is_new_line(text, position, end) and text[end] is not ' ' | '\t' | '\r' | '\n' {
-      result == end
-    }
+    (result == end)
+      == (plain.is_new_line(text, position, end)
+        and text[end] is not ' ' | '\t'
+        and not (text[end - 1] == '\r' and text[end] == '\n'))
   }
 
   byte = try text.get(position)

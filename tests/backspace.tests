@@ -1,5 +1,6 @@
+import autoclose { Edit, Layout, Selection, Session }
 import ../core/languages { javascript, prose }
-import ./editor { typing }
+import ./editor { Editor, typing }
 
 test "deleting the opener of an empty pair removes its supplied closer" {
   expect typing(javascript, "f|", "(⌫") == "f|"
@@ -30,4 +31,57 @@ test "otherwise Backspace deletes the selection, or what looks like one characte
   expect typing(javascript, "a^bc|d", "⌫") == "a|d"
   expect typing(javascript, "a{each("é", "e\u{301}", "\r\n", "🇳🇿")}|b", "⌫") == "a|b"
   expect typing(javascript, "|a", "⌫") == "|a"
+}
+
+test "Backspace takes a split back, and the closer is still a supplied one" {
+  expect typing(javascript, "x = |", "\{⏎⌫") == "x = \{|}"
+  expect typing(javascript, "x = |", "\{⏎⌫⌫") == "x = |"
+  expect typing(javascript, "\t|;", "([⏎⌫a])") == "\t([a])|;"
+  expect typing(prose, "|", "「⏎⌫」") == "「」|"
+}
+
+test "it does so with any line break, and however the middle line is indented" {
+  var editor = Editor.new(javascript, " |")
+  layout = Layout { indent: each(:tab, :spaces(0), :spaces(2)), line_break: each(:lf, :crlf) }
+  editor.session = Session.new(javascript, layout)
+  editor.type_keys("(⏎{each("", " \t")}⌫")
+  expect editor.picture() == " (|)"
+}
+
+// Supplies the ) of `()`, puts two texts inside it, and presses Backspace between them.
+fn backspace_between(before: Str, after: Str) -> Text {
+  var editor = Editor.new(javascript, "|")
+  editor.type_keys("(")
+  editor.paste(Edit { start: 1, end: 1, inserted: before + after })
+  editor.selection = Selection.at(1 + before.size)
+  editor.type_keys("⌫")
+  editor.picture()
+}
+
+test backspace_between {
+  "\r", "\r"     => "(|)"
+  "\n", "\r\n\t" => "(|)"
+  "\n ", " \n"   => "(\n| \n)"
+  "\n a", "\n"   => "(\n |\n)"
+  " \n ", "\n"   => "( \n|\n)"
+  "\n\n ", "\n"  => "(\n\n|\n)"
+  "\n ", "\n\n"  => "(\n|\n\n)"
+  "\n ", "\na"   => "(\n|\na)"
+  "\n ", ""      => "(\n|)"
+  "\r", "\n"     => "(|\n)"
+  "\n(\n ", "\n" => "(\n(\n|\n)"
+}
+
+test "a split stays if its closer is the writer's or a quote, or its opener has left the code" {
+  expect typing(javascript, "(|)", "⏎⌫") == "(\n   |\n)"
+  expect typing(javascript, "|", "`⏎⏎← ⌫") == "`\n|\n`"
+  expect typing(javascript, "|", "(⏎←←←←←←//→→→→→→⌫") == "//(\n   |\n)"
+}
+
+test "Backspace over a selection never takes a split back" {
+  var editor = Editor.new(javascript, "|")
+  editor.type_keys("(⏎")
+  editor.selection = Selection { anchor: 4, caret: 6 }
+  editor.type_keys("⌫")
+  expect editor.picture() == "(\n  |\n)"
 }
