@@ -10,6 +10,7 @@ must not panic
 must terminate
 
 import unicode
+import ./core/blocks
 import ./core/edits
 import ./core/layout as layouts
 import ./core/lines
@@ -226,16 +227,17 @@ pub fn Session.press(edit self, key: Key, text: Str, selection: Selection) -> Re
     }
   }
 
-  // Enter replaces the selection with a new line that keeps the indentation. If it splits a pair,
-  // the caret is on a line before that one, which is one level deeper.
+  // Enter replaces the selection with a new line, which is one level deeper in a block or a split.
+  // A split also puts the closer on a line of its own, which isn't.
   claim if succeeds and key is :enter {
-    line = @layout.line_after(text.bytes[..start])
-    inner_line = line + @layout.level()
+    line = @layout.break_bytes() + blocks.base_indentation(@syntax, @layout, text[..start])
     splits = plain.is_between_brackets(@syntax, text[..start], text[end..])
+    is_deeper = splits or blocks.goes_deeper(@syntax, @layout, text[..start])
+    caret_line = if is_deeper { line + @layout.level() } else { line }
     result.replaces(start, end)
-      and result.change.inserted.bytes == (if splits { inner_line + line } else { line })
+      and result.change.inserted.bytes == (if splits { caret_line + line } else { caret_line })
       and result.selection.is_empty()
-      and result.selection.caret == start + (if splits { inner_line.size } else { line.size })
+      and result.selection.caret == start + caret_line.size
   }
 
   // So it only ever adds white space.
@@ -379,12 +381,13 @@ fn Session.is_split_at(self, supplied: Supplied, text: Str, caret: Size) -> Bool
 fn Session.enter(edit self, text: Str, start: Size, end: Size) -> Response {
   proved require @is_editing(text, start, end)
 
-  new_line = @layout.new_line(text[..start])
+  margin = blocks.margin_after(@syntax, @layout, text[..start])
+  new_line = @layout.new_line(margin.indentation)
+  inner_line = new_line + @layout.one_level()
   if not pairing.is_between_brackets(@syntax, text[..start], text[end..]) {
-    return @replace(start, end, new_line)
+    return @replace(start, end, if margin.is_deeper { inner_line } else { new_line })
   }
 
-  inner_line = new_line + @layout.one_level()
   response = @replace(start, end, inner_line + new_line)
   Response { ..response, selection: Selection.at(start + inner_line.size) }
 }

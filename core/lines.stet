@@ -1,7 +1,21 @@
 // Finds line breaks and indentation. A line break is LF, CR or CRLF.
 import ./plain
 
-pub const blanks = ascii_set(" \t")
+const blanks = ascii_set(" \t")
+
+// Returns where the text's last line starts.
+pub fn last_start(text: Str) -> Size {
+  claim result == plain.last_line_start(text) and text.is_boundary(result)
+
+  (text.bytes.find_last_where(byte => byte is '\r' | '\n') else -1) + 1
+}
+
+// The spaces and tabs that a text starts with.
+pub fn indentation(text: Str) -> Str {
+  claim result.bytes == plain.indentation(text)
+
+  text[..text.bytes.skip(0, blanks)]
+}
 
 // If a line ends at a position, returns where the next line's indentation ends.
 pub fn past_new_line(text: Str, position: Size) -> Size? {

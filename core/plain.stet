@@ -10,6 +10,7 @@ import ./syntax { Comment, Pair, Syntax }
 import ./words
 
 pub spec data Opener { pair: Pair, at: Int }
+pub spec data Match { opener_at: Int, closer_at: Int }
 pub spec type Place = code | string(Opener) | comment(Comment, Int)
 
 pub spec data State {
@@ -18,6 +19,8 @@ pub spec data State {
   is_escaped: Bool = false,
   // The brackets that are still open, innermost last.
   brackets: List<Opener> = [],
+  // The brackets that have been closed, in the order of their closers.
+  matches: List<Match> = [],
   // The last place where a closer missed the innermost bracket, or a line ended inside its string.
   mismatch_at: Int = -1,
   // Where the latest marker ends. Its later characters mean nothing by themselves.
@@ -106,6 +109,35 @@ pub spec fn is_between_brackets(syntax: Syntax, before: Str, after: Str) -> Bool
   }
 }
 
+// Whether this is in code, or in a comment that ends with its line.
+pub spec fn State.indents_as_code(self) -> Bool { @place is :code | :comment(:line(_), _) }
+
+// The start of a place's home line. That is the nearest line, at or above the place, such that no
+// bracket that was opened before the line is closed between its start and the place.
+pub spec fn State.home_line(self, text: [u8], place: Int) -> Int {
+  range_list(0, place + 1).last_where(line => @can_be_home(text, line, place)) else 0
+}
+
+pub spec fn State.can_be_home(self, text: [u8], line: Int, place: Int) -> Bool {
+  is_line_start(text, line)
+    and every each in @matches { not (each.opener_at < line <= each.closer_at < place) }
+}
+
+pub spec fn is_line_start(text: [u8], position: Int) -> Bool {
+  position == 0 or (0 < position <= text.size and text[position - 1] is '\r' | '\n')
+}
+
+pub spec fn last_line_start(text: [u8]) -> Int {
+  (text.find_last_where(byte => byte is '\r' | '\n') else -1) + 1
+}
+
+// The spaces and tabs that a text starts with.
+pub spec fn indentation(text: [u8]) -> [u8] {
+  claim every byte in result { byte is ' ' | '\t' }
+
+  text[..text.find_where(byte => byte is not ' ' | '\t') else text.size]
+}
+
 // Whether a range of a text is one line break, and then nothing but spaces and tabs.
 pub spec fn is_new_line(text: [u8], start: Int, end: Int) -> Bool {
   0 <= start < end <= text.size and text[start] is '\r' | '\n' and every at in start + 1..end {
@@ -158,7 +190,13 @@ pub spec fn State.after_code(self, syntax: Syntax, before: Str, char: Char) -> S
   if syntax.closes_bracket(char) {
     is_innermost = @brackets.last() is some(opener) and opener.pair.close == char
     mismatch_at = if is_innermost { @mismatch_at } else { before.size }
-    return State { ..self, brackets: closed_by(@brackets, char), mismatch_at }
+    matches = if @opener_closed_by(char) is some(opener_at) {
+      @matches + [Match { opener_at, closer_at: before.size }]
+    } else {
+      @matches
+    }
+
+    return State { ..self, brackets: closed_by(@brackets, char), matches, mismatch_at }
   }
 
   pair = syntax.pairs.first_where(pair => pair.open == char) else return self

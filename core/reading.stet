@@ -2,6 +2,7 @@
 
 part proofs/reading
 
+import ./lines
 import ./plain
 import ./syntax { Comment, Pair, Syntax }
 import ./words
@@ -18,6 +19,8 @@ pub type Reading {
   // For each closing bracket, the positions of the openers that it could close, innermost last.
   // Each kind of bracket is counted by itself, so a stray ] doesn't disturb the parentheses.
   unclosed: Map<Char, List<Size>> = Map(),
+  // The brackets that have been closed, in the order of their closers.
+  matches: List<Match> = [],
   // The closers that have been met in code with nothing to close.
   strays: Set<Char> = Set(),
 }
@@ -25,6 +28,7 @@ pub type Reading {
 type Mode = code | string(OpenString) | comment(OpenComment)
 type OpenString { pair: Pair, opener_at: Size }
 type OpenComment { index: Size, depth: Size }
+type Match { opener_at: Size, closer_at: Size }
 
 // A token is never empty, so reading always moves on.
 type TokenSize = Size where it >= 1
@@ -60,6 +64,27 @@ pub fn Reading.opener_closed_by(self, char: Char) -> Size? {
   }
 }
 
+// Whether a bracket that was opened at or after a position is still open.
+pub fn Reading.has_opener_from(self, position: Size) -> Bool {
+  @unclosed.any((_, openers) => openers.any(at => at >= position))
+}
+
+// Returns the start of the nearest line, at or above a place in the text that has been read, such
+// that no bracket from before that line is closed between its start and the place.
+pub fn Reading.home_line(self, text: Str, place: Size) -> Size {
+  proved require text.is_boundary(place)
+
+  var home = lines.last_start(text[..place])
+  for each in reverse @matches {
+    if each.closer_at < home { break }
+    if each.opener_at < home and each.closer_at < place {
+      home = lines.last_start(text[..each.opener_at])
+    }
+  }
+
+  home
+}
+
 // Whether the rest of the text has a closer that lacks an opener of this pair. The text has to
 // begin with what has been read so far.
 pub fn Reading.finds_spare_closer(take self, syntax: Syntax, text: Str, pair: Pair) -> Bool {
@@ -79,7 +104,7 @@ pub fn Reading.finds_spare_closer(take self, syntax: Syntax, text: Str, pair: Pa
 }
 
 // Whether this is inside a string, or a comment that needs a marker to end it.
-fn Reading.awaits_closer(self, syntax: Syntax) -> Bool {
+pub fn Reading.awaits_closer(self, syntax: Syntax) -> Bool {
   proved require @mode.fits(syntax, @position)
 
   match @mode {
@@ -200,8 +225,8 @@ fn Reading.read_code(edit self, syntax: Syntax, before: Str, char: Char, after: 
 
   if syntax.escape == char {
     @is_escaped = true
-  } else if edit @unclosed.get(char) is some(openers) and not openers.is_empty() {
-    _ = openers.pop()
+  } else if edit @unclosed.get(char) is some(openers) and openers.pop() is some(opener_at) {
+    @matches.push(Match { opener_at, closer_at: before.size })
   } else if words.is_apostrophe(before, char) and not ends_in_string_prefix(syntax, before) {
     // It's part of a word, but at the end of one it may be a closer that has lost its opener.
     if not words.starts_with_word(after) { @strays.add(char) }
@@ -334,6 +359,10 @@ spec fn Mode.fits(self, syntax: Syntax, position: Int) -> Bool {
 pub spec fn Reading.agrees(self, syntax: Syntax, state: plain.State) -> Bool {
   @is_escaped == state.is_escaped
     and @mode.agrees(syntax, state.place)
+    and @matches.size == state.matches.size
+    and (every i, each in @matches {
+      each.opener_at == state.matches[i].opener_at and each.closer_at == state.matches[i].closer_at
+    })
     and (every char, _ in @unclosed { syntax.closes_bracket(char) })
     and every char: Char {
       (@unclosed.get(char) else []) == plain.openers_for(state.brackets, char)

@@ -1,4 +1,4 @@
-import autoclose { Edit, Layout, Selection, Session }
+import autoclose { Edit, Layout, Selection }
 import ../core/languages { javascript, prose }
 import ./editor { Editor, typing }
 
@@ -41,11 +41,13 @@ test "Backspace takes a split back, and the closer is still a supplied one" {
 }
 
 test "it does so with any line break, and however the middle line is indented" {
-  var editor = Editor.new(javascript, " |")
-  layout = Layout { indent: each(:tab, :spaces(0), :spaces(2)), line_break: each(:lf, :crlf) }
-  editor.session = Session.new(javascript, layout)
-  editor.type_keys("(⏎{each("", " \t")}⌫")
-  expect editor.picture() == " (|)"
+  layout = Layout {
+    indent: each(:tab, :spaces(0), :spaces(2)),
+    line_break: each(:lf, :crlf),
+    indents_blocks: each(true, false),
+  }
+
+  expect typing(javascript, " |", "(⏎{each("", " \t")}⌫", layout) == " (|)"
 }
 
 // Supplies the ) of `()`, puts two texts inside it, and presses Backspace between them.

@@ -1,13 +1,13 @@
 // A small host for the tests. In its pictures of a text, | is the caret and ^ is the anchor.
-import autoclose { Edit, Key, Selection, Session, Syntax }
+import autoclose { Edit, Key, Layout, Selection, Session, Syntax }
 
 pub data Editor { session: Session, text: Text, selection: Selection }
 
-pub fn Editor.new(syntax: Syntax, picture: Str) -> Editor {
+pub fn Editor.new(syntax: Syntax, picture: Str, layout: Layout = Layout {}) -> Editor {
   caret = picture.replace("^", "").bytes.find('|') else panic("a picture has a caret")
   anchor = picture.replace("|", "").bytes.find('^') else caret
   Editor {
-    session: Session.new(syntax),
+    session: Session.new(syntax, layout),
     text: picture.replace("|", "").replace("^", ""),
     selection: Selection { anchor, caret },
   }
@@ -59,8 +59,8 @@ fn Editor.move_caret(edit self, direction: Int) {
 }
 
 // Returns the picture after some keys are typed into another.
-pub fn typing(syntax: Syntax, picture: Str, keys: Str) -> Text {
-  var editor = Editor.new(syntax, picture)
+pub fn typing(syntax: Syntax, picture: Str, keys: Str, layout: Layout = Layout {}) -> Text {
+  var editor = Editor.new(syntax, picture, layout)
   editor.type_keys(keys)
   editor.picture()
 }

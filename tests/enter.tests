@@ -1,6 +1,8 @@
 import autoclose { Layout, Session }
-import ../core/languages { javascript, prose }
+import ../core/languages { javascript, ocaml, prose }
 import ./editor { Editor, typing }
+
+const flat = Layout { indents_blocks: false }
 
 test "Enter splits a pair of brackets around an indented line" {
   expect typing(javascript, "if a |", "\{⏎") == "if a \{\n    |\n}"
@@ -21,7 +23,7 @@ test "a supplied closer is still remembered on its new line" {
   expect typing(javascript, "|", "(⏎a→)") == "(\n    a\n)|"
 }
 
-test "anywhere else, Enter keeps the line's indentation" {
+test "outside any block, Enter keeps the line's indentation" {
   expect typing(javascript, "  a|b", "⏎") == "  a\n  |b"
   expect typing(javascript, "  a\r b|", "⏎") == "  a\r b\n |"
   expect typing(javascript, " | a", "⏎") == " \n | a"
@@ -35,15 +37,69 @@ test "Enter replaces a selection, and takes the indentation of the line where th
 }
 
 test "only brackets that match in code are split" {
-  (before, after) = each(
-    ("(a", ")"),
-    ("(", "]"),
-    (")", "("),
-    ("`", "`"),
-    (`("(`, `)")`),
-    ("(// (", ")"),
-    (`(\(`, ")"),
+  (before, indentation, after) = each(
+    ("(a", "    ", ")"),
+    ("(", "    ", "]"),
+    (")", "", "("),
+    ("`", "", "`"),
+    (`("(`, "", `)")`),
+    ("(// (", "    ", ")"),
+    (`(\(`, "    ", ")"),
   )
 
-  expect typing(javascript, "{before}|{after}", "⏎") == "{before}\n|{after}"
+  expect typing(javascript, "{before}|{after}", "⏎") == "{before}\n{indentation}|{after}"
+  expect typing(javascript, "{before}|{after}", "⏎", flat) == "{before}\n|{after}"
+}
+
+// The indentation of the line that Enter starts after a text, with > for one level.
+fn indentation_after(before: Str) -> Text {
+  picture = typing(javascript, "{before}|", "⏎", Layout { indent: :tab })
+  picture[before.size + 1..picture.size - 1].replace("\t", ">")
+}
+
+test indentation_after {
+  // Any number of open brackets makes one level, if they were opened on the home line or below.
+  " f(a"                 => " >"
+  " f([(a"               => " >"
+  " f(a)"                => " "
+  "(\n  a"               => "  "
+  "(\n  a[b"             => "  >"
+  " f(a(1,\n   2), b"    => " >"
+  // A closer leads back to the line of its opener, and on from there.
+  " f(a,\n   b)"         => " "
+  " f(a,\r   b)"         => " "
+  " f(a,\r\n   b) ["     => " >"
+  " f(a,\n  b)[c,\n d]"  => " "
+  "(\n  f(a,\n   b)"     => "  "
+  " (\n  [\n   )\n    ]" => " "
+  " (\n  [\n   )"        => " >"
+  " (a,\n   b)\n  c"     => "  "
+  // Only brackets in code count, and only closers that close something.
+  " a\n  b)"             => "  "
+  " (a,\n  ')' \\)"      => "  "
+  " '(' /* ( */ \\("     => " "
+  " f(`a\n   b`)"        => " "
+  " x = `a\n   b`"       => "   "
+  // A line comment is like code, but a string and a block comment aren't.
+  " f(a // )"            => " >"
+  " f(a,\n   b) // ("    => " "
+  " f(a,\n   b)('c"      => "   "
+  " f(a,\n   b)(`c"      => "   "
+  " f(a,\n   b)(/* c"    => "   "
+}
+
+expect typing(ocaml, " f ((* a|", "⏎") == " f ((* a\n |"
+
+test "a split goes by the home line too" {
+  expect typing(javascript, " if (a &&\n   b) |", "\{⏎") == " if (a &&\n   b) \{\n     |\n }"
+}
+
+test "brackets in a selection that Enter replaces don't count" {
+  expect typing(javascript, " a^(b|", "⏎") == " a\n |"
+  expect typing(javascript, " (a|\n   b)^", "⏎") == " (a\n     |"
+}
+
+test "if blocks aren't indented, Enter goes by the caret's own line" {
+  expect typing(javascript, " f(a,\n   b)|", "⏎", flat) == " f(a,\n   b)\n   |"
+  expect typing(javascript, " f(a,\n   b)|", "[⏎", flat) == " f(a,\n   b)[\n       |\n   ]"
 }
