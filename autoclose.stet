@@ -82,8 +82,16 @@ pub fn Session.press(edit self, key: Key, text: Str, selection: Selection) -> Re
     }
   }
 
-  // Only Backspace touches the text before the selection.
-  claim if succeeds and key != :backspace { result.change.start == start }
+  // Only Backspace touches the text before the selection, apart from the indentation that is all
+  // there is before a closing bracket.
+  claim if succeeds and key != :backspace {
+    result.change.start
+      == if key is :char(char) and @lines_up(text[..start], char) {
+        plain.last_line_start(text[..start])
+      } else {
+        start
+      }
+  }
 
   // Nothing comes to count as supplied, except the closer that this key adds.
   claim if succeeds {
@@ -99,11 +107,13 @@ pub fn Session.press(edit self, key: Key, text: Str, selection: Selection) -> Re
   // The text that the session expects next is the one that the host will have.
   claim if succeeds { @memory.text.bytes == result.change.applied_to(text) }
 
-  // A character ends up where it was typed, just before the caret or what it wrapped.
+  // A character ends up where it was typed, just before the caret or what it wrapped. A closing
+  // bracket that starts its line lines up with its opener.
   claim if succeeds and key is :char(char) {
-    result.selection.start() == start + char.utf8_size()
+    before = blocks.lined_up(@syntax, @layout, text[..start], char)
+    result.selection.start() == before.size + char.utf8_size()
       and (result.selection.is_empty() or result.adds_pair(key))
-      and @memory.text.bytes[..result.selection.start()] == text.bytes[..start] + "{char}".bytes
+      and @memory.text.bytes[..result.selection.start()] == before + "{char}".bytes
   }
 
   // A pair goes around the selection, which is kept with its direction, and nothing else changes.
@@ -313,11 +323,15 @@ fn Session.type_char(edit self, char: Char, text: Str, selection: Selection) -> 
     if closers_end > end { return @replace(start, closers_end, "{char}") }
   }
 
+  alignment = blocks.alignment(@syntax, @layout, text[..start], char)
   if @closer_to_step_over(char, text, start, end) is some(closer_at) {
     @memory.hand_over(closer_at)
-    response = @replace(start, closer_at, "")
-    return Response { ..response, selection: Selection.at(start + char.utf8_size()) }
+    response = @replace(alignment?.start else start, closer_at, alignment?.indentation else "")
+    caret = response.selection.caret + char.utf8_size()
+    return Response { ..response, selection: Selection.at(caret) }
   }
+
+  if alignment is some(line) { return @replace(line.start, end, "{line.indentation}{char}") }
 
   pair = if selection.is_empty() {
     pairing.pair_to_insert(@syntax, text, start, char)
@@ -424,6 +438,10 @@ spec fn Session.has_supplied(self, text: Str, position: Int) -> Bool {
 
 internal spec fn Session.language(self) -> Syntax { @syntax }
 
+spec fn Session.lines_up(self, before: Str, char: Char) -> Bool {
+  blocks.closer_indentation(@syntax, @layout, before, char) is not none
+}
+
 // The closers that the session takes for its own in this text.
 internal spec fn Session.closers_in(self, text: Str) -> [Supplied] {
   if @memory.text == text { @memory.supplied } else { [] }
@@ -479,9 +497,9 @@ spec fn Response.replaces(self, start: Int, end: Int) -> Bool {
   @change.start == start and @change.end == end
 }
 
-// Whether more is inserted than the character that was typed.
+// Whether anything is inserted after the character that was typed.
 spec fn Response.adds_pair(self, key: Key) -> Bool {
-  key is :char(char) and @change.inserted.size > char.utf8_size()
+  key is :char(_) and @selection.start() < @change.start + @change.inserted.size
 }
 
 spec fn Response.is_new_closer(self, key: Key, position: Int) -> Bool {

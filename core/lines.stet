@@ -17,6 +17,20 @@ pub fn indentation(text: Str) -> Str {
   text[..text.bytes.skip(0, blanks)]
 }
 
+// If the text's last line holds only indentation, returns where it starts.
+pub fn start_if_blank(text: Str) -> Size? {
+  claim if result is some(start) {
+    plain.ends_in_indentation(text)
+      and start == plain.last_line_start(text)
+      and text.is_boundary(start)
+  } else {
+    not plain.ends_in_indentation(text)
+  }
+
+  last = text.bytes.find_last_where(byte => not blanks.has(byte)) else return 0
+  if text[last] is '\r' | '\n' { last + 1 } else { none }
+}
+
 // If a line ends at a position, returns where the next line's indentation ends.
 pub fn past_new_line(text: Str, position: Size) -> Size? {
   claim if result is some(end) {

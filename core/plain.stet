@@ -90,6 +90,13 @@ pub spec fn completes_marker(syntax: Syntax, before: Str, char: Char) -> Bool {
   any comment in syntax.comments { marker_start(comment, before, char) is not none }
 }
 
+// Whether an opening marker has a character first, or after nothing but spaces and tabs.
+pub spec fn may_start_marker(syntax: Syntax, char: Char) -> Bool {
+  any comment in syntax.comments {
+    appears_at(comment.opener(), "{char}".bytes, indentation(comment.opener()).size)
+  }
+}
+
 // Where a comment's opening marker starts, if typing a character after a text finishes spelling it.
 pub spec fn marker_start(comment: Comment, before: Str, char: Char) -> Int? {
   marker = comment.opener()
@@ -129,6 +136,11 @@ pub spec fn is_line_start(text: [u8], position: Int) -> Bool {
 
 pub spec fn last_line_start(text: [u8]) -> Int {
   (text.find_last_where(byte => byte is '\r' | '\n') else -1) + 1
+}
+
+// Whether the text's last line holds only indentation, or nothing.
+pub spec fn ends_in_indentation(text: [u8]) -> Bool {
+  every at in last_line_start(text)..text.size { text[at] is ' ' | '\t' }
 }
 
 // The spaces and tabs that a text starts with.

@@ -1,4 +1,5 @@
 // What a host says about the language that is being typed.
+import ./lines
 import ./plain
 import ./words
 
@@ -116,6 +117,16 @@ pub fn Syntax.marker_completed_by(self, before: Str, char: Char) -> Size? {
 
   starts = @comments.filter_map(comment => comment.marker_start(before, char))
   starts.min()
+}
+
+// Whether char could be part of a comment's opening marker when only indentation is before it.
+pub fn Syntax.may_start_marker(self, char: Char) -> Bool {
+  claim result == plain.may_start_marker(self, char)
+
+  @comments.any(comment => {
+    marker = comment.opener()
+    marker[lines.indentation(marker).size..].starts_with("{char}")
+  })
 }
 
 fn Comment.marker_start(self, before: Str, char: Char) -> Size? {

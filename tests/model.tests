@@ -12,7 +12,11 @@ pub data Ending {
   has_mismatch: Bool = false,
   // What it would take to close everything that is open, innermost last.
   missing: List<Text> = [],
+  // Every opening bracket in code.
+  brackets: List<Bracket> = [],
 }
+
+pub data Bracket { close: Char, at: Int, closed_at: Int? = none }
 
 pub fn Ending.is_balanced(self) -> Bool { @missing.is_empty() and not @has_mismatch }
 
@@ -31,6 +35,35 @@ const blanks = ascii_set(" \t")
 
 // Whether a text is one line break and some indentation.
 pub fn is_new_line(text: Str) -> Bool { text.trim_end_chars(blanks) is "\n" | "\r" | "\r\n" }
+
+// Where the bracket that a character would close was opened.
+pub fn Ending.bracket_closed_by(self, char: Char) -> Int? {
+  if @is_in_string or @is_in_comment or @is_escaped { return none }
+  @brackets.last_where(each => each.close == char and each.closed_at is none)?.at
+}
+
+pub fn line_start(text: Str) -> Int { text.size - (text.split_in(line_breaks).last() else "").size }
+
+pub fn indentation_of(line: Str) -> Str { line[..line.size - line.trim_start_chars(blanks).size] }
+
+// The start of the home line of a text's end, found by trying each line from the last one up.
+pub fn home_line(syntax: Syntax, text: Str) -> Int {
+  brackets = ending_of(syntax, text).brackets
+  var line = line_start(text)
+  while brackets.any(each => each.at < line and each.closed_at is some(at) and at >= line) {
+    line = line_start(text[..line - 1])
+  }
+
+  line
+}
+
+// What becomes of a text when a character is typed after it, if blocks are indented.
+pub fn lined_up(syntax: Syntax, text: Str, char: Char) -> Text {
+  line = line_start(text)
+  opener_at = ending_of(syntax, text).bracket_closed_by(char) else return text
+  if indentation_of(text[line..]) != text[line..] { return text }
+  text[..line] + indentation_of(text[home_line(syntax, text[..opener_at])..])
+}
 
 fn opener_of(comment: Comment) -> Str {
   match comment {
@@ -105,8 +138,17 @@ fn Ending.skip_code(edit self, edit rest: Str, syntax: Syntax, before: Str) {
     return
   }
 
+  if edit @brackets.last_where(each => each.close == char and each.closed_at is none)
+      is some(open) {
+    open.closed_at = before.size
+  }
+
   for pair in syntax.pairs {
-    if pair.kind == :bracket and char == pair.open { @missing.push("{pair.close}") }
+    if pair.kind == :bracket and char == pair.open {
+      @missing.push("{pair.close}")
+      @brackets.push(Bracket { close: pair.close, at: before.size })
+    }
+
     if pair.kind == :bracket and char == pair.close and @missing.pop() != "{char}" {
       @has_mismatch = true
     }

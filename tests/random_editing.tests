@@ -3,7 +3,7 @@ import autoclose { Edit, Key, Response, Selection, Session, Syntax }
 import random
 import ../core/languages { batch, javascript, ocaml, prose, python, swedish }
 import ./editor { Editor }
-import ./model { ending_of, ends_in_word, is_new_line }
+import ./model { ending_of, ends_in_word, indentation_of, is_new_line, lined_up }
 
 type Author = writer | package
 
@@ -46,18 +46,20 @@ fn Trial.press(edit self, key: Key) {
   change.apply(edit @editor.text)
   @editor.selection = response.selection
   if key is :char(char) {
-    expect @editor.text[..response.selection.start()] == "{text[..start]}{char}"
+    expect @editor.text[..response.selection.start()]
+      == "{lined_up(@syntax, text[..start], char)}{char}"
   }
 }
 
 fn Trial.record_char(edit self, char: Char, start: Int, end: Int, response: Response) {
   change = response.change
   size = char.utf8_size()
-  if change.inserted.is_empty() {
+  indentation = if char.is_space() { "" } else { indentation_of(change.inserted) }
+  if change.inserted == indentation {
     @expect_supplied(change.end, change.end + size)
-    @record(Edit { ..change, end: change.end + size }, by(:writer, size))
-  } else if change.inserted == "{char}" {
-    @record(change, by(:writer, size))
+    @record(Edit { ..change, end: change.end + size }, by(:writer, indentation.size + size))
+  } else if change.inserted == "{indentation}{char}" {
+    @record(change, by(:writer, change.inserted.size))
   } else {
     @expect_code_at(start)
     @expect_code_at(end)
