@@ -8,7 +8,8 @@ pub data Ending {
   is_in_string: Bool = false,
   is_in_comment: Bool = false,
   is_escaped: Bool = false,
-  // Whether some closing bracket didn't match the innermost open one.
+  // Whether some closing bracket didn't match the innermost open one, or a line ended in its
+  // string.
   has_mismatch: Bool = false,
   // What it would take to close everything that is open, innermost last.
   missing: List<Text> = [],
@@ -167,7 +168,12 @@ fn Ending.skip_code(edit self, edit rest: Str, syntax: Syntax, before: Str) {
 
 fn Ending.skip_string(edit self, edit rest: Str, syntax: Syntax, pair: Pair) {
   while rest.next_char() is some(char) {
-    if char == pair.close or (char is '\n' | '\r' and pair.kind == :quote) { return }
+    if char == pair.close { return }
+    if char is '\n' | '\r' and pair.kind == :quote {
+      @has_mismatch = true
+      return
+    }
+
     if syntax.escape == char { @skip_escaped(edit rest) }
   }
 
