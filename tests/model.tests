@@ -7,6 +7,7 @@ const line_breaks = ascii_set("\r\n")
 pub data Ending {
   is_in_string: Bool = false,
   is_in_comment: Bool = false,
+  is_in_line_comment: Bool = false,
   is_escaped: Bool = false,
   // Whether some closing bracket didn't match the innermost open one, or a line ended in its
   // string.
@@ -92,7 +93,8 @@ pub fn ending_of(syntax: Syntax, text: Str) -> Ending {
 
     match comment {
       some(:line(_)) => {
-        rest = rest.cut_in(line_breaks).1 else return Ending { ..ending, is_in_comment: true }
+        rest = rest.cut_in(line_breaks).1
+          else return Ending { ..ending, is_in_comment: true, is_in_line_comment: true }
       }
       some(:block(open, close)) => ending.skip_block(edit rest, syntax, text, open, close, false)
       some(:nested(open, close)) => ending.skip_block(edit rest, syntax, text, open, close, true)
