@@ -1,5 +1,5 @@
 // Types at the start, in the middle and at the end of a text of ten megabytes.
-import autoclose { Pair, Selection, Session, Syntax }
+import autoclose { Key, Pair, Selection, Session, Syntax }
 
 const syntax = Syntax {
   pairs: [
@@ -15,26 +15,39 @@ const syntax = Syntax {
 
 const filler = "\n  if (totals[index] > limit) \{ report(\"too large :(\", index) } // it's rare\n"
 const line_count = 130_000
-const typed = `f(a["b)"], 'c')`
+const line = `f(a["b)"], 'c')`
+
+// Here ⌫ is Backspace, and a line break is Enter.
+const block_keys = "f(\n⌫\na[\nb]\n)"
+const block = "f(\n    a[\n        b]\n)"
+
+table key_for(char: Char) -> Key {
+  '⌫'  => :backspace
+  '\n' => :enter
+  else => :char(char)
+}
 
 data WrongText { caret: Int }
 
-fn type_after(lines_before: Int) {
+fn type_after(lines_before: Int, keys: Str, typed: Str) {
   before = filler.repeat(lines_before)
   after = filler.repeat(line_count - lines_before)
   var session = Session.new(syntax), text = before + after, selection = Selection.at(before.size)
 
   started = Clock.monotonic()
-  for char in typed.chars {
-    response = session.press(:char(char), text, selection)
+  for char in keys.chars {
+    response = session.press(key_for(char), text, selection)
     response.change.apply(edit text)
     selection = response.selection
   }
 
-  Console.print("{(Clock.monotonic() - started) / typed.size} a key, at byte {before.size}")
+  Console.print("{(Clock.monotonic() - started) / keys.char_count()} a key, at byte {before.size}")
   if text != before + typed + after { fail WrongText { caret: before.size } }
 }
 
 fn main() {
-  for lines_before in [0, line_count / 2, line_count] { type_after(lines_before) }
+  for lines_before in [0, line_count / 2, line_count] {
+    type_after(lines_before, line, line)
+    type_after(lines_before, block_keys, block)
+  }
 }
