@@ -86,7 +86,7 @@ pub fn Session.press(edit self, key: Key, text: Str, selection: Selection) -> Re
   // there is before a closing bracket.
   claim if succeeds and key != :backspace {
     result.change.start
-      == if key is :char(char) and @lines_up(text[..start], char) {
+      == if key is :char(char) and blocks.lines_up(@syntax, @layout, text[..start], char) {
         plain.last_line_start(text[..start])
       } else {
         start
@@ -316,6 +316,7 @@ fn Session.type_char(edit self, char: Char, text: Str, selection: Selection) -> 
 
   start = selection.start()
   end = selection.end()
+  proof blocks.only_closes(@syntax, @layout, text[..start], char)
 
   // The * of (* turns a bracket into a comment marker, so its closer would be left over.
   if @syntax.marker_completed_by(text[..start], char) is some(marker_start) {
@@ -323,15 +324,13 @@ fn Session.type_char(edit self, char: Char, text: Str, selection: Selection) -> 
     if closers_end > end { return @replace(start, closers_end, "{char}") }
   }
 
-  alignment = blocks.alignment(@syntax, @layout, text[..start], char)
+  lead = blocks.alignment(@syntax, @layout, text[..start], char)
   if @closer_to_step_over(char, text, start, end) is some(closer_at) {
     @memory.hand_over(closer_at)
-    response = @replace(alignment?.start else start, closer_at, alignment?.indentation else "")
+    response = @replace(lead.start, closer_at, lead.indentation)
     caret = response.selection.caret + char.utf8_size()
     return Response { ..response, selection: Selection.at(caret) }
   }
-
-  if alignment is some(line) { return @replace(line.start, end, "{line.indentation}{char}") }
 
   pair = if selection.is_empty() {
     pairing.pair_to_insert(@syntax, text, start, char)
@@ -342,7 +341,7 @@ fn Session.type_char(edit self, char: Char, text: Str, selection: Selection) -> 
   if pair is some(added) {
     @surround(added, text, selection)
   } else {
-    @replace(start, end, "{char}")
+    @replace(lead.start, end, "{lead.indentation}{char}")
   }
 }
 
@@ -350,6 +349,19 @@ fn Session.type_char(edit self, char: Char, text: Str, selection: Selection) -> 
 // for. Otherwise the writer means another one, or a character of a string or a comment.
 fn Session.closer_to_step_over(self, char: Char, text: Str, start: Size, end: Size) -> Size? {
   proved require @is_editing(text, start, end)
+  claim if result is some(at) {
+    end <= at and words.has_char_at(text, char, at) and any supplied in @memory.supplied {
+      supplied.closer_at == at and is_its_turn(@syntax, supplied, char, text, start, end)
+    }
+  } else {
+    every supplied in @memory.supplied {
+      not is_its_turn(@syntax, supplied, char, text, start, end)
+    }
+  }
+
+  claim result is none or not plain.would_open(@syntax, text[..start], char) by {
+    plain.closes_only_brackets(@syntax, text[..start], char)
+  }
 
   supplied = @memory.closer_at(end) else try @bracket_below(text, end)
   is_closed = supplied.pair.close == char
@@ -359,6 +371,13 @@ fn Session.closer_to_step_over(self, char: Char, text: Str, start: Size, end: Si
 
 // If a line ends at a position, returns the supplied bracket that the next line starts with.
 fn Session.bracket_below(self, text: Str, position: Size) -> Supplied? {
+  proved require @memory.text == text
+  claim if result is some(found) { @memory.supplied.has(found) }
+  claim every each in @memory.supplied {
+    (result == each)
+      == (each.pair.kind == :bracket and plain.is_new_line(text, position, each.closer_at))
+  }
+
   supplied = try @memory.closer_at(try lines.past_new_line(text, position))
   if supplied.pair.kind == :bracket { supplied } else { none }
 }
@@ -386,6 +405,9 @@ fn Session.backspace(edit self, text: Str, selection: Selection) -> Response {
 // code.
 fn Session.is_split_at(self, supplied: Supplied, text: Str, caret: Size) -> Bool {
   proved require @memory.text == text and @memory.supplied.has(supplied)
+  proved require supplied.pair.kind == :bracket
+    and plain.is_new_line(text, caret, supplied.closer_at)
+  claim result == is_split(@syntax, supplied, text, caret)
 
   opener_end = supplied.opener_end()
   lines.past_new_line(text, opener_end) == caret
@@ -409,6 +431,7 @@ fn Session.enter(edit self, text: Str, start: Size, end: Size) -> Response {
 // Puts a pair around a selection, which may be empty, and leaves the same text selected.
 fn Session.surround(edit self, pair: Pair, text: Str, selection: Selection) -> Response {
   proved require @is_editing(text, selection.start(), selection.end())
+  proved require not pair.open.is_space() and not pair.close.is_space()
 
   start = selection.start()
   end = selection.end()
@@ -437,10 +460,6 @@ spec fn Session.has_supplied(self, text: Str, position: Int) -> Bool {
 }
 
 internal spec fn Session.language(self) -> Syntax { @syntax }
-
-spec fn Session.lines_up(self, before: Str, char: Char) -> Bool {
-  blocks.closer_indentation(@syntax, @layout, before, char) is not none
-}
 
 // The closers that the session takes for its own in this text.
 internal spec fn Session.closers_in(self, text: Str) -> [Supplied] {

@@ -16,6 +16,7 @@ pub fn margin_after(syntax: Syntax, layout: Layout, before: Str) -> Margin {
 
   if layout.indents_blocks {
     reading = Reading.of(syntax, before)
+    proof plain.matches_are_orderly(syntax, before, before.size)
     if not reading.awaits_closer(syntax) {
       home = reading.home_line(before, before.size)
       return Margin {
@@ -28,32 +29,38 @@ pub fn margin_after(syntax: Syntax, layout: Layout, before: Str) -> Margin {
   Margin { indentation: lines.indentation(before[lines.last_start(before)..]), is_deeper: false }
 }
 
-// The indentation of the line at start is to be replaced with this.
+// What goes just before a typed character, in place of the text from start on.
 pub data Alignment { start: Size, indentation: Str }
 
-// If char is a closing bracket that lines up with its opener when it's typed after a text, says
-// how.
-pub fn alignment(syntax: Syntax, layout: Layout, before: Str, char: Char) -> Alignment? {
+// Says how a closing bracket lines up with its opener when it's typed after a text. For any other
+// character, nothing is replaced.
+pub fn alignment(syntax: Syntax, layout: Layout, before: Str, char: Char) -> Alignment {
   proved require syntax.is_valid()
-  claim if result is some(found) {
-    found.start == plain.last_line_start(before)
-      and before.is_boundary(found.start)
-      and closer_indentation(syntax, layout, before, char) == found.indentation.bytes
+  claim before.is_boundary(result.start)
+  claim if lines_up(syntax, layout, before, char) {
+    result.start == plain.last_line_start(before)
+      and result.indentation.bytes == opener_indentation(syntax, before, char)
   } else {
-    closer_indentation(syntax, layout, before, char) is none
+    result.start == before.size and result.indentation.is_empty()
   }
 
+  unchanged = Alignment { start: before.size, indentation: "" }
   is_bracket = syntax.pairs.any(pair => pair.kind == :bracket and pair.close == char)
-  if not layout.indents_blocks or not is_bracket { return none }
-  start = try lines.start_if_blank(before)
+  proof plain.closes_only_brackets(syntax, before, char)
+  if not layout.indents_blocks or not is_bracket { return unchanged }
+  start = lines.start_if_blank(before) else return unchanged
 
   // If the ) of a marker such as )* moved, a balanced line wouldn't come out as it was typed.
-  if syntax.may_start_marker(char) { return none }
+  if syntax.may_start_marker(char) { return unchanged }
 
   reading = Reading.of(syntax, before)
-  if not reading.can_open() { return none }
-  home = reading.home_line(before, try reading.opener_closed_by(char))
-  Alignment { start, indentation: lines.indentation(before[home..]) }
+  proof plain.matches_are_orderly(syntax, before, before.size)
+  if not reading.can_open() { return unchanged }
+  opener_at = reading.opener_closed_by(char) else return unchanged
+  Alignment {
+    start,
+    indentation: lines.indentation(before[reading.home_line(before, opener_at)..]),
+  }
 }
 
 // The claims above are written in these terms.
@@ -76,24 +83,53 @@ pub spec fn goes_deeper(syntax: Syntax, layout: Layout, before: Str) -> Bool {
   state = plain.read(syntax, before)
   layout.indents_blocks
     and state.indents_as_code()
-    and any opener in state.brackets { opener.at >= state.home_line(before, before.size) }
+    and state.has_opener_from(state.home_line(before, before.size))
 }
 
-// The indentation of the opener's home line, if a character closes a bracket with only indentation
-// before it.
-pub spec fn closer_indentation(syntax: Syntax, layout: Layout, before: Str, char: Char) -> [u8]? {
+// Whether a character closes a bracket with only indentation before it, and blocks are indented.
+pub spec fn lines_up(syntax: Syntax, layout: Layout, before: Str, char: Char) -> Bool {
+  opaque
   state = plain.read(syntax, before)
-  opener_at = state.opener_closed_by(char) else return none
-  lines_up = layout.indents_blocks
+  layout.indents_blocks
     and state.can_open()
+    and state.opener_closed_by(char) is not none
     and plain.ends_in_indentation(before)
     and not plain.may_start_marker(syntax, char)
-  if not lines_up { return none }
+}
+
+// The indentation of the home line of the opener that a character closes.
+pub spec fn opener_indentation(syntax: Syntax, before: Str, char: Char) -> [u8] {
+  opaque
+
+  claim every byte in result { byte is ' ' | '\t' }
+
+  state = plain.read(syntax, before)
+  opener_at = state.opener_closed_by(char) else return []
   plain.indentation(before.bytes[state.home_line(before, opener_at)..])
 }
 
 // What becomes of a text when a character is typed after it.
 pub spec fn lined_up(syntax: Syntax, layout: Layout, before: Str, char: Char) -> [u8] {
-  indentation = closer_indentation(syntax, layout, before, char) else return before.bytes
-  before.bytes[..plain.last_line_start(before)] + indentation
+  if not lines_up(syntax, layout, before, char) { return before.bytes }
+  before.bytes[..plain.last_line_start(before)] + opener_indentation(syntax, before, char)
+}
+
+// A character that lines up does nothing but close its bracket.
+pub proof fn only_closes(syntax: Syntax, layout: Layout, before: Str, char: Char) {
+  require syntax.is_valid()
+  claim if lines_up(syntax, layout, before, char) {
+    syntax.closes_bracket(char)
+      and not plain.would_open(syntax, before, char)
+      and not plain.completes_marker(syntax, before, char)
+  }
+
+  if lines_up(syntax, layout, before, char) {
+    plain.closes_only_brackets(syntax, before, char)
+    prove not char.is_space()
+    prove every comment in syntax.comments {
+      plain.marker_start(comment, before, char) is none
+    } by {
+      plain.marker_after_indentation(syntax, comment, before, char)
+    }
+  }
 }

@@ -4,10 +4,10 @@ import ./plain
 const blanks = ascii_set(" \t")
 
 // Returns where the text's last line starts.
-pub fn last_start(text: Str) -> Size {
-  claim result == plain.last_line_start(text) and text.is_boundary(result)
+pub fn last_start(text: [u8]) -> Size {
+  claim result == plain.last_line_start(text)
 
-  (text.bytes.find_last_where(byte => byte is '\r' | '\n') else -1) + 1
+  (text.find_last_where(byte => byte is '\r' | '\n') else -1) + 1
 }
 
 // The spaces and tabs that a text starts with.

@@ -20,6 +20,11 @@ pub type Memory { pub readonly text: Text = "", pub readonly supplied: List<Supp
       and supplied.opener_end() <= supplied.closer_at
   }
 
+  // Neither can be taken for indentation or a line break.
+  claim every supplied in @supplied {
+    not supplied.pair.open.is_space() and not supplied.pair.close.is_space()
+  }
+
   // A closer was supplied for just one opener.
   claim every a in @supplied {
     every b in @supplied { a.closer_at != b.closer_at or a == b }
@@ -103,6 +108,7 @@ pub fn Memory.apply(edit self, change: Edit) {
 // Puts a pair around a range, which may be empty, and remembers its closer.
 pub fn Memory.add_pair(edit self, pair: Pair, start: Size, end: Size) {
   require is_range(@text, start, end)
+  proved require not pair.open.is_space() and not pair.close.is_space()
   spec before = old @text
   spec closer_at = end + pair.open.utf8_size()
   spec closer_end = closer_at + pair.close.utf8_size()

@@ -119,10 +119,25 @@ pub spec fn is_between_brackets(syntax: Syntax, before: Str, after: Str) -> Bool
 // Whether this is in code, or in a comment that ends with its line.
 pub spec fn State.indents_as_code(self) -> Bool { @place is :code | :comment(:line(_), _) }
 
+// Whether a bracket that was opened at or after a position is still open.
+pub spec fn State.has_opener_from(self, position: Int) -> Bool {
+  any opener in @brackets { opener.at >= position }
+}
+
 // The start of a place's home line. That is the nearest line, at or above the place, such that no
 // bracket that was opened before the line is closed between its start and the place.
 pub spec fn State.home_line(self, text: [u8], place: Int) -> Int {
-  range_list(0, place + 1).last_where(line => @can_be_home(text, line, place)) else 0
+  opaque
+
+  claim result == 0 or (0 < result <= place and @can_be_home(text, result, place))
+  claim every line in result + 1..place + 1 { not @can_be_home(text, line, place) }
+
+  var home = 0
+  for line in 1..place + 1 {
+    if @can_be_home(text, line, place) { home = line }
+  }
+
+  home
 }
 
 pub spec fn State.can_be_home(self, text: [u8], line: Int, place: Int) -> Bool {
@@ -135,6 +150,9 @@ pub spec fn is_line_start(text: [u8], position: Int) -> Bool {
 }
 
 pub spec fn last_line_start(text: [u8]) -> Int {
+  claim 0 <= result <= text.size and is_line_start(text, result)
+  claim every at in result..text.size { text[at] is not '\r' | '\n' }
+
   (text.find_last_where(byte => byte is '\r' | '\n') else -1) + 1
 }
 

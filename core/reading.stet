@@ -66,19 +66,44 @@ pub fn Reading.opener_closed_by(self, char: Char) -> Size? {
 
 // Whether a bracket that was opened at or after a position is still open.
 pub fn Reading.has_opener_from(self, position: Size) -> Bool {
+  claim every state: plain.State {
+    if @has_brackets_of(state) { result == state.has_opener_from(position) }
+  } by {
+    if @has_brackets_of(state) { same_openers(self, state, position) }
+  }
+
   @unclosed.any((_, openers) => openers.any(at => at >= position))
 }
 
 // Returns the start of the nearest line, at or above a place in the text that has been read, such
 // that no bracket from before that line is closed between its start and the place.
 pub fn Reading.home_line(self, text: Str, place: Size) -> Size {
-  proved require text.is_boundary(place)
+  proved require place <= text.size
+  claim result <= place and text.is_boundary(result)
+  claim every state: plain.State {
+    if @has_matches_of(state) and state.has_orderly_matches(text.size) {
+      result == state.home_line(text, place)
+    }
+  } by {
+    if @has_matches_of(state) and state.has_orderly_matches(text.size) {
+      is_home(@matches, state, text, place, result)
+    }
+  }
 
-  var home = lines.last_start(text[..place])
-  for each in reverse @matches {
+  spec is_orderly = are_orderly(@matches)
+  var home = lines.last_start(text.bytes[..place])
+  for index, each in reverse @matches {
+    invariant home <= place and plain.is_line_start(text, home)
+    invariant none_nearer(@matches, text, home, place)
+    invariant if is_orderly {
+      every i in index..@matches.size {
+        not @matches[i].crosses(home, place) and home <= @matches[i].closer_at
+      }
+    }
+
     if each.closer_at < home { break }
     if each.opener_at < home and each.closer_at < place {
-      home = lines.last_start(text[..each.opener_at])
+      home = lines.last_start(text.bytes[..each.opener_at])
     }
   }
 
@@ -359,14 +384,25 @@ spec fn Mode.fits(self, syntax: Syntax, position: Int) -> Bool {
 pub spec fn Reading.agrees(self, syntax: Syntax, state: plain.State) -> Bool {
   @is_escaped == state.is_escaped
     and @mode.agrees(syntax, state.place)
-    and @matches.size == state.matches.size
-    and (every i, each in @matches {
-      each.opener_at == state.matches[i].opener_at and each.closer_at == state.matches[i].closer_at
-    })
     and (every char, _ in @unclosed { syntax.closes_bracket(char) })
-    and every char: Char {
-      (@unclosed.get(char) else []) == plain.openers_for(state.brackets, char)
-    }
+    and @has_brackets_of(state)
+    and @has_matches_of(state)
+}
+
+pub spec fn Reading.has_brackets_of(self, state: plain.State) -> Bool {
+  every char: Char {
+    (@unclosed.get(char) else []) == plain.openers_for(state.brackets, char)
+  }
+}
+
+pub spec fn Reading.has_matches_of(self, state: plain.State) -> Bool {
+  are_same(@matches, state.matches)
+}
+
+spec fn are_same(matches: [Match], others: [plain.Match]) -> Bool {
+  matches.size == others.size and every i, each in matches {
+    each.opener_at == others[i].opener_at and each.closer_at == others[i].closer_at
+  }
 }
 
 spec fn Mode.agrees(self, syntax: Syntax, place: plain.Place) -> Bool {

@@ -67,6 +67,34 @@ proof fn closing_keeps_order(brackets: [Opener], char: Char, end: Int) {
   }
 }
 
+pub spec fn State.has_orderly_matches(self, end: Int) -> Bool {
+  every i, each in @matches {
+    each.closer_at < end and every earlier in @matches[..i] { earlier.closer_at < each.closer_at }
+  }
+}
+
+pub proof fn matches_are_orderly(syntax: Syntax, text: Str, position: Int) {
+  require position >= 0
+  decreases position
+  claim read_up_to(syntax, text, position).has_orderly_matches(position)
+
+  if position > 0 { matches_are_orderly(syntax, text, position - 1) }
+}
+
+// What a character could close are just the open brackets of its kind.
+pub proof fn openers_are_brackets(brackets: [Opener], char: Char) {
+  decreases brackets.size
+  claim every at in openers_for(brackets, char) {
+    any opener in brackets { opener.at == at }
+  }
+
+  claim every opener in brackets {
+    if opener.pair.close == char { openers_for(brackets, char).has(opener.at) }
+  }
+
+  if brackets.size > 0 { openers_are_brackets(brackets[..brackets.size - 1], char) }
+}
+
 // Nothing later in a text makes up for a mismatch.
 pub proof fn mismatch_stays(syntax: Syntax, text: Str, start: Int, at: Int, end: Int) {
   require start <= at <= end and at >= 0 and read_up_to(syntax, text, end).mismatch_at < start
@@ -217,4 +245,41 @@ proof fn stays_in_comment(syntax: Syntax, text: Str, comment: Comment, start: In
   claim read_up_to(syntax, text, end).place is :comment(open, _) and open == comment
 
   if start < end { stays_in_comment(syntax, text, comment, start, end - 1) }
+}
+
+// Whatever a character closes in code is one of the syntax's brackets, and lies in the text.
+pub proof fn closes_only_brackets(syntax: Syntax, text: Str, char: Char) {
+  spec state = read(syntax, text)
+  claim if state.can_open() and state.opener_closed_by(char) is some(at) {
+    syntax.closes_bracket(char) and at < text.size
+  }
+
+  is_orderly(syntax, text, text.size)
+  has_only_brackets(syntax, text, text.size, char)
+  openers_are_brackets(state.brackets, char)
+}
+
+proof fn has_only_brackets(syntax: Syntax, text: Str, position: Int, char: Char) {
+  decreases position
+  claim syntax.closes_bracket(char)
+    or openers_for(read_up_to(syntax, text, position).brackets, char).is_empty()
+
+  if position > 0 { has_only_brackets(syntax, text, position - 1, char) }
+}
+
+// A marker has no line break, so one that ends with a line's first character starts with it too.
+pub proof fn marker_after_indentation(syntax: Syntax, comment: Comment, before: Str, char: Char) {
+  require syntax.is_valid() and syntax.comments.has(comment)
+  require ends_in_indentation(before) and not char.is_space()
+  claim marker_start(comment, before, char) is none or may_start_marker(syntax, char)
+
+  if marker_start(comment, before, char) is some(start) {
+    marker = comment.opener()
+    line = last_line_start(before)
+    prove if start < line { marker[line - 1 - start] == before[line - 1] }
+    prove start >= line
+    prove every at in 0..before.size - start { marker[at] == before[start + at] }
+    prove marker[before.size - start] is not ' ' | '\t'
+    prove indentation(marker).size == before.size - start
+  }
 }

@@ -74,3 +74,56 @@ proof fn rest_of_token(syntax: Syntax, text: Str, start: Int, end: Int) {
 
   if start + 1 < end { rest_of_token(syntax, text, start, end - 1) }
 }
+
+proof fn same_openers(reading: Reading, state: plain.State, position: Int) {
+  require reading.has_brackets_of(state)
+  claim state.has_opener_from(position) == any _, openers in reading.unclosed {
+    any at in openers { at >= position }
+  }
+
+  if state.brackets.first_where(opener => opener.at >= position) is some(opener) {
+    plain.openers_are_brackets(state.brackets, opener.pair.close)
+    prove reading.unclosed.get(opener.pair.close) is some(openers)
+      and any at in openers { at == opener.at }
+  } else {
+    prove every char, openers in reading.unclosed {
+      every at in openers { at < position }
+    } by {
+      plain.openers_are_brackets(state.brackets, char)
+      prove openers == plain.openers_for(state.brackets, char)
+    }
+  }
+}
+
+spec fn Match.crosses(self, line: Int, place: Int) -> Bool {
+  @opener_at < line <= @closer_at < place
+}
+
+spec fn are_orderly(matches: [Match]) -> Bool {
+  every j in 0..matches.size {
+    every i in 0..j { matches[i].closer_at < matches[j].closer_at }
+  }
+}
+
+// Whether each line after this one, down to the place, is ruled out as its home line.
+spec fn none_nearer(matches: [Match], text: [u8], home: Int, place: Int) -> Bool {
+  every line in home + 1..place + 1 {
+    if plain.is_line_start(text, line) {
+      any each in matches { each.crosses(line, place) }
+    }
+  }
+}
+
+proof fn is_home(matches: [Match], state: plain.State, text: [u8], place: Int, home: Int) {
+  require are_same(matches, state.matches) and state.has_orderly_matches(text.size)
+  require 0 <= home <= place and plain.is_line_start(text, home)
+  require none_nearer(matches, text, home, place)
+  require if are_orderly(matches) {
+    every each in matches { not each.crosses(home, place) }
+  }
+
+  claim home == state.home_line(text, place)
+
+  prove are_orderly(matches)
+  prove state.can_be_home(text, home, place)
+}
