@@ -461,6 +461,8 @@ spec fn Session.has_supplied(self, text: Str, position: Int) -> Bool {
 
 internal spec fn Session.language(self) -> Syntax { @syntax }
 
+internal spec fn Session.line_layout(self) -> Layout { @layout }
+
 // The closers that the session takes for its own in this text.
 internal spec fn Session.closers_in(self, text: Str) -> [Supplied] {
   if @memory.text == text { @memory.supplied } else { [] }
@@ -508,7 +510,7 @@ spec fn Session.is_editing(self, text: Str, start: Int, end: Int) -> Bool {
 }
 
 // The position in the old text up to which everything is replaced or left behind the caret.
-spec fn Response.reach(self) -> Int {
+internal spec fn Response.reach(self) -> Int {
   @change.end + max(0, @selection.end() - (@change.start + @change.inserted.size))
 }
 
@@ -531,7 +533,7 @@ spec fn Response.supplies(self, key: Key, supplied: Supplied) -> Bool {
 }
 
 // Whether the caret ends up beyond what is inserted.
-internal spec fn Response.steps(self, key: Key) -> Bool {
+spec fn Response.steps(self, key: Key) -> Bool {
   key is :char(_) and @selection.start() > @change.start + @change.inserted.size
 }
 

@@ -3,9 +3,10 @@
 must not panic
 must terminate
 
-part proofs/balance
+part proofs/ahead, proofs/balance
 
-import ./autoclose { BadSyntax, Selection, Session, Syntax }
+import ./autoclose { BadSyntax, Layout, Pair, Selection, Session, Syntax, is_its_turn }
+import ./core/blocks
 import ./core/edits
 import ./core/memory { Supplied }
 import ./core/plain
@@ -13,41 +14,53 @@ import ./core/words
 
 // Takes a range out of a text, and types it back in, key by key, in a new session. Any other text
 // may be selected in its place when the typing begins.
-pub fn retyped(syntax: Syntax, text: Str, start: Size, end: Size, selected: Str = "") -> Text
-    fails BadSyntax {
+pub fn retyped(
+  syntax: Syntax,
+  text: Str,
+  start: Size,
+  end: Size,
+  selected: Str = "",
+  layout: Layout = Layout {},
+) -> Text fails BadSyntax {
   require edits.is_range(text, start, end)
-  spec is_balanced = plain.is_balanced(syntax, text[..end], start)
+  spec is_exact = plain.is_balanced(syntax, text[..end], start)
+    and not (layout.indents_blocks and starts_line_with_closer(syntax, text[..end], start))
 
   claim succeeds == syntax.is_valid()
 
-  // Typing a balanced line produces exactly that line, whatever is before and after it. An empty
-  // line takes no key, and so can't replace a selection.
-  claim if succeeds and is_balanced and (start < end or selected.is_empty()) { result == text }
+  // Typing a balanced line produces exactly that line, whatever is before and after it, unless it
+  // closes a block. An empty line takes no key, and so can't replace a selection.
+  claim if succeeds and is_exact and (start < end or selected.is_empty()) { result == text }
 
   line = text[..end]
   spec tail = text.size - end
-  var session = Session.new(syntax), typed = text[..start] + selected + text[end..]
+  var session = Session.new(syntax, layout), typed = text[..start] + selected + text[end..]
   var selection = Selection { anchor: start, caret: start + selected.size }, at = start
   while words.first_char(line[at..]) is some(char) {
-    invariant identical(session.language(), syntax)
+    invariant identical(session.language(), syntax) and session.line_layout() == layout
     invariant start <= at and line.is_boundary(at)
-    invariant selection.start() == at and edits.is_range(typed, at, selection.end())
-    invariant are_ahead(session.closers_in(typed), selection, typed.size - tail)
+    invariant edits.is_range(typed, selection.start(), selection.end())
     invariant selection.is_empty()
       or (at == start and not selected.is_empty())
       or not session.closers_in(typed).is_empty()
-    invariant typed.bytes[..at] == line.bytes[..at]
-    invariant typed.bytes[typed.size - tail..] == text.bytes[end..]
-    invariant if is_balanced {
-      all_awaited(syntax, line, start, at, session.closers_in(typed))
+    invariant if is_exact {
+      selection.start() == at
+        and typed.bytes[..at] == line.bytes[..at]
+        and are_ahead(session.closers_in(typed), typed, selection, tail)
+        and has_same_tail(typed, text, tail)
+        and all_awaited(syntax, line, start, at, session.closers_in(typed))
     }
 
     decreases end - at
 
     spec earlier = session.closers_in(typed)
-    prove typed[..at] == line[..at]
+    proof if is_exact {
+      prove typed[..at] == line[..at]
+      stays_in_place(syntax, layout, line, start, at, char)
+    }
+
     selection = type_char(edit session, edit typed, selection, char, proof_only(tail))
-    proof if is_balanced {
+    proof if is_exact {
       stay_awaited(syntax, line, start, at, char, earlier, session.closers_in(typed))
     }
 
@@ -55,11 +68,19 @@ pub fn retyped(syntax: Syntax, text: Str, start: Size, end: Size, selected: Str 
   }
 
   prove at == end
-  prove if is_balanced { session.closers_in(typed).is_empty() } by {
+  prove if is_exact { session.closers_in(typed).is_empty() } by {
     none_awaited(syntax, line, start, session.closers_in(typed))
   }
 
   typed
+}
+
+// Whether a bracket is closed at or after a position, with only indentation before it on its line.
+spec fn starts_line_with_closer(syntax: Syntax, text: Str, start: Int) -> Bool {
+  any each in plain.read(syntax, text).matches {
+    0 <= start <= each.closer_at <= text.size
+      and plain.ends_in_indentation(text.bytes[..each.closer_at])
+  }
 }
 
 // Types a character as a host would. `tail` is how much of the text was there after the caret
@@ -71,60 +92,69 @@ fn type_char(
   char: Char,
   tail: ProofOnly<Int>,
 ) -> Selection {
-  spec caret = selection.start()
   spec syntax = (old session).language()
-  spec before = (old text)[..caret]
+  spec layout = (old session).line_layout()
+  spec before = (old text)[..selection.start()]
   spec earlier = (old session).closers_in(old text)
-  proved require edits.is_range(text, caret, selection.end()) and tail >= 0
-  proved require are_ahead(session.closers_in(text), selection, text.size - tail)
-  claim identical(session.language(), syntax)
-  claim result.start() == caret + char.utf8_size()
-    and edits.is_range(text, result.start(), result.end())
+  spec was_ahead = are_ahead(earlier, old text, selection, tail)
+  proved require edits.is_range(text, selection.start(), selection.end())
+  claim identical(session.language(), syntax) and session.line_layout() == layout
+  claim edits.is_range(text, result.start(), result.end())
   claim result.is_empty() or not session.closers_in(text).is_empty()
-  claim text.bytes[..result.start()] == before.bytes + "{char}".bytes
-  claim are_ahead(session.closers_in(text), result, text.size - tail)
-  claim text.bytes[text.size - tail..] == (old text).bytes[old text.size - tail..]
-  claim every kept in session.closers_in(text) { may_remain(syntax, before, char, earlier, kept) }
+  claim text.bytes[..result.start()]
+    == blocks.lined_up(syntax, layout, before, char) + "{char}".bytes
+  claim if was_ahead {
+    are_ahead(session.closers_in(text), text, result, tail) and has_same_tail(text, old text, tail)
+  }
 
+  claim if was_ahead {
+    every kept in session.closers_in(text) { may_remain(syntax, before, char, earlier, kept) }
+  }
+
+  spec was = copy text
+  prove are_in_text(earlier, was)
   response = session.press(:char(char), text, selection) catch _ { never }
   response.change.apply(edit text) catch _ { never }
   spec later = session.closers_in(text)
-  prove response.carries_over(:char(char), earlier, later)
+  spec change = response.change
+  spec cut = response.reach()
+  spec growth = text.size - was.size
+  proof if was_ahead {
+    prove change.start <= selection.start()
+      and every at in change.start..selection.start() { was[at] is ' ' | '\t' }
 
-  // The closers after the edit all move by the same amount, so they still leave no gap.
-  spec growth = text.size - old text.size
-  prove every each in earlier {
-    if each.closer_at > response.change.end
-        or (each.closer_at == response.change.end and not response.change.inserted.is_empty()) {
-      any kept in later { kept.closer_at == each.closer_at + growth }
+    openers_are_before(earlier, was, change.start, selection.start())
+    prove selection.end() <= change.end <= cut
+    prove cut == selection.end() or any each in earlier { each.closer_end() == cut }
+    prove text.bytes[cut + growth..] == was.bytes[cut..]
+    prove response.carries_over(:char(char), earlier, later)
+    prove keeps_from(earlier, later, cut, growth)
+    prove every kept in later {
+      is_innermost(kept, selection, response.selection, cut + growth)
+        or comes_from(kept, earlier, cut, growth)
     }
+
+    prove response.selection.end() == cut + growth
+      or any kept in later { kept.closer_at == response.selection.end() }
+    prove every each in earlier { each.opener_end() <= response.selection.start() }
+    spec line = line_of(was, selection)
+    prove line <= change.start and (line == 0 or text[line - 1] == was[line - 1])
+    prove line <= line_of(text, response.selection)
+    stay_ahead(earlier, later, was, text, selection, response.selection, cut, tail)
+    prove every each in earlier {
+      if is_its_turn(syntax, each, char, was, selection.start(), selection.end()) {
+        each.closer_at < cut
+      }
+    } by {
+      one_is_next(earlier, was, selection.end())
+    }
+
+    prove is_brought_up(earlier, was, selection.end(), change.end)
+      or stops_at_marker(syntax, earlier, before, char, selection.end(), change.end)
+    rest_may_remain(syntax, earlier, was, selection, char, change.end, cut, tail)
   }
 
   response.selection
-}
-
-// Whether the closers fill the text from the selection up to a limit, innermost first, and their
-// openers are all before the selection.
-spec fn are_ahead(closers: [Supplied], selection: Selection, limit: Int) -> Bool {
-  selection.end() <= limit
-    and leads_on(closers, selection.end(), limit)
-    and (every each in closers {
-      each.opener_end() <= selection.start()
-        and selection.end() <= each.closer_at
-        and each.closer_end() <= limit
-        and leads_on(closers, each.closer_end(), limit)
-    })
-    and every a in closers {
-      every b in closers { a == b or encloses(a, b) or encloses(b, a) }
-    }
-}
-
-spec fn leads_on(closers: [Supplied], position: Int, limit: Int) -> Bool {
-  position == limit or any each in closers { each.closer_at == position }
-}
-
-spec fn encloses(outer: Supplied, inner: Supplied) -> Bool {
-  outer.opener_at < inner.opener_at and inner.closer_end() <= outer.closer_at
 }
 
 // Whether a closer may be waiting once a character has been typed. It's either new or was waiting
@@ -140,10 +170,21 @@ spec fn may_remain(
     and syntax.pair_opened_by(char) == kept.pair
     and plain.would_open(syntax, before, char)
   was_waiting = any each in earlier { each.opener_at == kept.opener_at and each.pair == kept.pair }
-  is_closed = kept.pair.close == char
-    and plain.read(syntax, before).opener_closed_by(char) == kept.opener_at
-    and every each in earlier { each.opener_at <= kept.opener_at }
-  (is_new or (was_waiting and not is_closed)) and every comment in syntax.comments {
-    if plain.marker_start(comment, before, char) is some(at) { kept.opener_at < at }
+  is_new or (was_waiting and is_left_open(syntax, before, char, earlier, kept.pair, kept.opener_at))
+}
+
+spec fn is_left_open(
+  syntax: Syntax,
+  before: Str,
+  char: Char,
+  earlier: [Supplied],
+  pair: Pair,
+  opener_at: Int,
+) -> Bool {
+  is_closed = pair.close == char
+    and plain.read(syntax, before).opener_closed_by(char) == opener_at
+    and every each in earlier { each.opener_at <= opener_at }
+  not is_closed and every comment in syntax.comments {
+    if plain.marker_start(comment, before, char) is some(at) { opener_at < at }
   }
 }

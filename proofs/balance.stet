@@ -112,3 +112,29 @@ proof fn still_in_marker(syntax: Syntax, line: Str, at: Int, char: Char, opener_
 
   claim at + char.utf8_size() < end
 }
+
+// A key only lines up if the whole line, too, has it close a bracket.
+proof fn stays_in_place(
+  syntax: Syntax,
+  layout: Layout,
+  line: Str,
+  start: Int,
+  at: Int,
+  char: Char,
+) {
+  require syntax.is_valid() and 0 <= start <= at
+  require line.is_boundary(at) and words.first_char(line[at..]) == char
+  require not (layout.indents_blocks and starts_line_with_closer(syntax, line, start))
+  claim not blocks.lines_up(syntax, layout, line[..at], char)
+
+  if blocks.lines_up(syntax, layout, line[..at], char) {
+    blocks.only_closes(syntax, layout, line[..at], char)
+    plain.first_is_no_marker(syntax, line, at, char)
+    plain.prefix_reads_the_same(syntax, line, at, at)
+    plain.after_char(syntax, line, at, char)
+    next = at + char.utf8_size()
+    prove not char.is_space() and syntax.escape != char
+    prove plain.read_up_to(syntax, line, next).matches.last() is some(last) and last.closer_at == at
+    plain.matches_stay(syntax, line, next, line.size)
+  }
+}

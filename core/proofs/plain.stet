@@ -204,11 +204,12 @@ pub proof fn marker_goes_on(
     or marker_start(comment, text[..at], char) == start
 }
 
-// If a character seems to open something in the middle of a marker, that is an opening marker.
+// If a character seems to be in code in the middle of a marker, that is an opening marker.
 pub proof fn half_typed_marker(syntax: Syntax, text: Str, position: Int, cut: Int, char: Char) {
   require syntax.is_valid() and 0 <= position <= cut
   require text.is_boundary(cut) and words.first_char(text[cut..]) == char
-  require would_open(syntax, text[..cut], char)
+  require read(syntax, text[..cut]).can_open()
+  require not char.is_space() and not continues_word(syntax, text[cut..])
 
   spec end = read_up_to(syntax, text, position).marker_end
 
@@ -267,7 +268,18 @@ proof fn has_only_brackets(syntax: Syntax, text: Str, position: Int, char: Char)
   if position > 0 { has_only_brackets(syntax, text, position - 1, char) }
 }
 
-// A marker has no line break, so one that ends with a line's first character starts with it too.
+pub proof fn marker_is_on_last_line(syntax: Syntax, comment: Comment, before: Str, char: Char) {
+  require syntax.is_valid() and syntax.comments.has(comment)
+
+  spec line = last_line_start(before)
+  claim if marker_start(comment, before, char) is some(start) { line <= start }
+
+  if marker_start(comment, before, char) is some(start) and start < line {
+    prove comment.opener()[line - 1 - start] == before[line - 1]
+  }
+}
+
+// A marker that ends with a line's first character starts with it too.
 pub proof fn marker_after_indentation(syntax: Syntax, comment: Comment, before: Str, char: Char) {
   require syntax.is_valid() and syntax.comments.has(comment)
   require ends_in_indentation(before) and not char.is_space()
@@ -275,11 +287,73 @@ pub proof fn marker_after_indentation(syntax: Syntax, comment: Comment, before: 
 
   if marker_start(comment, before, char) is some(start) {
     marker = comment.opener()
-    line = last_line_start(before)
-    prove if start < line { marker[line - 1 - start] == before[line - 1] }
-    prove start >= line
+    marker_is_on_last_line(syntax, comment, before, char)
     prove every at in 0..before.size - start { marker[at] == before[start + at] }
     prove marker[before.size - start] is not ' ' | '\t'
     prove indentation(marker).size == before.size - start
   }
+}
+
+// A line's first character is only part of a marker that starts with it.
+pub proof fn first_is_no_marker(syntax: Syntax, text: Str, at: Int, char: Char) {
+  require syntax.is_valid() and text.is_boundary(at) and words.first_char(text[at..]) == char
+  require read(syntax, text[..at]).can_open() and ends_in_indentation(text[..at])
+  require not char.is_space() and not continues_word(syntax, text[at..])
+  require not may_start_marker(syntax, char)
+  claim read_up_to(syntax, text, at).marker_end <= at
+  claim comment_at(syntax, text[..at], text[at..]) is none
+
+  end = read_up_to(syntax, text, at).marker_end
+  if at < end {
+    half_typed_marker(syntax, text, at, at, char)
+    prove every comment in syntax.comments {
+      start = end - comment.opener().size
+      not (start <= at and starts_at(syntax, comment, text, start))
+    } by {
+      marker_over_indentation(syntax, comment, text, end - comment.opener().size, at, char)
+    }
+  }
+
+  prove every comment in syntax.comments { not starts_at(syntax, comment, text, at) } by {
+    marker_over_indentation(syntax, comment, text, at, at, char)
+  }
+}
+
+proof fn marker_over_indentation(
+  syntax: Syntax,
+  comment: Comment,
+  text: Str,
+  start: Int,
+  at: Int,
+  char: Char,
+) {
+  require syntax.is_valid() and syntax.comments.has(comment)
+  require text.is_boundary(at) and words.first_char(text[at..]) == char
+  require ends_in_indentation(text[..at]) and not char.is_space()
+
+  spec is_covered =
+    starts_at(syntax, comment, text, start) and start <= at < start + comment.opener().size
+  claim if is_covered { may_start_marker(syntax, char) }
+
+  if is_covered {
+    marker = comment.opener()
+    prove appears_at(text, marker, start) and text.is_boundary(start + marker.size)
+    prove at + char.utf8_size() <= start + marker.size
+    line = last_line_start(text[..at])
+    prove if start < line { marker[line - 1 - start] == text[line - 1] }
+    prove start >= line
+    prove every i in 0..at - start { marker[i] == text[start + i] }
+    prove marker[at - start] is not ' ' | '\t'
+    prove indentation(marker).size == at - start
+    prove appears_at(marker, "{char}".bytes, at - start)
+  }
+}
+
+// A bracket that has been closed stays closed.
+pub proof fn matches_stay(syntax: Syntax, text: Str, at: Int, end: Int) {
+  require 0 <= at <= end
+  decreases end - at
+  claim read_up_to(syntax, text, at).matches.is_prefix_of(read_up_to(syntax, text, end).matches)
+
+  if at < end { matches_stay(syntax, text, at, end - 1) }
 }
