@@ -3,7 +3,7 @@
 must not panic
 must terminate
 
-part proofs/ahead, proofs/balance
+part proofs/ahead, proofs/balance, proofs/keys, proofs/several_lines
 
 import ./autoclose { BadSyntax, Layout, Pair, Selection, Session, Syntax, is_its_turn }
 import ./core/blocks
@@ -83,108 +83,114 @@ spec fn starts_line_with_closer(syntax: Syntax, text: Str, start: Int) -> Bool {
   }
 }
 
-// Types a character as a host would. `tail` is how much of the text was there after the caret
-// before any typing began.
-fn type_char(
-  edit session: Session,
-  edit text: Text,
-  selection: Selection,
-  char: Char,
-  tail: ProofOnly<Int>,
-) -> Selection {
-  spec syntax = (old session).language()
-  spec layout = (old session).line_layout()
-  spec before = (old text)[..selection.start()]
-  spec earlier = (old session).closers_in(old text)
-  spec was_ahead = are_ahead(earlier, old text, selection, tail)
-  proved require edits.is_range(text, selection.start(), selection.end())
-  claim identical(session.language(), syntax) and session.line_layout() == layout
-  claim edits.is_range(text, result.start(), result.end())
-  claim result.is_empty() or not session.closers_in(text).is_empty()
-  claim text.bytes[..result.start()]
-    == blocks.lined_up(syntax, layout, before, char) + "{char}".bytes
-  claim if was_ahead {
-    are_ahead(session.closers_in(text), text, result, tail) and has_same_tail(text, old text, tail)
+// A text, cut in two at the caret.
+pub data Typed { before: Text, after: Text }
+
+// Types some keys between two texts in a new session, with Enter for each of the layout's line
+// breaks. The claims hold for any `outcome`, which only gives a name to what comes before the
+// caret.
+pub fn typed_between(
+  syntax: Syntax,
+  layout: Layout,
+  before: Str,
+  keys: Str,
+  after: Str,
+  outcome: Str,
+) -> Typed fails BadSyntax {
+  spec start = settled_size(before)
+  spec ends_line = after.is_empty() or after[0] is '\r' | '\n'
+  spec is_due = ends_line and plain.is_balanced(syntax, outcome, start)
+
+  claim succeeds == syntax.is_valid()
+
+  // Whatever is typed, it's all before the caret, and only indentation has been added or lost.
+  claim if succeeds {
+    unindented(result.before) == unindented(before.bytes + keys.bytes)
   }
 
-  claim if was_ahead {
-    every kept in session.closers_in(text) { may_remain(syntax, before, char, earlier, kept) }
-  }
+  // If it's balanced, and was typed at the end of a line, no closer is left over.
+  claim if succeeds and result.before == outcome and is_due { result.after == after }
 
-  spec was = copy text
-  prove are_in_text(earlier, was)
-  response = session.press(:char(char), text, selection) catch _ { never }
-  response.change.apply(edit text) catch _ { never }
-  spec later = session.closers_in(text)
-  spec change = response.change
-  spec cut = response.reach()
-  spec growth = text.size - was.size
-  proof if was_ahead {
-    prove change.start <= selection.start()
-      and every at in change.start..selection.start() { was[at] is ' ' | '\t' }
-
-    openers_are_before(earlier, was, change.start, selection.start())
-    prove selection.end() <= change.end <= cut
-    prove cut == selection.end() or any each in earlier { each.closer_end() == cut }
-    prove text.bytes[cut + growth..] == was.bytes[cut..]
-    prove response.carries_over(:char(char), earlier, later)
-    prove keeps_from(earlier, later, cut, growth)
-    prove every kept in later {
-      is_innermost(kept, selection, response.selection, cut + growth)
-        or comes_from(kept, earlier, cut, growth)
+  var session = Session.new(syntax, layout), text = before + after
+  var selection = Selection.at(before.size), at = 0
+  while words.first_char(keys[at..]) is some(char) {
+    invariant identical(session.language(), syntax) and session.line_layout() == layout
+    invariant keys.is_boundary(at) and selection.is_empty() and text.is_boundary(selection.caret)
+    invariant unindented(text.bytes[..selection.caret])
+      == unindented(before.bytes + keys.bytes[..at])
+    invariant start <= settled_size(text.bytes[..selection.caret])
+    invariant if is_due and leads_to(text.bytes[..selection.caret], outcome) {
+      are_ahead(session.closers_in(text), text, selection, after.size)
+        and has_same_tail(text, after, after.size)
+        and all_awaited(
+          syntax,
+          outcome,
+          start,
+          settled_size(text.bytes[..selection.caret]),
+          session.closers_in(text),
+        )
     }
 
-    prove response.selection.end() == cut + growth
-      or any kept in later { kept.closer_at == response.selection.end() }
-    prove every each in earlier { each.opener_end() <= response.selection.start() }
-    spec line = line_of(was, selection)
-    prove line <= change.start and (line == 0 or text[line - 1] == was[line - 1])
-    prove line <= line_of(text, response.selection)
-    stay_ahead(earlier, later, was, text, selection, response.selection, cut, tail)
-    prove every each in earlier {
-      if is_its_turn(syntax, each, char, was, selection.start(), selection.end()) {
-        each.closer_at < cut
+    decreases keys.size - at
+
+    spec typed = copy text[..selection.caret]
+    spec meant = before.bytes + keys.bytes[..at]
+    spec earlier = session.closers_in(text)
+    prove are_in_text(earlier, text)
+    line_break = layout.line_break.chars
+    if keys[at..].starts_with(line_break) {
+      spec was = copy text
+      spec was_at = selection
+      selection = press_enter(edit session, edit text, selection, proof_only(after.size))
+      spec next = text.bytes[..selection.caret]
+      proof enter_settles(typed, layout.break_bytes(), next, outcome)
+      proof enter_is_as_meant(typed, meant, layout.break_bytes(), next)
+      proof if is_due and leads_to(next, outcome) {
+        await_enter(syntax, outcome, start, typed, layout.break_bytes(), earlier)
+        splits_only_brackets(syntax, outcome, start, was, was_at.caret, earlier)
       }
-    } by {
-      one_is_next(earlier, was, selection.end())
+
+      at += line_break.size
+      prove before.bytes + keys.bytes[..at] == meant + layout.break_bytes()
+    } else {
+      selection = type_char(edit session, edit text, selection, char, proof_only(after.size))
+      spec next = text.bytes[..selection.caret]
+      proof char_settles(syntax, layout, typed, char, outcome)
+      proof char_is_as_meant(syntax, layout, typed, meant, char)
+      proof if is_due and leads_to(next, outcome) {
+        await_char(syntax, layout, outcome, start, typed, char, earlier, session.closers_in(text))
+      }
+
+      at += char.utf8_size()
+      prove before.bytes + keys.bytes[..at] == meant + "{char}".bytes
     }
-
-    prove is_brought_up(earlier, was, selection.end(), change.end)
-      or stops_at_marker(syntax, earlier, before, char, selection.end(), change.end)
-    rest_may_remain(syntax, earlier, was, selection, char, change.end, cut, tail)
   }
 
-  response.selection
-}
-
-// Whether a closer may be waiting once a character has been typed. It's either new or was waiting
-// already, the character didn't close it, and its opener hasn't become part of a marker.
-spec fn may_remain(
-  syntax: Syntax,
-  before: Str,
-  char: Char,
-  earlier: [Supplied],
-  kept: Supplied,
-) -> Bool {
-  is_new = kept.opener_at == before.size
-    and syntax.pair_opened_by(char) == kept.pair
-    and plain.would_open(syntax, before, char)
-  was_waiting = any each in earlier { each.opener_at == kept.opener_at and each.pair == kept.pair }
-  is_new or (was_waiting and is_left_open(syntax, before, char, earlier, kept.pair, kept.opener_at))
-}
-
-spec fn is_left_open(
-  syntax: Syntax,
-  before: Str,
-  char: Char,
-  earlier: [Supplied],
-  pair: Pair,
-  opener_at: Int,
-) -> Bool {
-  is_closed = pair.close == char
-    and plain.read(syntax, before).opener_closed_by(char) == opener_at
-    and every each in earlier { each.opener_at <= opener_at }
-  not is_closed and every comment in syntax.comments {
-    if plain.marker_start(comment, before, char) is some(at) { opener_at < at }
+  prove at == keys.size
+  prove are_in_text(session.closers_in(text), text)
+  proof if is_due and text[..selection.caret] == outcome {
+    await_blanks(syntax, outcome, start, outcome, session.closers_in(text))
+    none_awaited(syntax, outcome, start, session.closers_in(text))
   }
+
+  Typed { before: text[..selection.caret], after: text[selection.caret..] }
+}
+
+// A text without the spaces and tabs that start its lines.
+spec fn unindented(text: [u8]) -> [u8] {
+  last = text.last() else return []
+  earlier = unindented(text[..text.size - 1])
+  if last is ' ' | '\t' and plain.is_line_start(earlier, earlier.size) {
+    earlier
+  } else {
+    earlier + [last]
+  }
+}
+
+// The size of a text, less its last line if that is only indentation, which a closer may yet
+// change.
+spec fn settled_size(text: [u8]) -> Int {
+  claim 0 <= result <= text.size
+
+  if plain.ends_in_indentation(text) { plain.last_line_start(text) } else { text.size }
 }

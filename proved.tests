@@ -1,5 +1,5 @@
 import ./core/languages { javascript }
-import ./tests/balanced_lines { balanced_line, samples }
+import ./tests/balanced_lines { Language, balanced_line, samples }
 import ./tests/model { ending_of }
 
 expect retyped(javascript, "g(f(a))", 2, 6) == "g(f(a))"
@@ -32,5 +32,31 @@ test "the proof means the same by a balanced line as these tests do" (
     if ending_of(language.syntax, line).is_balanced() {
       expect retyped(language.syntax, line, 0, line.size) == line
     }
+  }
+}
+
+test "the proof about several lines is about the keys that a host would press" {
+  layout = Layout { indent: :tab, line_break: :crlf }
+  outcome = " f(\r\n \ta\r\n )"
+  expect typed_between(javascript, layout, " f", "(\r\na\r\n)", "\n)", outcome)
+    == Typed { before: outcome, after: "\n)" }
+
+  // Before the end of a line, Enter can split the writer's own pair.
+  expect typed_between(javascript, layout, "(", "\r\n", ")", "(\r\n\t").after == "\r\n)"
+}
+
+// That proof reads the text as it comes out, so it would say little if indenting could unbalance
+// it.
+fn sample_block(index: SampleIndex, picks: FewPicks) -> Text {
+  spec syntax = samples[index].syntax
+  tested claim succeeds and plain.is_balanced(syntax, result, 0)
+
+  language = Language { ..samples[index], keys: samples[index].keys + "\n\n" }
+  typed_between(language.syntax, Layout {}, "", balanced_line(language, picks), "", "").before
+}
+
+test "balanced text is still balanced once it has been indented" (picks: FewPicks) {
+  for index, language in samples {
+    expect ending_of(language.syntax, sample_block(index, picks)).is_balanced()
   }
 }

@@ -357,3 +357,160 @@ pub proof fn matches_stay(syntax: Syntax, text: Str, at: Int, end: Int) {
 
   if at < end { matches_stay(syntax, text, at, end - 1) }
 }
+
+pub proof fn marker_has_no_break(syntax: Syntax, marker: Str, text: Str, start: Int) {
+  require syntax.is_valid()
+  require any comment in syntax.comments {
+    comment.opener() == marker or comment.closer() == marker
+  }
+
+  spec is_there = text.is_boundary(start) and text[start..].starts_with(marker)
+  claim if is_there {
+    every at in start..start + marker.size { text[at] is not '\r' | '\n' }
+  }
+
+  if is_there {
+    prove every at in start..start + marker.size { text[at] == marker[at - start] }
+  }
+}
+
+// Whether a line starts or ends at a position, which isn't inside a CRLF.
+pub spec fn is_line_edge(text: [u8], position: Int) -> Bool {
+  0 <= position <= text.size
+    and (is_line_start(text, position) or (position < text.size and text[position] is '\r' | '\n'))
+    and not (0 < position < text.size and text[position - 1] == '\r' and text[position] == '\n')
+}
+
+proof fn marker_ends_in_its_line(syntax: Syntax, text: Str, position: Int, cut: Int) {
+  require syntax.is_valid() and 0 <= position <= cut and is_line_edge(text, cut)
+  decreases position
+  claim read_up_to(syntax, text, position).marker_end <= cut
+
+  if position > 0 {
+    at = position - 1
+    marker_ends_in_its_line(syntax, text, at, cut)
+    is_orderly(syntax, text, at)
+    if text.is_boundary(at) {
+      token_ends_in_its_line(syntax, read_up_to(syntax, text, at), text, at, cut)
+    }
+  }
+}
+
+proof fn token_ends_in_its_line(syntax: Syntax, state: State, text: Str, at: Int, cut: Int) {
+  require syntax.is_valid() and state.place.is_of(syntax) and state.marker_end <= cut
+  require text.is_boundary(at) and at < cut and is_line_edge(text, cut)
+  claim state.after_token(syntax, text[..at], text[at..]).marker_end <= cut
+
+  if state.place is :comment(comment, _) {
+    marker_has_no_break(syntax, comment.opener(), text, at)
+    if comment.closer() is some(closer) { marker_has_no_break(syntax, closer, text, at) }
+  } else if comment_at(syntax, text[..at], text[at..]) is some(comment) {
+    marker_has_no_break(syntax, comment.opener(), text, at)
+  }
+}
+
+// Later white space doesn't change how a text is read up to the edge of a line.
+pub proof fn line_reads_the_same(syntax: Syntax, text: Str, cut: Int) {
+  require syntax.is_valid() and is_line_edge(text, cut)
+  require cut == text.size or text[cut] is ' ' | '\t' | '\r' | '\n'
+  claim text.is_boundary(cut) and read(syntax, text[..cut]) == read_up_to(syntax, text, cut)
+
+  marker_ends_in_its_line(syntax, text, cut, cut)
+  prove not continues_word(syntax, text[cut..])
+  prefix_reads_the_same(syntax, text, cut, cut)
+}
+
+// Whatever is open after a line's indentation was open before it, and the other way around.
+pub proof fn indentation_opens_nothing(syntax: Syntax, text: Str, line: Int) {
+  require syntax.is_valid() and is_line_start(text, line)
+  require every at in line..text.size { text[at] is ' ' | '\t' }
+  claim text.is_boundary(line) and read(syntax, text).has_same_openers(read(syntax, text[..line]))
+
+  line_reads_the_same(syntax, text, line)
+  blanks_open_nothing(syntax, text, line, text.size)
+}
+
+pub spec fn State.has_same_openers(self, other: State) -> Bool {
+  @brackets == other.brackets and (@place is :string(_)) == (other.place is :string(_))
+}
+
+proof fn blanks_open_nothing(syntax: Syntax, text: Str, start: Int, end: Int) {
+  require syntax.is_valid() and 0 <= start <= end <= text.size
+  require every at in start..end { text[at] is ' ' | '\t' }
+  decreases end - start
+  claim read_up_to(syntax, text, end).has_same_openers(read_up_to(syntax, text, start))
+
+  if start < end {
+    at = end - 1
+    blanks_open_nothing(syntax, text, start, at)
+    is_orderly(syntax, text, at)
+    blank_opens_nothing(syntax, read_up_to(syntax, text, at), text[..at], text[at..])
+  }
+}
+
+proof fn blank_opens_nothing(syntax: Syntax, state: State, before: Str, rest: Str) {
+  require syntax.is_valid() and state.place.is_of(syntax)
+  require rest.size > 0 and rest[0] is ' ' | '\t'
+  claim state.after_token(syntax, before, rest).has_same_openers(state)
+
+  if words.first_char(rest) is some(char) {
+    prove char is ' ' | '\t'
+    prove not syntax.closes_bracket(char) and every pair in syntax.pairs { pair.open != char }
+  }
+}
+
+pub spec fn State.has_openers_in(self, syntax: Syntax, text: Str) -> Bool {
+  (every opener in @brackets { opener.pair.kind == :bracket })
+    and if @place is :string(quote) {
+      quote.pair.kind != :bracket
+        and syntax.pairs.has(quote.pair)
+        and words.has_char_at(text, quote.pair.open, quote.at)
+    }
+}
+
+// Each opener is of its own kind, and a string starts with its quote.
+pub proof fn openers_are_in_text(syntax: Syntax, text: Str, position: Int) {
+  decreases position
+  claim read_up_to(syntax, text, position).has_openers_in(syntax, text)
+
+  if position > 0 {
+    at = position - 1
+    openers_are_in_text(syntax, text, at)
+    if text.is_boundary(at) { stay_in_text(syntax, read_up_to(syntax, text, at), text, at) }
+  }
+}
+
+proof fn stay_in_text(syntax: Syntax, state: State, text: Str, at: Int) {
+  require text.is_boundary(at) and state.has_openers_in(syntax, text)
+  claim state.after_token(syntax, text[..at], text[at..]).has_openers_in(syntax, text)
+
+  if words.first_char(text[at..]) is some(char) {
+    prove words.has_char_at(text, char, at)
+    closing_adds_nothing(state.brackets, char)
+  }
+}
+
+proof fn closing_adds_nothing(brackets: [Opener], char: Char) {
+  require every opener in brackets { opener.pair.kind == :bracket }
+  decreases brackets.size
+  claim every opener in closed_by(brackets, char) { opener.pair.kind == :bracket }
+
+  if brackets.size > 0 { closing_adds_nothing(brackets[..brackets.size - 1], char) }
+}
+
+pub proof fn splits_in_code(syntax: Syntax, before: Str, after: Str) {
+  require syntax.is_valid() and is_between_brackets(syntax, before, after)
+  claim read(syntax, before).place is :code
+
+  openers_are_in_text(syntax, before, before.size)
+  if read(syntax, before).place is :string(quote) {
+    prove every pair in syntax.pairs {
+      if words.last_char(before) == pair.open and quote.at == before.size - pair.open.utf8_size() {
+        pair == quote.pair
+      }
+    } by {
+      prove pair.open == quote.pair.open
+      prove syntax.pairs.count(each => each.open == pair.open) <= 1
+    }
+  }
+}
