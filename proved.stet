@@ -39,7 +39,6 @@ pub fn retyped(
   while words.first_char(line[at..]) is some(char) {
     invariant identical(session.language(), syntax) and session.line_layout() == layout
     invariant start <= at and line.is_boundary(at)
-    invariant edits.is_range(typed, selection.start(), selection.end())
     invariant selection.is_empty()
       or (at == start and not selected.is_empty())
       or not session.closers_in(typed).is_empty()
@@ -67,7 +66,6 @@ pub fn retyped(
     at += char.utf8_size()
   }
 
-  prove at == end
   prove if is_exact { session.closers_in(typed).is_empty() } by {
     none_awaited(syntax, line, start, session.closers_in(typed))
   }

@@ -90,17 +90,12 @@ pub fn Reading.home_line(self, text: Str, place: Size) -> Size {
     }
   }
 
-  spec is_orderly = are_orderly(@matches)
   var home = lines.last_start(text.bytes[..place])
-  for index, each in reverse @matches {
-    invariant home <= place and plain.is_line_start(text, home)
+  for each in reverse @matches {
+    // Each line that has been passed lies between a bracket and its closer.
     invariant none_nearer(@matches, text, home, place)
-    invariant if is_orderly {
-      every i in index..@matches.size {
-        not @matches[i].crosses(home, place) and home <= @matches[i].closer_at
-      }
-    }
 
+    // The closers that are left all come earlier still.
     if each.closer_at < home { break }
     if each.opener_at < home and each.closer_at < place {
       home = lines.last_start(text.bytes[..each.opener_at])

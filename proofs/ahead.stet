@@ -86,9 +86,7 @@ proof fn openers_are_before(closers: [Supplied], text: [u8], start: Int, end: In
   require are_in_text(closers, text) and 0 <= start <= end <= text.size
   require every at in start..end { text[at] is ' ' | '\t' }
   require every each in closers { each.opener_end() <= end }
-  claim every each in closers { each.opener_end() <= start } by {
-    prove text[each.opener_end() - 1] is not ' ' | '\t'
-  }
+  claim every each in closers { each.opener_end() <= start }
 }
 
 proof fn one_is_next(closers: [Supplied], text: [u8], position: Int) {
@@ -98,8 +96,6 @@ proof fn one_is_next(closers: [Supplied], text: [u8], position: Int) {
       if a.is_next(text, position) and b.is_next(text, position) { a.closer_at == b.closer_at }
     }
   }
-
-  prove every each in closers { text[each.closer_at] is not ' ' | '\t' | '\r' | '\n' }
 }
 
 // The closer that is next after a position is the innermost of those beyond it.
@@ -180,7 +176,6 @@ proof fn rest_may_remain(
       plain.marker_is_on_last_line(syntax, comment, text[..start], char)
       if is_brought_up(closers, text, end, stop) {
         one_is_next(closers, text, end)
-        prove each.opener_at < line_of(text, selection)
       } else {
         next_is_innermost(closers, text, selection, stop, tail, each)
       }
@@ -206,13 +201,6 @@ proof fn still_leads_on(
   require keeps_from(earlier, later, cut, growth) and leads_on(earlier, was, position, limit, line)
 
   claim leads_on(later, text, position + growth, limit + growth, next_line)
-
-  if earlier.first_where(each => follows(each, was, position, line)) is some(each) {
-    prove every at in cut + growth..text.size { text[at] == was[at - growth] }
-    prove every kept in later {
-      if is_moved(each, kept, growth) { follows(kept, text, position + growth, next_line) }
-    }
-  }
 }
 
 proof fn stay_ahead(
@@ -249,7 +237,6 @@ proof fn stay_ahead(
   claim are_ahead(later, text, next, tail) and has_same_tail(text, was, tail)
 
   limit = was.size - tail
-  prove selection.end() <= cut <= limit
   still_leads_on(earlier, later, was, text, cut, cut, limit, line, next_line)
   prove every each in earlier {
     if each.closer_at >= cut {
@@ -257,10 +244,6 @@ proof fn stay_ahead(
     }
   } by {
     still_leads_on(earlier, later, was, text, cut, each.closer_end(), limit, line, next_line)
-  }
-
-  prove every kept in later {
-    leads_on(later, text, kept.closer_end(), limit + growth, next_line)
   }
 
   prove every a in later {

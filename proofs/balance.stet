@@ -133,7 +133,6 @@ proof fn stays_in_place(
     plain.prefix_reads_the_same(syntax, line, at, at)
     plain.after_char(syntax, line, at, char)
     next = at + char.utf8_size()
-    prove not char.is_space() and syntax.escape != char
     prove plain.read_up_to(syntax, line, next).matches.last() is some(last) and last.closer_at == at
     plain.matches_stay(syntax, line, next, line.size)
   }

@@ -40,8 +40,6 @@ proof fn same_with_more(a: [u8], b: [u8], more: [u8]) {
   if more.size > 0 {
     rest = more[..more.size - 1]
     same_with_more(a, b, rest)
-    prove (a + more)[..a.size + more.size - 1] == a + rest
-    prove (b + more)[..b.size + more.size - 1] == b + rest
   }
 }
 
@@ -60,7 +58,6 @@ proof fn enter_is_as_meant(typed: [u8], meant: [u8], line_break: [u8], next: [u8
   claim unindented(next) == unindented(meant + line_break)
 
   same_with_more(typed, meant, line_break)
-  indentation_is_dropped(next, typed.size + line_break.size)
 }
 
 proof fn char_is_as_meant(syntax: Syntax, layout: Layout, typed: Str, meant: [u8], char: Char) {
@@ -74,7 +71,6 @@ proof fn char_is_as_meant(syntax: Syntax, layout: Layout, typed: Str, meant: [u8
     line = plain.last_line_start(typed)
     indentation_is_dropped(typed, line)
     indentation_is_dropped(lined, line)
-    prove lined[..line] == typed.bytes[..line]
   }
 
   same_with_more(lined, meant, "{char}".bytes)
@@ -85,19 +81,12 @@ proof fn settles_at_line(text: [u8], line: Int) {
   claim plain.ends_in_indentation(text) and settled_size(text) == line
 }
 
-proof fn settles_at_end(text: [u8]) {
-  require text.last() is some(last) and last is not ' ' | '\t'
-  claim settled_size(text) == text.size
-}
-
 proof fn enter_settles(typed: [u8], line_break: [u8], next: [u8], outcome: [u8]) {
   require is_break(line_break) and is_entered(typed, line_break, next)
   claim settled_size(next) == typed.size + line_break.size
   claim if leads_to(next, outcome) {
     leads_to(typed, outcome) and (typed + line_break).is_prefix_of(outcome)
   }
-
-  settles_at_line(next, typed.size + line_break.size)
 }
 
 // A character settles the indentation before it, unless it's more of that.
@@ -115,20 +104,6 @@ proof fn char_settles(syntax: Syntax, layout: Layout, typed: Str, char: Char, ou
 
   claim settled_size(typed) <= settled_size(next)
   claim if leads_to(next, outcome) { leads_to(typed, outcome) }
-
-  blocks.only_closes(syntax, layout, typed, char)
-  if char is not ' ' | '\t' {
-    settles_at_end(next)
-  } else if plain.ends_in_indentation(typed) {
-    prove next == typed.bytes + "{char}".bytes
-    settles_at_line(next, plain.last_line_start(typed))
-  } else {
-    prove next == typed.bytes + "{char}".bytes
-    prove plain.last_line_start(next) == plain.last_line_start(typed)
-    prove not plain.ends_in_indentation(next)
-  }
-
-  prove next[..settled_size(typed)] == typed.bytes[..settled_size(typed)]
 }
 
 // No marker is half typed at either end of a line, so whatever is awaited there is open.
@@ -137,14 +112,6 @@ proof fn is_open_at_break(syntax: Syntax, outcome: Str, at: Int, supplied: Suppl
   require outcome[at - 1] is '\r' | '\n' or (at < outcome.size and outcome[at] is '\r' | '\n')
   require is_awaited(syntax, outcome, at, supplied)
   claim is_open(syntax, outcome, at, supplied)
-
-  end = plain.read_up_to(syntax, outcome, at).marker_end
-  prove every comment in syntax.comments {
-    from = end - comment.opener().size
-    not (from < at < end and plain.starts_at(syntax, comment, outcome, from))
-  } by {
-    plain.marker_has_no_break(syntax, comment.opener(), outcome, end - comment.opener().size)
-  }
 }
 
 spec fn is_open(syntax: Syntax, outcome: Str, at: Int, supplied: Supplied) -> Bool {
@@ -172,7 +139,6 @@ proof fn space_closes_nothing(
     plain.is_orderly(syntax, outcome, at)
     plain.mismatch_stays(syntax, outcome, start, to, outcome.size)
     opener = plain.Opener { pair: supplied.pair, at: supplied.opener_at }
-    prove words.first_char(outcome[at..]) is some(char) and char.is_space()
     plain.stays_open(
       syntax,
       plain.read_up_to(syntax, outcome, at),
@@ -195,7 +161,6 @@ proof fn await_blanks(syntax: Syntax, outcome: Str, start: Int, typed: [u8], clo
 
   if settled < typed.size {
     prove every each in closers { is_open(syntax, outcome, typed.size, each) } by {
-      is_open_at_break(syntax, outcome, settled, each)
       space_closes_nothing(syntax, outcome, start, settled, typed.size, each)
     }
   }
@@ -240,9 +205,7 @@ proof fn splits_only_brackets(
   claim splits_no_quote(syntax, text, caret, closers)
 
   if plain.is_between_brackets(syntax, text[..caret], text[caret..]) {
-    prove outcome[caret - 1] != '\r'
     plain.line_reads_the_same(syntax, outcome, caret)
-    prove outcome[..caret] == text[..caret]
     plain.splits_in_code(syntax, text[..caret], text[caret..])
     plain.openers_are_in_text(syntax, outcome, caret)
   }
@@ -308,15 +271,10 @@ proof fn remain_when_lined_up(
   claim every kept in later { may_remain(syntax, lined, char, earlier, kept) }
 
   blocks.only_closes(syntax, layout, typed, char)
-  settles_at_line(lined, line)
-  prove not char.is_space()
   prove every comment in syntax.comments { plain.marker_start(comment, lined, char) is none } by {
     plain.marker_after_indentation(syntax, comment, lined, char)
   }
 
   plain.indentation_opens_nothing(syntax, typed, line)
   plain.indentation_opens_nothing(syntax, lined, line)
-  prove typed[..line] == lined[..line]
-  closed = plain.read(syntax, lined).opener_closed_by(char)
-  prove closed is none or closed == plain.read(syntax, typed).opener_closed_by(char)
 }

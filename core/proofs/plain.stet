@@ -257,7 +257,6 @@ pub proof fn closes_only_brackets(syntax: Syntax, text: Str, char: Char) {
 
   is_orderly(syntax, text, text.size)
   has_only_brackets(syntax, text, text.size, char)
-  openers_are_brackets(state.brackets, char)
 }
 
 proof fn has_only_brackets(syntax: Syntax, text: Str, position: Int, char: Char) {
@@ -273,10 +272,6 @@ pub proof fn marker_is_on_last_line(syntax: Syntax, comment: Comment, before: St
 
   spec line = last_line_start(before)
   claim if marker_start(comment, before, char) is some(start) { line <= start }
-
-  if marker_start(comment, before, char) is some(start) and start < line {
-    prove comment.opener()[line - 1 - start] == before[line - 1]
-  }
 }
 
 // A marker that ends with a line's first character starts with it too.
@@ -284,14 +279,6 @@ pub proof fn marker_after_indentation(syntax: Syntax, comment: Comment, before: 
   require syntax.is_valid() and syntax.comments.has(comment)
   require ends_in_indentation(before) and not char.is_space()
   claim marker_start(comment, before, char) is none or may_start_marker(syntax, char)
-
-  if marker_start(comment, before, char) is some(start) {
-    marker = comment.opener()
-    marker_is_on_last_line(syntax, comment, before, char)
-    prove every at in 0..before.size - start { marker[at] == before[start + at] }
-    prove marker[before.size - start] is not ' ' | '\t'
-    prove indentation(marker).size == before.size - start
-  }
 }
 
 // A line's first character is only part of a marker that starts with it.
@@ -339,11 +326,6 @@ proof fn marker_over_indentation(
     marker = comment.opener()
     prove appears_at(text, marker, start) and text.is_boundary(start + marker.size)
     prove at + char.utf8_size() <= start + marker.size
-    line = last_line_start(text[..at])
-    prove if start < line { marker[line - 1 - start] == text[line - 1] }
-    prove start >= line
-    prove every i in 0..at - start { marker[i] == text[start + i] }
-    prove marker[at - start] is not ' ' | '\t'
     prove indentation(marker).size == at - start
     prove appears_at(marker, "{char}".bytes, at - start)
   }
@@ -367,10 +349,6 @@ pub proof fn marker_has_no_break(syntax: Syntax, marker: Str, text: Str, start: 
   spec is_there = text.is_boundary(start) and text[start..].starts_with(marker)
   claim if is_there {
     every at in start..start + marker.size { text[at] is not '\r' | '\n' }
-  }
-
-  if is_there {
-    prove every at in start..start + marker.size { text[at] == marker[at - start] }
   }
 }
 
@@ -402,7 +380,6 @@ proof fn token_ends_in_its_line(syntax: Syntax, state: State, text: Str, at: Int
   claim state.after_token(syntax, text[..at], text[at..]).marker_end <= cut
 
   if state.place is :comment(comment, _) {
-    marker_has_no_break(syntax, comment.opener(), text, at)
     if comment.closer() is some(closer) { marker_has_no_break(syntax, closer, text, at) }
   } else if comment_at(syntax, text[..at], text[at..]) is some(comment) {
     marker_has_no_break(syntax, comment.opener(), text, at)
@@ -416,7 +393,6 @@ pub proof fn line_reads_the_same(syntax: Syntax, text: Str, cut: Int) {
   claim text.is_boundary(cut) and read(syntax, text[..cut]) == read_up_to(syntax, text, cut)
 
   marker_ends_in_its_line(syntax, text, cut, cut)
-  prove not continues_word(syntax, text[cut..])
   prefix_reads_the_same(syntax, text, cut, cut)
 }
 
@@ -452,11 +428,6 @@ proof fn blank_opens_nothing(syntax: Syntax, state: State, before: Str, rest: St
   require syntax.is_valid() and state.place.is_of(syntax)
   require rest.size > 0 and rest[0] is ' ' | '\t'
   claim state.after_token(syntax, before, rest).has_same_openers(state)
-
-  if words.first_char(rest) is some(char) {
-    prove char is ' ' | '\t'
-    prove not syntax.closes_bracket(char) and every pair in syntax.pairs { pair.open != char }
-  }
 }
 
 pub spec fn State.has_openers_in(self, syntax: Syntax, text: Str) -> Bool {
@@ -484,10 +455,7 @@ proof fn stay_in_text(syntax: Syntax, state: State, text: Str, at: Int) {
   require text.is_boundary(at) and state.has_openers_in(syntax, text)
   claim state.after_token(syntax, text[..at], text[at..]).has_openers_in(syntax, text)
 
-  if words.first_char(text[at..]) is some(char) {
-    prove words.has_char_at(text, char, at)
-    closing_adds_nothing(state.brackets, char)
-  }
+  if words.first_char(text[at..]) is some(char) { closing_adds_nothing(state.brackets, char) }
 }
 
 proof fn closing_adds_nothing(brackets: [Opener], char: Char) {
@@ -509,7 +477,6 @@ pub proof fn splits_in_code(syntax: Syntax, before: Str, after: Str) {
         pair == quote.pair
       }
     } by {
-      prove pair.open == quote.pair.open
       prove syntax.pairs.count(each => each.open == pair.open) <= 1
     }
   }

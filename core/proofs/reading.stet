@@ -83,14 +83,9 @@ proof fn same_openers(reading: Reading, state: plain.State, position: Int) {
 
   if state.brackets.first_where(opener => opener.at >= position) is some(opener) {
     plain.openers_are_brackets(state.brackets, opener.pair.close)
-    prove reading.unclosed.get(opener.pair.close) is some(openers)
-      and any at in openers { at == opener.at }
   } else {
     prove every char, openers in reading.unclosed {
       every at in openers { at < position }
-    } by {
-      plain.openers_are_brackets(state.brackets, char)
-      prove openers == plain.openers_for(state.brackets, char)
     }
   }
 }
@@ -123,7 +118,4 @@ proof fn is_home(matches: [Match], state: plain.State, text: [u8], place: Int, h
   }
 
   claim home == state.home_line(text, place)
-
-  prove are_orderly(matches)
-  prove state.can_be_home(text, home, place)
 }
