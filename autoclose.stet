@@ -576,6 +576,8 @@ spec fn Response.origin_of(self, key: Key, start: Int, position: Int) -> Int? {
 spec fn ends_in_letter(text: Str) -> Bool {
   decreases text.size
 
+  // No real text is this long, but a user's project has to be told so to prove the call below.
+  if text.size > Size.max_items() { return false }
   char = words.last_char(text) else return false
   unicode.is_letter(char)
     or (plain.is_accent(char) and ends_in_letter(text[..text.size - char.utf8_size()]))

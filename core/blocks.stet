@@ -116,7 +116,7 @@ pub spec fn lined_up(syntax: Syntax, layout: Layout, before: Str, char: Char) ->
 
 // A character that lines up does nothing but close its bracket.
 pub proof fn only_closes(syntax: Syntax, layout: Layout, before: Str, char: Char) {
-  require syntax.is_valid()
+  require syntax.is_valid() and before.size <= Size.max_items()
   claim if lines_up(syntax, layout, before, char) {
     syntax.closes_bracket(char)
       and not plain.would_open(syntax, before, char)

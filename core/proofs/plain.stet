@@ -42,13 +42,14 @@ pub proof fn is_orderly(syntax: Syntax, text: Str, position: Int) {
   if position > 0 {
     is_orderly(syntax, text, position - 1)
     earlier = read_up_to(syntax, text, position - 1)
-    if text.is_boundary(position - 1) {
+    if text.size <= Size.max_items() and text.is_boundary(position - 1) {
       stays_orderly(syntax, earlier, text[..position - 1], text[position - 1..])
     }
   }
 }
 
 proof fn stays_orderly(syntax: Syntax, state: State, before: Str, rest: Str) {
+  require before.size + rest.size <= Size.max_items()
   require state.place.is_of(syntax) and are_in_order(state.openers(), before.size)
 
   spec next = state.after_token(syntax, before, rest)
@@ -277,7 +278,7 @@ pub proof fn marker_is_on_last_line(syntax: Syntax, comment: Comment, before: St
 // A marker that ends with a line's first character starts with it too.
 pub proof fn marker_after_indentation(syntax: Syntax, comment: Comment, before: Str, char: Char) {
   require syntax.is_valid() and syntax.comments.has(comment)
-  require ends_in_indentation(before) and not char.is_space()
+  require before.size <= Size.max_items() and ends_in_indentation(before) and not char.is_space()
   claim marker_start(comment, before, char) is none or may_start_marker(syntax, char)
 }
 
