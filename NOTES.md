@@ -2,6 +2,7 @@
 
 ## Open questions
 - **Should a closing bracket be indented when it could be the start of a comment marker?** Here it isn't. If `)*` opens a comment, a `)` that starts a line keeps that line's indentation. The ticket would replace it, but then the balanced line `  )* note` wouldn't come out as typed, and rule 2 outranks that. No usual language has such a marker.
+- **May indentation begin a comment, where a marker starts with a space or a tab?** Here it does, since that's how the language would read the text. If ` #` opens a comment, typing `[`, Enter and `#]` leaves an extra `]`, against rule 2. The alternative is not to indent in such a syntax.
 
 ## Rules that must always hold
 1. A closer that I wrote myself is never stepped over or brought up, and never removed unless I delete it.

@@ -40,14 +40,24 @@ Here `|` is the caret.
 | `a`, selected | `(` | `(a)` | The selection is wrapped, and stays selected. |
 | `f(\|)` | Enter | three lines | The caret is on the middle one, which is indented. |
 
-NOTES.md has the finer rules.
+A block is typed to its end like any line. Here `⏎` is a line break, and `·` is a space of indentation.
+
+| Before | Key | After | |
+|-|-|-|-|
+| `f(a,\|)` | Enter | `f(a,⏎····\|)` | A bracket that is left open makes the next line one level deeper. |
+| `f(a,⏎····b);\|` | Enter | `f(a,⏎····b);⏎\|` | Once it's closed, lines go back to the indentation of the one where it was opened. |
+| `[⏎····1\|⏎]` | `]` | `[⏎····1]\|` | A supplied closer is brought up from the next line. |
+| `{⏎····a⏎····\|⏎}` | `}` | `{⏎····a⏎}\|` | A closer that starts its line lines up with its block. |
+| `{⏎····\|⏎}` | Backspace | `{\|}` | A split is taken back, if its closer was supplied. |
+
+NOTES.md has the finer rules, and says what a *home line* is.
 
 ## Calls
 Make one Session for each text. Positions are offsets into the text's UTF-8 bytes.
 
 | Call | What it does |
 |-|-|
-| `Session.new(syntax, layout)` | Fails with `BadSyntax` if a delimiter is white space or has two meanings, or a comment marker is empty or has a line break. The layout is optional, and is four spaces and LF unless you pass, say, `Layout { indent: :tab, line_break: :crlf }`. |
+| `Session.new(syntax, layout)` | Fails with `BadSyntax` if a delimiter is white space or has two meanings, or a comment marker is empty or has a line break. The layout is optional, and is four spaces and LF unless you pass, say, `Layout { indent: :tab, line_break: :crlf }`. With `indents_blocks: false`, Enter keeps the line's indentation except in a split, and a closer changes none. |
 | `press(key, text, selection)` | Takes `:char(c)`, `:backspace` or `:enter`, and returns the `change` to make and the `selection` after it. Fails with `BadRange` if the selection is outside the text or splits a character. |
 | `note_edit(text, change)` | Reports any other edit, such as a paste, Delete, an undo or a completion, with the text as it was before. |
 | `forget()` | Makes every closer the writer's own. |
@@ -61,7 +71,7 @@ If the text changes and the session isn't told, it forgets its closers. It can't
 | `comments` | `:line("//")`, `:block("/*", "*/")` or `:nested("(*", "*)")`. |
 | `string_prefixes` | Words after which `'` starts a string, such as `["f", "r", "b"]` for Python. Without them, typing `f'{x}'` leaves an extra `'`. |
 
-A session keeps a copy of the text, and a delimiter key reads the text from its start, which takes about 3 ms for each megabyte of code, and 10 for Japanese prose.
+A session keeps a copy of the text, and a delimiter key reads the text from its start, which takes about 3 ms for each megabyte of code, and 10 for Japanese prose. So does Enter if blocks are indented, and so does a Backspace that takes a split back. Splitting a pair or lining a closer up can read it twice.
 
 ## Limits
 These can leave an extra quote, which the writer has to delete.
@@ -73,17 +83,18 @@ These can leave an extra quote, which the writer has to delete.
 - **A comment marker in a string that is being split.** A quote after `//` is never taken for a spare one, so typing `" + a + "` after the first quote of `"/to?url=http://x"` leaves an extra `"`.
 
 ## What's proved
-These hold for any accepted syntax, text, selection and key.
+These hold for any accepted syntax, layout, text, selection and key.
 
 **The writer's closers**
-- Whatever a key steps over, or removes from after the selection, is a closer that the package inserted. Nothing else ever counts as one, whether it was typed, pasted or there already. This relies on the host to report a change that leaves the same text.
-- Apart from the selection, a typed character removes only closers whose openers it turns into a comment marker.
-- Backspace deletes the selection. With none, it deletes an empty pair whose closer was supplied, or else one grapheme. Where a grapheme starts is left to Stet's `unicode` package, but after two printable ASCII characters it's proved that the first one stays.
+- Whatever a key steps over, brings up or removes from after the selection is a closer that the package inserted, or the line break and indentation just before one. Nothing else ever counts as one, whether it was typed, pasted or there already. This relies on the host to report a change that leaves the same text.
+- Apart from the selection, a typed character removes only the white space that is named below, and closers whose openers it turns into a comment marker.
+- Backspace deletes the selection. With none, it deletes an empty pair whose closer was supplied, or else the white space of a split whose closer was supplied, or else one grapheme. Where a grapheme starts is left to Stet's `unicode` package, but after two printable ASCII characters it's proved that the first one stays, unless only white space is deleted.
 
-**Balanced lines**
-- Typing a balanced line key by key produces exactly that line, whatever text is before and after it or selected in its place, and however the comment markers are spelled. A line is balanced if it closes each bracket and string that it opens, in the right order, when it's read after the text before it. So `"b"` isn't balanced after `"a `. Nor is the line `'it's fine.'`, whose apostrophe ends its string. The proof covers characters that are typed one after another into a new session.
-- A supplied closer just after the caret or the selection is stepped over when the key would close the opener that it was supplied for, and never otherwise. If that key also completes a comment marker, it may replace the closer instead.
-- A supplied closer is remembered through keys and reported edits, until it's stepped over, or it or its opener is replaced.
+**Balanced text**
+- Typing a balanced line key by key produces exactly that line, whatever text is before and after it or selected in its place, and however the comment markers are spelled. A line is balanced if it closes each bracket and string that it opens, in the right order, when it's read after the text before it. So `"b"` isn't balanced after `"a `. Nor is the line `'it's fine.'`, whose apostrophe ends its string. The proof covers characters that are typed one after another into a new session. If blocks are indented, it leaves out a line that starts by closing a bracket, as `} else {}` does, since that lines up.
+- Whatever is typed into a new session, with Enter for line breaks, the text before the caret is the old text and then those keys, apart from indentation. If it was typed at the end of a line, and is balanced as it came out, the text after the caret is just what was there before. So no closer is left over.
+- A supplied closer just after the caret or the selection is stepped over when the key would close the opener that it was supplied for, and never otherwise. So is a supplied bracket that only a line break and indentation come before, and those go. If that key also completes a comment marker, it may replace the closer instead.
+- A supplied closer is remembered through keys and reported edits, until it's stepped over or brought up, or it or its opener is replaced.
 
 **Pairs**
 - No pair is added in a comment or a string, or for an opener that is escaped.
@@ -92,16 +103,18 @@ These hold for any accepted syntax, text, selection and key.
 - A pair goes around the selection, which is kept whole and keeps its direction, and no other text changes.
 
 **Every key**
-- A typed character ends up where it was typed. Only Backspace touches the text before the selection.
-- Enter replaces the selection with a line break and that line's indentation. Between a bracket and its closer in code, it first adds a line that is one level deeper, and leaves the caret there.
+- A typed character ends up where it was typed, and only Backspace touches the text before the selection, with one exception. If blocks are indented, a bracket that closes something and has only indentation before it gets that of its opener's home line, unless it could be the start of a comment marker.
+- Enter replaces the selection with a line break and the home line's indentation, one level deeper if a bracket from that line on is still open. In a string or a block comment, or if blocks aren't indented, it just keeps the line's indentation. Between a bracket and its closer in code, the caret's new line is one level deeper, and the closer gets a line that isn't.
 - The edit that comes back fits the text, and the selection fits the edited text.
 - A key or an edit is refused exactly when its range doesn't fit the text, and then the session is unchanged. A syntax is refused exactly for the reasons above.
 - No call panics or runs forever, short of running out of memory. How long one takes isn't proved. Stet doesn't carry this proof into your project, so a caller there can say `must only panic explicitly`, but not `must not panic`.
 
-What counts as code, a string, a comment or a balanced line is defined in core/plain.stet, and the package's own reader is proved to agree with it. The claims are in autoclose.stet, and the one about balanced lines is in proved.stet. They take Stet's Unicode tables as given.
+What counts as code, a string, a comment, a balanced line or a home line is defined in core/plain.stet, and the package's own reader is proved to agree with it. The claims are in autoclose.stet, and those about typing balanced text are in proved.stet. They take Stet's Unicode tables as given.
 
 ## What's only tested
 - The definitions in core/plain.stet say what a person would expect. The reader is tried on examples, and against another plain reading on every text of up to five pieces from nine alphabets and on longer generated ones. "Balanced" is compared with that reading too.
+- Enter, Backspace and closing brackets agree with a slow model of the rules in NOTES.md, under random editing.
+- Balanced keys are still balanced once they've been indented, which the proof about several lines needs. That is tried on short and on generated texts. It can be false where a comment marker starts with a space or a tab, since indentation can then begin a comment.
 - When an opener with more text after it gets a closer: it does unless a word or another opener comes next, or the text has a spare closer. Finding a spare quote is a guess, which NOTES.md describes.
 - A balanced line also comes out as typed inside a pair that the session supplied earlier.
 - The one-line helpers that the claims share with the code are right: a selection's start and end, whether a range fits, a comment's markers, and the pair that a character opens.

@@ -141,3 +141,8 @@ test "a long balanced text comes out as it was typed, at the end of any line" (p
     }
   }
 }
+
+test "a marker that starts with a space can start in the indentation" {
+  shell = Syntax { pairs: [Pair.bracket('[', ']')], comments: [:line(" #")] }
+  expect typing(shell, "|", "[⏎#]", two_spaces) == "[\n  #]|\n]"
+}
