@@ -1,17 +1,17 @@
 # Notes
 
 ## Open questions
-- **Should a closing bracket be indented when it could be the start of a comment marker?** Here it isn't. If `)*` opens a comment, a `)` that starts a line keeps that line's indentation. The ticket would replace it, but then the balanced line `  )* note` wouldn't come out as typed, and rule 2 outranks that. No usual language has such a marker.
-- **May indentation begin a comment, where a marker starts with a space or a tab?** Here it does, since that's how the language would read the text. If ` #` opens a comment, typing `[`, Enter and `#]` leaves an extra `]`, against rule 2. The alternative is not to indent in such a syntax.
+None.
 
 ## Rules that must always hold
 1. A closer that I wrote myself is never stepped over or brought up, and never removed unless I delete it.
-2. If I type a balanced line key by key, I get exactly that line. If I type balanced text of several lines at the end of a line, I get exactly that text, apart from indentation.
+2. If I type a balanced line key by key, I get exactly that line. If I type balanced text of several lines at the end of a line, I get exactly that text, apart from indentation, unless that indentation begins a comment.
 3. No pair is added inside a comment or a string.
 4. No pair is added for an apostrophe that follows a letter.
 5. Every character that I type ends up where I typed it, except that a closing bracket may change the indentation before it.
 6. Wrapping a selection loses none of it.
 7. No key crashes or hangs my editor, and the edit and selection that come back fit my text.
+8. Padding changes only spaces, and never happens in a comment or a string. The only space that it adds, or removes from after the caret, is its own.
 
 ## Other rules
 - An opener that is typed just before a word or another opener gets no closer.
@@ -27,11 +27,21 @@
 - A closer that is typed straight after a wrap replaces the selected text, so `[]` typed over a selection gives `[]`.
 - The escape character works in code and in strings, but not in comments. Before a line break, it carries a string on to the next line.
 - The longest comment marker wins, and a marker wins over a delimiter. An opening or closing marker doesn't count where it would begin or end inside a word, so `REM` isn't one in `THEOREM` or `REMAINDER`. A word is letters, digits, underscores and accents, but a delimiter just after a marker isn't part of it.
-- When a key turns an opener into part of a comment marker, as the `*` of `(*` does, the closer that was supplied for it is removed, if it's next after the caret or the selection. An opener that completes a marker gets no closer.
+- When a key turns an opener into part of a comment marker, as the `*` of `(*` does, the closer that was supplied for it is removed, if it's next after the caret or the selection. If its padding comes first, both go. An opener that completes a marker gets no closer.
 - A closer or Enter over a selection deletes the selection, and then acts as it would at a caret.
 - A supplied closer is remembered wherever the caret goes. It becomes the writer's own once it's stepped over or brought up, or its opener is deleted.
 - Enter splits any empty pair of brackets in code, whoever typed them. It doesn't split quotes, since that would indent the string's contents.
-- Backspace deletes the selection or one grapheme, unless it deletes an empty pair or takes a split back.
+- Backspace deletes the selection or one grapheme, unless it deletes an empty pair, or takes padding or a split back.
+
+### Padding
+A pair's *padding* is the one space that the package added to it. The layout's `padded_brackets` lists the opening brackets whose pairs get it, and is empty unless the host fills it. A character there that opens no bracket has no effect.
+
+- When nothing is selected, and the caret is in code between a listed bracket and the closer supplied for it, with nothing else between them, a space adds padding after the caret. A space that completes a comment marker adds none.
+- When a pair holds only a space and then its padding, and the caret is in code between them, Backspace takes both back. It needn't be the very space that brought the padding.
+- The closer still counts as supplied after either key.
+- When only its padding lies between the caret and a supplied closer, a key that would close its opener removes the padding and steps over the closer. So typing `{ a }` gives `{ a }`, and typing `{ a}` gives `{ a}`, as rules 2 and 5 require. With any other space in between, the key adds a closer.
+- Padding is remembered until it's replaced or its closer becomes the writer's own. It only matters while it's just before that closer.
+- To Enter, padding is a space like any other, so `{ | }` isn't split.
 
 ### Blocks
 Indentation is the spaces and tabs that start a line, and may be empty. A line break is LF, CR or CRLF. Brackets are those in code.
@@ -45,4 +55,6 @@ Indentation is the spaces and tabs that start a line, and may be empty. A line b
   - When Enter splits a pair, the closer's line gets the home line's indentation, and the middle line one level more.
   - Enter in a line comment follows those rules too. In a string or a block comment, it keeps the line's indentation.
   - A closing bracket that is typed with only indentation before it replaces that with the indentation of its opener's home line, copied exactly, whether it's added, stepped over or brought up. One that closes nothing changes no indentation.
+  - Nor does one that could be the start of a comment marker, as `)` could where `)*` opens a comment. So the balanced line `  )* note` comes out as typed.
+  - Indentation can begin a comment whose marker starts with a space or a tab. If ` #` opens one, typing `[`, Enter and `#]` leaves an extra `]`.
 - With it off, Enter keeps the line's indentation, and only the middle line of a split is one level deeper. A closer changes no indentation.
