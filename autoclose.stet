@@ -42,10 +42,11 @@ pub type Session { syntax: Syntax, layout: Layout, memory: Memory }
   claim @syntax.is_valid()
   claim every pub method { identical(@syntax, old @syntax) and @layout == old @layout }
 
-pub fn Session.new(take syntax: Syntax, layout: Layout = Layout {}) -> Session fails BadSyntax {
+pub fn Session.new(take syntax: Syntax, take layout: Layout = Layout {}) -> Session
+    fails BadSyntax {
   claim succeeds == (old syntax).is_valid()
   claim if succeeds {
-    identical(result.syntax, old syntax) and result.layout == layout
+    identical(result.syntax, old syntax) and result.layout == old layout
   }
 
   claim if succeeds {
@@ -324,6 +325,8 @@ fn Session.type_char(edit self, char: Char, text: Str, selection: Selection) -> 
     if closers_end > end { return @replace(start, closers_end, "{char}") }
   }
 
+  if char == ' ' and selection.is_empty() and @wants_padding(text, start) { return @pad(start) }
+
   lead = blocks.alignment(@syntax, @layout, text[..start], char)
   if @closer_to_step_over(char, text, start, end) is some(closer_at) {
     @memory.hand_over(closer_at)
@@ -343,6 +346,24 @@ fn Session.type_char(edit self, char: Char, text: Str, selection: Selection) -> 
   } else {
     @replace(lead.start, end, "{lead.indentation}{char}")
   }
+}
+
+// Whether a space that is typed at the caret gets another after it.
+fn Session.wants_padding(self, text: Str, caret: Size) -> Bool {
+  proved require @is_editing(text, caret, caret)
+
+  supplied = @memory.closer_at(caret) else return false
+  supplied.opener_end() == caret
+    and supplied.pair.kind == :bracket
+    and @layout.padded_brackets.has(supplied.pair.open)
+    and @syntax.marker_completed_by(text[..caret], ' ') is none
+    and @is_open_in_code(supplied, text[..caret])
+}
+
+// Whether a text ends in code, where a supplied closer would close its own opener.
+fn Session.is_open_in_code(self, supplied: Supplied, before: Str) -> Bool {
+  reading = Reading.of(@syntax, before)
+  reading.can_open() and reading.opener_closed_by(supplied.pair.close) == supplied.opener_at
 }
 
 // The next closer is stepped over only if the key would close the very opener that it was supplied
@@ -440,6 +461,17 @@ fn Session.surround(edit self, pair: Pair, text: Str, selection: Selection) -> R
   Response {
     change: Edit { start, end, inserted: "{pair.open}{text[start..end]}{pair.close}" },
     selection: Selection { anchor: selection.anchor + shift, caret: selection.caret + shift },
+  }
+}
+
+// Puts two spaces in an empty pair, and leaves the caret between them.
+fn Session.pad(edit self, caret: Size) -> Response {
+  proved require @memory.text.is_boundary(caret)
+
+  @memory.pad(caret)
+  Response {
+    change: Edit { start: caret, end: caret, inserted: "  " },
+    selection: Selection.at(caret + 1),
   }
 }
 

@@ -1,4 +1,4 @@
-// How new lines are written.
+// How new lines are written, and which pairs are padded.
 
 pub type Indent = spaces(u8) | tab
 
@@ -12,6 +12,8 @@ pub data Layout {
   line_break: LineBreak = :lf,
   // Whether Enter and closing brackets indent by the brackets that are open.
   indents_blocks: Bool = true,
+  // The opening brackets whose empty pairs get a second space when one is typed inside them.
+  padded_brackets: List<Char> = [],
 }
 
 pub fn Layout.new_line(self, indentation: Str) -> Text {

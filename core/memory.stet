@@ -4,8 +4,9 @@ import ./plain
 import ./syntax { Pair }
 import ./words { has_char_at }
 
-// A closer that the package inserted, and the opener that it was inserted for.
-pub data Supplied { pair: Pair, opener_at: Size, closer_at: Size }
+// A closer that the package inserted, the opener that it was inserted for, and the space that the
+// package added between them, if that is still there.
+pub data Supplied { pair: Pair, opener_at: Size, closer_at: Size, padding_at: Size? = none }
 
 pub fn Supplied.opener_end(self) -> Int { @opener_at + @pair.open.utf8_size() }
 
@@ -148,6 +149,14 @@ pub fn Memory.add_pair(edit self, pair: Pair, start: Size, end: Size) {
   @supplied.push(Supplied { pair, opener_at: start, closer_at: end + pair.open.utf8_size() })
 }
 
+// Puts two spaces in an empty pair, and remembers the second as its padding.
+pub fn Memory.pad(edit self, position: Size) {
+  require @text.is_boundary(position)
+
+  @apply(Edit { start: position, end: position, inserted: "  " })
+  @supplied = @supplied.map(supplied => supplied.with_padding(position + 1))
+}
+
 // Forgets one closer, which from now on is the writer's own.
 pub fn Memory.hand_over(edit self, position: Int) {
   claim @text == old @text
@@ -166,7 +175,13 @@ fn Supplied.after(self, change: Edit) -> Supplied? {
     pair: @pair,
     opener_at: try moved(@opener_at, @opener_end(), change),
     closer_at: try moved(@closer_at, @closer_end(), change),
+    padding_at: if @padding_at is some(at) { moved(at, at + 1, change) } else { none },
   }
+}
+
+// Takes the space at a position for padding, if this closer is just after it.
+fn Supplied.with_padding(self, position: Size) -> Supplied {
+  if @closer_at == position + 1 { Supplied { ..self, padding_at: position } } else { self }
 }
 
 // Returns where a range starts after an edit, or none if the edit touches its text.

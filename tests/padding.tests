@@ -1,0 +1,69 @@
+// A space in an empty pair of listed brackets gets another after the caret.
+import autoclose { Comment, Edit, Layout, Pair, Response, Selection, Syntax }
+import ../core/languages { prose }
+import ./editor { Editor, typing }
+
+const syntax = Syntax {
+  pairs: [Pair.bracket('(', ')'), Pair.bracket('[', ']'), Pair.bracket('{', '}'), Pair.quote('"')],
+  comments: [:line("//"), :block("/*", "*/")],
+}
+
+const padded = Layout { padded_brackets: ['{', '['] }
+
+fn typed(keys: Str) -> Text { typing(syntax, "|", keys, padded) }
+
+fn with_comment(take comment: Comment) -> Syntax { Syntax { ..syntax, comments: [comment] } }
+
+test "a space pads an empty pair" {
+  expect typed(`import { `) == `import { | }`
+  expect typed(`import { a, b`) == `import { a, b| }`
+  expect typed(`{ a: [ 1`) == `{ a: [ 1| ] }`
+  expect typed(`{ f(x)`) == `{ f(x)| }`
+  expect typing(prose, "|", "「 é", Layout { padded_brackets: ['「'] }) == "「 é| 」"
+}
+
+test "both spaces come in one edit" {
+  var editor = Editor.new(syntax, "|", padded)
+  editor.type_keys("[")
+  expect editor.session.press(:char(' '), "[]", Selection.at(1))
+    == Response { change: Edit { start: 1, end: 1, inserted: "  " }, selection: Selection.at(2) }
+}
+
+test "only a listed bracket is padded" {
+  expect typed("f( a") == "f( a|)"
+  expect typing(syntax, "|", `{ `) == `{ |}`
+  expect typing(syntax, "|", `{ `, Layout { padded_brackets: ['}', 'a', ' '] }) == `{ |}`
+  expect typing(syntax, "|", `" `, Layout { padded_brackets: ['{', '[', '"'] }) == `" |"`
+}
+
+test "any other space goes in by itself" {
+  expect typed(`{a `) == `{a |}`
+  expect typed(`{a← `) == `{ |a}`
+  expect typed(`{  `) == `{  | }`
+  expect typed("[\t") == "[\t|]"
+  expect typed("[\u{a0}") == "[\u{a0}|]"
+  expect typing(syntax, `{|}`, " ", padded) == `{ |}`
+  expect typed("[]← ") == "[ |]"
+}
+
+test "a space over a selection just replaces it" {
+  expect typing(syntax, "^a|", "[ ", padded) == "[ |]"
+}
+
+test "nothing is padded in a string or a comment" {
+  expect typing(syntax, "|", `"{ `, Layout { padded_brackets: ['{', '[', '"'] }) == `"{ |"`
+  expect typed("[←//→ ") == "//[ |]"
+  expect typed("[←/*→ ") == "/*[ |]"
+  expect typed(`[←"→ `) == `"[ |]`
+}
+
+test "nor after an opener that has been escaped" {
+  expect typing(Syntax { ..syntax, escape: '\\' }, "|", `[[←\→ `, padded) == `[\[ |]]`
+}
+
+test "nor by a space that opens a comment" {
+  expect typing(with_comment(:block("[ ", "]")), "|", "[ ", padded) == "[ |"
+  expect typing(with_comment(:line(" ")), "|", "[ ", padded) == "[ |]"
+}
+
+test "Enter doesn't split a padded pair" { expect typed("[ ⏎") == "[ \n    | ]" }
