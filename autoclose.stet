@@ -384,7 +384,7 @@ fn Session.closer_to_step_over(self, char: Char, text: Str, start: Size, end: Si
     plain.closes_only_brackets(@syntax, text[..start], char)
   }
 
-  supplied = @memory.closer_at(end) else try @bracket_below(text, end)
+  supplied = @memory.closer_from(end) else try @bracket_below(text, end)
   is_closed = supplied.pair.close == char
     and Reading.of(@syntax, text[..start]).opener_closed_by(char) == supplied.opener_at
   if is_closed { supplied.closer_at } else { none }

@@ -12,6 +12,11 @@ pub fn Supplied.opener_end(self) -> Int { @opener_at + @pair.open.utf8_size() }
 
 pub fn Supplied.closer_end(self) -> Int { @closer_at + @pair.close.utf8_size() }
 
+// Whether the padding is at a position, and the closer comes straight after it.
+pub fn Supplied.is_padded_at(self, position: Int) -> Bool {
+  @padding_at == position and @closer_at - 1 == position
+}
+
 // The positions only mean something in one text, so a copy of it is kept beside them.
 pub type Memory { pub readonly text: Text = "", pub readonly supplied: List<Supplied> = [] }
   // Each closer really is where it's remembered to be, and so is its opener, somewhere before it.
@@ -52,8 +57,13 @@ pub fn Memory.closer_at(self, position: Int) -> Supplied? {
   @supplied.first_where(supplied => supplied.closer_at == position)
 }
 
-// Returns the end of the run of supplied closers that begins at start, counting only those whose
-// openers are in a marker.
+// Returns the closer that is at a position, or that only its padding keeps from there.
+pub fn Memory.closer_from(self, position: Int) -> Supplied? {
+  @supplied.first_where(each => each.closer_at == position or each.is_padded_at(position))
+}
+
+// Returns the end of the run of supplied closers and their padding that begins at start, counting
+// only those whose openers are in a marker.
 pub fn Memory.end_of_closers(self, start: Size, marker_start: Size, marker_end: Size) -> Size {
   claim result >= start and every position in start..result {
     any supplied in @supplied {
@@ -68,7 +78,7 @@ pub fn Memory.end_of_closers(self, start: Size, marker_start: Size, marker_end: 
   }
 
   var end = start
-  while @closer_at(end) is some(supplied) and marker_start <= supplied.opener_at < marker_end {
+  while @closer_from(end) is some(supplied) and marker_start <= supplied.opener_at < marker_end {
     // With the text's size here, `stet add` would warn that this loop may not end.
     decreases Int.max_value() - end
 

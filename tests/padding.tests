@@ -1,6 +1,6 @@
 // A space in an empty pair of listed brackets gets another after the caret.
 import autoclose { Comment, Edit, Layout, Pair, Response, Selection, Syntax }
-import ../core/languages { prose }
+import ../core/languages { ocaml, prose }
 import ./editor { Editor, typing }
 
 const syntax = Syntax {
@@ -67,3 +67,61 @@ test "nor by a space that opens a comment" {
 }
 
 test "Enter doesn't split a padded pair" { expect typed("[ ⏎") == "[ \n    | ]" }
+
+test "the closer takes the padding away, so a line comes out as it was typed" {
+  line = each(`import { a, b } from "x"`, "[ -f x ]", `{ a: [ 1 ] }`, `{ a: [ 1]}`, "[ ]", "[   ]")
+  expect typed(line) == "{line}|"
+}
+
+test "so does a block" {
+  expect typed("[ ⏎a⏎]") == "[ \n    a\n]|"
+  expect typed("[ (⏎a) ]") == "[ (\n    a) ]|"
+  expect typed("(⏎[ a ])") == "(\n    [ a ])|"
+}
+
+test "a closer over a selection deletes that and the padding" {
+  var editor = Editor.new(syntax, "|", padded)
+  editor.type_keys("[ ab")
+  editor.selection.anchor = 3
+  editor.type_keys("]")
+  expect editor.picture() == "[ a]|"
+}
+
+test "padding that the caret has passed stays" {
+  expect typed("[ a→]") == "[ a ]|"
+  expect typed("[ a→]←←]") == "[ a]| ]"
+}
+
+test "padding stays unless the key would close its own opener" {
+  expect typed("[ a)") == "[ a)| ]"
+  expect typed("[ a←[→]") == "[ [a]| ]"
+  expect typed("[ // ]") == "[ // ]| ]"
+}
+
+test "a closer never takes the writer's own space" {
+  expect typed("[a ←]") == "[a]| ]"
+  expect typed("[ a ←]") == "[ a]|  ]"
+  expect typed("[ a→ ←←]") == "[ a]|  ]"
+  expect typed("[ a→⌫ ←]") == "[ a]| ]"
+}
+
+test "nor one that was pasted over the padding" {
+  var editor = Editor.new(syntax, "|", padded)
+  editor.type_keys("[ a")
+  editor.paste(Edit { start: 3, end: 4, inserted: " " })
+  editor.type_keys("←]")
+  expect editor.picture() == "[ a]| ]"
+}
+
+test "padding is remembered as the text changes around it" {
+  expect typed("[ a←←←é→→→]") == "é[ a]|"
+  expect typed("[ a→b⌫←]") == "[ a]|"
+}
+
+test "padding goes with a closer whose opener becomes a comment marker" {
+  expect typing(with_comment(:block("[ [ !", "!")), "|", "([ [ !", padded) == "([ [ !|)"
+
+  layout = Layout { padded_brackets: ['('] }
+  expect typing(ocaml, "|", "( (* a *) )", layout) == "( (* a *) )|"
+  expect typing(ocaml, "|", "( (*", layout) == "( (*| )"
+}
