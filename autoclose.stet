@@ -415,11 +415,24 @@ fn Session.backspace(edit self, text: Str, selection: Selection) -> Response {
     return @replace(supplied.opener_at, supplied.closer_end(), "")
   }
 
+  if @is_in_padded_pair(text, caret) { return @replace(caret - 1, caret + 1, "") }
+
   if @bracket_below(text, caret) is some(supplied) and @is_split_at(supplied, text, caret) {
     return @replace(supplied.opener_end(), supplied.closer_at, "")
   }
 
   @replace(unicode.grapheme_start(text, caret - 1), caret, "")
+}
+
+// Whether the caret is in code, in a pair that holds just a space before it and padding after it.
+fn Session.is_in_padded_pair(self, text: Str, caret: Size) -> Bool {
+  proved require @is_editing(text, caret, caret)
+
+  supplied = @memory.closer_from(caret) else return false
+  supplied.is_padded_at(caret)
+    and supplied.opener_end() == caret - 1
+    and text[caret - 1] == ' '
+    and @is_open_in_code(supplied, text[..caret])
 }
 
 // Whether only a line break and indentation lie between the caret and an opener that is still in

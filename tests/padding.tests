@@ -125,3 +125,45 @@ test "padding goes with a closer whose opener becomes a comment marker" {
   expect typing(ocaml, "|", "( (* a *) )", layout) == "( (* a *) )|"
   expect typing(ocaml, "|", "( (*", layout) == "( (*| )"
 }
+
+test "Backspace takes both spaces back, and the closer is still a supplied one" {
+  expect typed(`x = { ⌫`) == `x = {|}`
+  expect typed(`x = { ⌫⌫`) == "x = |"
+  expect typed(`x = { ⌫a}`) == `x = {a}|`
+  expect typing(prose, "|", "「 ⌫", Layout { padded_brackets: ['「'] }) == "「|」"
+}
+
+test "it does so once the pair holds nothing else, and a space pads it again" {
+  expect typed(`{ a⌫`) == `{ | }`
+  expect typed(`{ a⌫⌫`) == `{|}`
+  expect typed(`{ a⌫⌫ `) == `{ | }`
+  expect typed(`{ →a⌫←⌫`) == `{|}`
+}
+
+test "Backspace never takes the writer's own space from after the caret" {
+  expect typing(syntax, `{ | }`, "⌫", padded) == `{| }`
+  expect typed("(  ←⌫") == "(| )"
+  expect typed("[ →⌫ ←⌫") == "[| ]"
+  expect typed("[ →]←←⌫") == "[| ]"
+}
+
+test "anywhere else in a padded pair, it deletes what it would without padding" {
+  expect typed("[ →⌫") == "[ |]"
+  expect typed("[ ←⌫") == "|  ]"
+  expect typed("[  ⌫") == "[ | ]"
+  expect typed("[ →a←←⌫") == "[| a]"
+  expect typed("[ a←⌫→⌫") == "[| ]"
+}
+
+test "padding isn't taken back over a selection" {
+  var editor = Editor.new(syntax, "|", padded)
+  editor.type_keys("[ ")
+  editor.selection.anchor = 1
+  editor.type_keys("⌫")
+  expect editor.picture() == "[| ]"
+}
+
+test "nor once its pair is in a comment or a string" {
+  expect typed("[ ←←//→→⌫") == "//[| ]"
+  expect typed(`[ ←←"→→⌫`) == `"[| ]`
+}
