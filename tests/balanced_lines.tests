@@ -1,5 +1,5 @@
 // Typing a balanced line key by key produces exactly that line.
-import autoclose { Comment, Pair, Syntax }
+import autoclose { Comment, Layout, Pair, Syntax }
 import ../core/languages { algol, basic, batch, javascript, lua, ocaml, prose, python, swedish }
 import ./editor { Editor, typing }
 import ./model { ending_of }
@@ -70,6 +70,22 @@ test "every balanced line of up to five keys replaces a selection, whichever way
   }
 }
 
+// A layout that pads every bracket of a syntax.
+pub fn padding_all(syntax: Syntax) -> Layout {
+  Layout { padded_brackets: syntax.pairs.map(pair => pair.open) }
+}
+
+pub fn Language.with_space(self) -> Language {
+  Language { ..self, keys: @keys.replace(" ", "") + " " }
+}
+
+test "every balanced line of up to five keys comes out as it was typed when pairs are padded" {
+  set_time_limit(120s)
+  language = samples[each(0..samples.size)].with_space()
+  editor = Editor.new(language.syntax, "|", padding_all(language.syntax))
+  expect check_lines(language, editor, "", 5) > 500
+}
+
 type Spelling = List<u8> where 1 <= it.size <= 3
 
 test "short balanced lines come out as typed, however comment markers are spelled" (
@@ -90,7 +106,10 @@ test "short balanced lines come out as typed, however comment markers are spelle
   ]
 
   syntax = Syntax { pairs: [Pair.bracket('(', ')'), Pair.quote('"')], escape: '\\', comments }
-  expect check_lines(Language { syntax, keys }, Editor.new(syntax, "|"), "", 5) > 0
+  layouts: List<Layout> = if keys.has(' ') { [Layout {}, padding_all(syntax)] } else { [Layout {}] }
+  for layout in layouts {
+    expect check_lines(Language { syntax, keys }, Editor.new(syntax, "|", layout), "", 5) > 0
+  }
 }
 
 fn spelled(keys: Str, spelling: Spelling) -> Text {

@@ -1,6 +1,6 @@
 // Typing balanced text of several lines produces exactly that text, apart from indentation.
 import autoclose { Layout, Pair, Syntax }
-import ./balanced_lines { Language, balanced_line, samples }
+import ./balanced_lines { Language, balanced_line, padding_all, samples }
 import ./editor { Editor, typing }
 import ./model { ending_of, indentation_of }
 
@@ -125,6 +125,12 @@ test "so does every one of up to eight brackets and line breaks" {
   expect check_texts(Language { syntax, keys: "()\{}\n" }, editor, "", 8) > 1000
 }
 
+test "and every one of up to seven brackets, spaces and line breaks when pairs are padded" {
+  set_time_limit(120s)
+  editor = Editor.new(syntax, "|\n]", padding_all(syntax))
+  expect check_texts(Language { syntax, keys: "()\{} \n" }, editor, "", 7) > 1000
+}
+
 type Picks = List<u8> where it.size <= 40
 
 test "a long balanced text comes out as it was typed, at the end of any line" (picks: Picks) {
@@ -139,6 +145,17 @@ test "a long balanced text comes out as it was typed, at the end of any line" (p
         expect_typed(editor, before + text, after)
       }
     }
+  }
+}
+
+test "so does one whose pairs are padded" (picks: Picks) {
+  set_time_limit(120s)
+  for sample in samples {
+    language = Language { ..sample, keys: sample.keys + "\n   " }
+    text = balanced_line(language, picks)
+    var editor = Editor.new(language.syntax, " g( |\n )", padding_all(language.syntax))
+    editor.type_keys(text.replace("\n", "⏎"))
+    expect_typed(editor, " g( " + text, "\n )")
   }
 }
 

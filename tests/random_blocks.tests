@@ -1,5 +1,5 @@
-// Edits blocks at random, and compares each Enter, Backspace and closing bracket with a slow model
-// that follows the words of NOTES.md.
+// Edits blocks at random, and compares each Enter, Backspace, space and closing bracket with a slow
+// model that follows the words of NOTES.md.
 import autoclose { Key, Layout, Selection }
 import random
 import unicode
@@ -7,8 +7,8 @@ import ../core/languages { javascript }
 import ./editor { Editor }
 import ./model { ending_of, home_line, indentation_of, is_new_line, line_start, lined_up }
 
-// A byte of the text. A supplied closer shares a number with its opener.
-data Cell { byte: u8, opens: Int? = none, supplied_for: Int? = none }
+// A byte of the text. A supplied closer shares a number with its opener, and so does padding.
+data Cell { byte: u8, opens: Int? = none, supplied_for: Int? = none, pads: Int? = none }
 
 // The text on each side of the selection.
 data Sides { before: List<Cell>, after: List<Cell> }
@@ -19,6 +19,11 @@ fn text_of(cells: [Cell]) -> Text { cells.map(cell => cell.byte).utf8_lossy() }
 
 fn are_partners(opener: Cell, closer: Cell) -> Bool {
   opener.opens is not none and opener.opens == closer.supplied_for
+}
+
+// Whether what is next is some padding, and then the closer of its pair.
+fn Sides.is_before_padding(self) -> Bool {
+  @after is [space, closer, ..] and space.pads is not none and space.pads == closer.supplied_for
 }
 
 // How much white space there is before the next line's first character, if the caret ends its line.
@@ -32,9 +37,22 @@ fn opens_for(before: [Cell], closer: Cell) -> Bool {
   ending_of(javascript, text_of(before)).bracket_closed_by(Char(closer.byte)) == before.size - 1
 }
 
+fn Sides.space(edit self, layout: Layout, has_selection: Bool) {
+  if not has_selection
+      and @before.last() is some(last)
+      and @after.first() is some(next)
+      and layout.padded_brackets.has(Char(last.byte))
+      and are_partners(last, next)
+      and opens_for(@before, next) {
+    @after.insert(0, Cell { byte: ' ', pads: last.opens })
+  }
+
+  @before.push(Cell { byte: ' ' })
+}
+
 fn Sides.close(edit self, layout: Layout, char: Char) {
   text = text_of(@before)
-  gap = @gap_below() else 0
+  gap = if @is_before_padding() { 1 } else { @gap_below() else 0 }
   if ending_of(javascript, text).bracket_closed_by(char) is some(opener_at)
       and @after.get(gap) is some(next)
       and are_partners(@before[opener_at], next) {
@@ -72,6 +90,16 @@ fn Sides.backspace(edit self) {
     return
   }
 
+  if @is_before_padding()
+      and @before is [.., opener, space]
+      and space.byte == ' '
+      and are_partners(opener, @after[1])
+      and opens_for(@before[..@before.size - 1], @after[1]) {
+    _ = @before.pop()
+    _ = @after.remove(0)
+    return
+  }
+
   above = text.trim_end().size
   if @gap_below() is some(gap)
       and is_new_line(text[above..])
@@ -96,6 +124,7 @@ fn pressed(edit editor: Editor, layout: Layout, all: [Cell], key: Key, step: Int
   match key {
     :enter => sides.enter(layout)
     :backspace => if start == end { sides.backspace() }
+    :char(' ') => sides.space(layout, start < end)
     :char(char) if char is ')' | ']' => sides.close(layout, char)
     :char(char) => {
       growth = editor.text.size - sides.before.size - sides.after.size
@@ -113,14 +142,22 @@ fn pressed(edit editor: Editor, layout: Layout, all: [Cell], key: Key, step: Int
   sides.before + sides.after
 }
 
-test "every Enter, Backspace and closing bracket does what the model does" (seed: u64) {
+test "every Enter, Backspace, space and closing bracket does what the model does" (seed: u64) {
   set_time_limit(120s)
   var rng = random.new(seed)
-  for keys in ["(([))]", "(([))] a\r\n", "(([))]\"`/*\\ "] {
+  for (keys, padded) in [
+    ("(([))]", ""),
+    ("(([))] a\r\n", ""),
+    ("(([))]\"`/*\\ ", ""),
+    ("(()  ", "("),
+    ("(([))]   a", "(["),
+    ("(([)]\"/*\\    ", "(\")"),
+  ] {
     layout = Layout {
       indent: :tab,
       line_break: if rng.below(2) == 0 { :lf } else { :crlf },
       indents_blocks: rng.below(4) > 0,
+      padded_brackets: padded.char_list(),
     }
 
     var editor = Editor.new(javascript, " |", layout), all = cells(" ")

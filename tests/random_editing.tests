@@ -1,5 +1,5 @@
 // Edits at random, while keeping a separate record of who wrote each byte.
-import autoclose { Edit, Key, Response, Selection, Session, Syntax }
+import autoclose { Edit, Key, Layout, Response, Selection, Session, Syntax }
 import random
 import ../core/languages { batch, javascript, ocaml, prose, python, swedish }
 import ./editor { Editor }
@@ -60,6 +60,11 @@ fn Trial.record_char(edit self, char: Char, start: Int, end: Int, response: Resp
     @record(Edit { ..change, end: change.end + size }, by(:writer, indentation.size + size))
   } else if change.inserted == "{indentation}{char}" {
     @record(change, by(:writer, change.inserted.size))
+  } else if char == ' ' {
+    @expect_code_at(start)
+    @expect_supplied(end, end + 1)
+    expect start == end and change == Edit { start, end, inserted: "  " }
+    @record(change, [:writer, :package])
   } else {
     @expect_code_at(start)
     @expect_code_at(end)
@@ -100,6 +105,12 @@ fn Trial.take_step(edit self, edit rng: random.Rng, keys: [Char]) {
   }
 }
 
+fn try_keys(edit rng: random.Rng, syntax: Syntax, layout: Layout, keys: Str) {
+  var trial = Trial { syntax, editor: Editor.new(syntax, "|", layout), authors: [] }
+  for _ in 0..100 { trial.take_step(edit rng, keys.char_list()) }
+  expect trial.authors.size == trial.editor.text.size
+}
+
 test "no rule is broken by any mix of keys, moves, selections and pastes" (seed: u64) {
   set_time_limit(120s)
   var rng = random.new(seed)
@@ -111,9 +122,8 @@ test "no rule is broken by any mix of keys, moves, selections and pastes" (seed:
     (swedish, "(())’’'e\u{301}1_\r "),
     (batch, "(())\"^R 1\r\n"),
   ] {
-    var trial = Trial { syntax, editor: Editor.new(syntax, "|"), authors: [] }
-    for _ in 0..100 { trial.take_step(edit rng, keys.char_list()) }
-    expect trial.authors.size == trial.editor.text.size
+    try_keys(edit rng, syntax, Layout {}, keys)
+    try_keys(edit rng, syntax, Layout { padded_brackets: keys.char_list() }, keys + "   ")
   }
 }
 
