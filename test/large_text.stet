@@ -1,5 +1,5 @@
 // Types at the start, in the middle and at the end of a text of ten megabytes.
-import autoclose { Key, Pair, Selection, Session, Syntax }
+import autoclose { Key, Layout, Pair, Selection, Session, Syntax }
 
 const syntax = Syntax {
   pairs: [
@@ -21,6 +21,9 @@ const line = `f(a["b)"], 'c')`
 const block_keys = "f(\n⌫\na[\nb]\n)"
 const block = "f(\n    a[\n        b]\n)"
 
+const padded_keys = "[ ⌫ a, [ b ]]"
+const padded = "[ a, [ b ]]"
+
 table key_for(char: Char) -> Key {
   '⌫'  => :backspace
   '\n' => :enter
@@ -29,10 +32,11 @@ table key_for(char: Char) -> Key {
 
 data WrongText { caret: Int }
 
-fn type_after(lines_before: Int, keys: Str, typed: Str) {
+fn type_after(lines_before: Int, keys: Str, typed: Str, layout: Layout = Layout {}) {
   before = filler.repeat(lines_before)
   after = filler.repeat(line_count - lines_before)
-  var session = Session.new(syntax), text = before + after, selection = Selection.at(before.size)
+  var session = Session.new(syntax, layout)
+  var text = before + after, selection = Selection.at(before.size)
 
   started = Clock.monotonic()
   for char in keys.chars {
@@ -49,5 +53,6 @@ fn main() {
   for lines_before in [0, line_count / 2, line_count] {
     type_after(lines_before, line, line)
     type_after(lines_before, block_keys, block)
+    type_after(lines_before, padded_keys, padded, Layout { padded_brackets: ['['] })
   }
 }
