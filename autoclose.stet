@@ -50,7 +50,9 @@ pub fn Session.new(take syntax: Syntax, take layout: Layout = Layout {}) -> Sess
   }
 
   claim if succeeds {
-    every position: Int { not result.memory.is_supplied(position) }
+    every position: Int {
+      not result.memory.is_supplied(position) and not result.memory.is_padding(position)
+    }
   }
 
   syntax.check()
@@ -73,13 +75,15 @@ pub fn Session.press(edit self, key: Key, text: Str, selection: Selection) -> Re
       and edits.is_range(@memory.text, result.selection.start(), result.selection.end())
   }
 
-  // Whatever is stepped over, or removed from beyond the selection, is a supplied closer, or the
-  // line break and indentation between the selection and one.
+  // Whatever is stepped over, or removed from beyond the selection, is a supplied closer, padding,
+  // or the line break and indentation between the selection and a supplied closer.
   claim if succeeds {
     joins_lines = plain.is_new_line(text, end, result.change.end)
       and (old self).has_supplied(text, result.change.end)
     every position in end..result.reach() {
-      (old self).has_supplied(text, position) or (joins_lines and position < result.change.end)
+      (old self).has_supplied(text, position)
+        or (old self).has_padding(text, position)
+        or (joins_lines and position < result.change.end)
     }
   }
 
@@ -101,6 +105,17 @@ pub fn Session.press(edit self, key: Key, text: Str, selection: Selection) -> Re
         result.is_new_closer(key, position)
           or (result.origin_of(key, start, position) is some(origin)
             and (old self).has_supplied(text, origin))
+      }
+    }
+  }
+
+  // Nor does anything come to count as padding, except the space that this key adds.
+  claim if succeeds {
+    every position: Int {
+      if @memory.is_padding(position) {
+        (result.pads(key) and position == result.selection.caret)
+          or (result.origin_of(key, start, position) is some(origin)
+            and (old self).has_padding(text, origin))
       }
     }
   }
@@ -136,9 +151,25 @@ pub fn Session.press(edit self, key: Key, text: Str, selection: Selection) -> Re
     not result.adds_pair(key)
   }
 
-  // A key steps over the next closer, bringing it up if need be, exactly when it would close the
-  // opener that the closer was supplied for. If it also completes a comment marker, it may replace
-  // the closer.
+  // A space pads just an empty pair of listed brackets in code, whose closer was supplied.
+  claim if succeeds {
+    result.pads(key)
+      == (key == :char(' ') and start == end and any supplied in (old self).closers_in(text) {
+        is_due_padding(@syntax, @layout, supplied, text, start)
+      })
+  }
+
+  // Padding only adds spaces, and never in a comment or a string.
+  claim if succeeds and result.pads(key) {
+    result.replaces(start, start)
+      and result.change.inserted == "  "
+      and result.selection == Selection.at(start + 1)
+      and plain.read(@syntax, text[..start]).place is :code
+  }
+
+  // A key steps over the next closer, bringing it up or removing its padding if need be, exactly
+  // when it would close the opener that the closer was supplied for. If it also completes a comment
+  // marker, it may replace the closer.
   claim if succeeds and key is :char(char) {
     closers = (old self).closers_in(text)
     if result.steps(key) {
@@ -160,37 +191,38 @@ pub fn Session.press(edit self, key: Key, text: Str, selection: Selection) -> Re
         and plain.read(@syntax, text[..end]).can_open())
   }
 
-  // Unless it brings a closer up, a character replaces or wraps just the selection. It removes
-  // closers after that only by completing a marker, and then goes on until the next closer's opener
-  // isn't part of that marker.
-  claim if succeeds and key is :char(char) and not result.brings_up(key, end) {
+  // Apart from the gap before a closer that it steps over, a character replaces or wraps just the
+  // selection. It removes closers after that only by completing a marker, and then goes on until
+  // the next closer's opener isn't part of that marker.
+  claim if succeeds and key is :char(char) {
     closers = (old self).closers_in(text)
-    (result.change.end == end
+    stop = result.end_without_gap(key, end)
+    (stop == end
         or (plain.completes_marker(@syntax, text[..start], char)
-          and any supplied in closers { supplied.closer_end() == result.change.end }))
+          and any supplied in closers { supplied.closer_end() == stop }))
       and every comment in @syntax.comments {
         if plain.marker_start(comment, text[..start], char) is some(at) {
           every supplied in closers {
-            supplied.closer_at != result.change.end or not (at <= supplied.opener_at < start)
+            not supplied.starts_at(stop) or not (at <= supplied.opener_at < start)
           }
         }
       }
   }
 
-  // It removes no closer but those whose openers are part of a marker that it completes.
-  claim if succeeds and key is :char(char) and not result.brings_up(key, end) {
-    every position in end..result.change.end {
+  // It removes no closer or padding but those whose openers are part of a marker that it completes.
+  claim if succeeds and key is :char(char) {
+    every position in end..result.end_without_gap(key, end) {
       any comment in @syntax.comments {
         plain.marker_start(comment, text[..start], char) is some(at)
           and any supplied in (old self).closers_in(text) {
-            supplied.closer_at <= position < supplied.closer_end()
-              and at <= supplied.opener_at < start
+            supplied.covers(position) and at <= supplied.opener_at < start
           }
       }
     }
   }
 
-  // A closer is remembered until it's stepped over, or it or its opener is replaced.
+  // A closer is remembered until it's stepped over, or it or its opener is replaced. So is its
+  // padding, unless that is replaced first.
   claim if succeeds and (start == end or not result.adds_pair(key)) {
     result.carries_over(key, (old self).closers_in(text), @memory.supplied)
   }
@@ -204,6 +236,17 @@ pub fn Session.press(edit self, key: Key, text: Str, selection: Selection) -> Re
     }
   }
 
+  // Apart from its own, it remembers no other.
+  claim if succeeds and result.adds_pair(key) {
+    every kept in @memory.supplied {
+      result.supplies(key, kept) or any added in @memory.supplied {
+        result.supplies(key, added) and any earlier in (old self).closers_in(text) {
+          earlier.becomes_beside(kept, added, end)
+        }
+      }
+    }
+  }
+
   // The closer that this key adds is remembered too.
   claim if succeeds and key is :char(char) and result.adds_pair(key) {
     any supplied in @memory.supplied {
@@ -211,8 +254,8 @@ pub fn Session.press(edit self, key: Key, text: Str, selection: Selection) -> Re
     }
   }
 
-  // Backspace deletes the selection, or else an empty pair that was supplied, or else what a split
-  // put inside one, or else one grapheme.
+  // Backspace deletes the selection, or else an empty pair that was supplied, or else what
+  // padding or a split put inside one, or else one grapheme.
   claim if succeeds and key is :backspace {
     result.change.inserted.is_empty()
       and result.selection == Selection.at(result.change.start)
@@ -221,6 +264,8 @@ pub fn Session.press(edit self, key: Key, text: Str, selection: Selection) -> Re
       } else if (old self).empty_pair_at(text, start) is some(pair) {
         result.replaces(start - pair.open.utf8_size(), start + pair.close.utf8_size())
           and text[result.change.start..result.change.end] == "{pair.open}{pair.close}"
+      } else if (old self).has_padded_pair_at(text, start) {
+        result.replaces(start - 1, start + 1) and text.bytes[start - 1..start + 1] == [' ', ' ']
       } else if (old self).split_pair_at(text, start) is some(supplied) {
         result.replaces(supplied.opener_end(), supplied.closer_at)
       } else {
@@ -280,6 +325,15 @@ pub fn Session.note_edit(edit self, text: Str, change: Edit) fails BadRange {
     }
   }
 
+  // Nor does it count as padding.
+  claim if succeeds {
+    every position: Int {
+      if @memory.is_padding(position) {
+        change.origin_of(position) is some(origin) and (old self).has_padding(text, origin)
+      }
+    }
+  }
+
   // A closer is still remembered, unless the edit replaces it or its opener.
   claim if succeeds {
     every supplied in (old self).closers_in(text) {
@@ -298,7 +352,9 @@ pub fn Session.note_edit(edit self, text: Str, change: Edit) fails BadRange {
 
 // Makes every closer the writer's own, as when a formula is committed or a file is loaded again.
 pub fn Session.forget(edit self) {
-  claim every position: Int { not @memory.is_supplied(position) }
+  claim every position: Int {
+    not @memory.is_supplied(position) and not @memory.is_padding(position)
+  }
 
   @memory = Memory.new()
 }
@@ -351,6 +407,8 @@ fn Session.type_char(edit self, char: Char, text: Str, selection: Selection) -> 
 // Whether a space that is typed at the caret gets another after it.
 fn Session.wants_padding(self, text: Str, caret: Size) -> Bool {
   proved require @is_editing(text, caret, caret)
+  claim result
+    == any each in @memory.supplied { is_due_padding(@syntax, @layout, each, text, caret) }
 
   supplied = @memory.closer_at(caret) else return false
   supplied.opener_end() == caret
@@ -362,6 +420,8 @@ fn Session.wants_padding(self, text: Str, caret: Size) -> Bool {
 
 // Whether a text ends in code, where a supplied closer would close its own opener.
 fn Session.is_open_in_code(self, supplied: Supplied, before: Str) -> Bool {
+  claim result == supplied.is_open_after(@syntax, before)
+
   reading = Reading.of(@syntax, before)
   reading.can_open() and reading.opener_closed_by(supplied.pair.close) == supplied.opener_at
 }
@@ -427,6 +487,7 @@ fn Session.backspace(edit self, text: Str, selection: Selection) -> Response {
 // Whether the caret is in code, in a pair that holds just a space before it and padding after it.
 fn Session.is_in_padded_pair(self, text: Str, caret: Size) -> Bool {
   proved require @is_editing(text, caret, caret)
+  claim result == @has_padded_pair_at(text, caret)
 
   supplied = @memory.closer_from(caret) else return false
   supplied.is_padded_at(caret)
@@ -479,7 +540,7 @@ fn Session.surround(edit self, pair: Pair, text: Str, selection: Selection) -> R
 
 // Puts two spaces in an empty pair, and leaves the caret between them.
 fn Session.pad(edit self, caret: Size) -> Response {
-  proved require @memory.text.is_boundary(caret)
+  proved require any each in @memory.supplied { each.is_empty_at(caret) }
 
   @memory.pad(caret)
   Response {
@@ -504,6 +565,11 @@ spec fn Session.has_supplied(self, text: Str, position: Int) -> Bool {
   @memory.text == text and @memory.is_supplied(position)
 }
 
+// Whether it takes a byte of this text for a space that it added.
+spec fn Session.has_padding(self, text: Str, position: Int) -> Bool {
+  @memory.text == text and @memory.is_padding(position)
+}
+
 internal spec fn Session.language(self) -> Syntax { @syntax }
 
 internal spec fn Session.line_layout(self) -> Layout { @layout }
@@ -517,6 +583,32 @@ internal spec fn Session.closers_in(self, text: Str) -> [Supplied] {
 spec fn Session.empty_pair_at(self, text: Str, caret: Int) -> Pair? {
   @closers_in(text)
     .first_where(each => each.opener_end() == caret and each.closer_at == caret)?.pair
+}
+
+// Whether a space at the caret would be in code, and all there is in a pair of listed brackets.
+spec fn is_due_padding(
+  syntax: Syntax,
+  layout: Layout,
+  supplied: Supplied,
+  text: Str,
+  caret: Int,
+) -> Bool {
+  supplied.is_empty_at(caret)
+    and supplied.pair.kind == :bracket
+    and layout.padded_brackets.has(supplied.pair.open)
+    and supplied.is_open_after(syntax, text[..caret])
+    and not plain.completes_marker(syntax, text[..caret], ' ')
+}
+
+// Whether a supplied pair in code holds just a space, the caret and its padding.
+spec fn Session.has_padded_pair_at(self, text: Str, caret: Int) -> Bool {
+  any each in @closers_in(text) {
+    each.opener_end() == caret - 1
+      and text[caret - 1] == ' '
+      and each.padding_at == caret
+      and each.closer_at == caret + 1
+      and each.is_open_after(@syntax, text[..caret])
+  }
 }
 
 // The supplied pair of brackets that holds just a line of indentation, which the caret ends.
@@ -564,9 +656,13 @@ spec fn Response.replaces(self, start: Int, end: Int) -> Bool {
 }
 
 // Whether anything is inserted after the character that was typed.
-spec fn Response.adds_pair(self, key: Key) -> Bool {
+spec fn Response.adds_more(self, key: Key) -> Bool {
   key is :char(_) and @selection.start() < @change.start + @change.inserted.size
 }
+
+spec fn Response.adds_pair(self, key: Key) -> Bool { @adds_more(key) and key != :char(' ') }
+
+spec fn Response.pads(self, key: Key) -> Bool { @adds_more(key) and key == :char(' ') }
 
 spec fn Response.is_new_closer(self, key: Key, position: Int) -> Bool {
   @adds_pair(key) and @selection.end() <= position < @change.start + @change.inserted.size
@@ -574,7 +670,10 @@ spec fn Response.is_new_closer(self, key: Key, position: Int) -> Bool {
 
 // Whether this is the pair that the key adds.
 spec fn Response.supplies(self, key: Key, supplied: Supplied) -> Bool {
-  @adds_pair(key) and supplied.opener_at == @change.start and supplied.closer_at == @selection.end()
+  @adds_pair(key)
+    and supplied.opener_at == @change.start
+    and supplied.closer_at == @selection.end()
+    and supplied.padding_at is none
 }
 
 // Whether the caret ends up beyond what is inserted.
@@ -582,7 +681,11 @@ spec fn Response.steps(self, key: Key) -> Bool {
   key is :char(_) and @selection.start() > @change.start + @change.inserted.size
 }
 
-spec fn Response.brings_up(self, key: Key, end: Int) -> Bool { @steps(key) and @change.end > end }
+// Where the edit ends, leaving out the padding or the new line before a closer that is stepped
+// over.
+internal spec fn Response.end_without_gap(self, key: Key, end: Int) -> Int {
+  if @steps(key) { end } else { @change.end }
+}
 
 spec fn Response.steps_over(self, key: Key, supplied: Supplied) -> Bool {
   @steps(key) and supplied.closer_at == @change.end
@@ -597,14 +700,22 @@ internal spec fn Response.carries_over(
 ) -> Bool {
   (every supplied in earlier {
     if supplied.survives(@change) and not @steps_over(key, supplied) {
-      any kept in later { supplied.becomes(kept, @change) }
+      any kept in later { @carries(key, supplied, kept) }
     }
   })
     and every kept in later {
       @supplies(key, kept) or any supplied in earlier {
-        supplied.becomes(kept, @change) and not @steps_over(key, supplied)
+        @carries(key, supplied, kept) and not @steps_over(key, supplied)
       }
     }
+}
+
+spec fn Response.carries(self, key: Key, supplied: Supplied, kept: Supplied) -> Bool {
+  if @pads(key) {
+    supplied.becomes_after_padding(kept, @change)
+  } else {
+    supplied.becomes(kept, @change)
+  }
 }
 
 // Where a byte of the edited text came from. The edit for a wrap repeats the selected text, which

@@ -1,7 +1,7 @@
 // Remembers which closers the package supplied, and follows them as the text changes.
 import ./edits { Edit, is_range }
 import ./plain
-import ./syntax { Pair }
+import ./syntax { Pair, Syntax }
 import ./words { has_char_at }
 
 // A closer that the package inserted, the opener that it was inserted for, and the space that the
@@ -31,6 +31,13 @@ pub type Memory { pub readonly text: Text = "", pub readonly supplied: List<Supp
     not supplied.pair.open.is_space() and not supplied.pair.close.is_space()
   }
 
+  // Padding is a space between the two.
+  claim every supplied in @supplied {
+    if supplied.padding_at is some(at) {
+      supplied.opener_end() <= at < supplied.closer_at and has_char_at(@text, ' ', at)
+    }
+  }
+
   // A closer was supplied for just one opener.
   claim every a in @supplied {
     every b in @supplied { a.closer_at != b.closer_at or a == b }
@@ -43,6 +50,11 @@ pub spec fn Memory.is_supplied(self, position: Int) -> Bool {
   any supplied in @supplied {
     supplied.closer_at <= position < supplied.closer_at + supplied.pair.close.utf8_size()
   }
+}
+
+// Whether a byte of the text is remembered as padding.
+pub spec fn Memory.is_padding(self, position: Int) -> Bool {
+  any supplied in @supplied { supplied.padding_at == position }
 }
 
 // Forgets every closer if the text isn't the one that was expected. Comparing the two texts could
@@ -59,6 +71,9 @@ pub fn Memory.closer_at(self, position: Int) -> Supplied? {
 
 // Returns the closer that is at a position, or that only its padding keeps from there.
 pub fn Memory.closer_from(self, position: Int) -> Supplied? {
+  claim if result is some(found) { @supplied.has(found) }
+  claim every each in @supplied { (result == each) == each.starts_at(position) }
+
   @supplied.first_where(each => each.closer_at == position or each.is_padded_at(position))
 }
 
@@ -67,14 +82,13 @@ pub fn Memory.closer_from(self, position: Int) -> Supplied? {
 pub fn Memory.end_of_closers(self, start: Size, marker_start: Size, marker_end: Size) -> Size {
   claim result >= start and every position in start..result {
     any supplied in @supplied {
-      supplied.closer_at <= position < supplied.closer_end()
-        and marker_start <= supplied.opener_at < marker_end
+      supplied.covers(position) and marker_start <= supplied.opener_at < marker_end
     }
   }
 
   claim result == start or any supplied in @supplied { supplied.closer_end() == result }
   claim every supplied in @supplied {
-    supplied.closer_at != result or not (marker_start <= supplied.opener_at < marker_end)
+    not supplied.starts_at(result) or not (marker_start <= supplied.opener_at < marker_end)
   }
 
   var end = start
@@ -95,6 +109,12 @@ pub fn Memory.apply(edit self, change: Edit) {
   claim every position: Int {
     if @is_supplied(position) {
       change.origin_of(position) is some(origin) and (old self).is_supplied(origin)
+    }
+  }
+
+  claim every position: Int {
+    if @is_padding(position) {
+      change.origin_of(position) is some(origin) and (old self).is_padding(origin)
     }
   }
 
@@ -162,6 +182,16 @@ pub fn Memory.add_pair(edit self, pair: Pair, start: Size, end: Size) {
 // Puts two spaces in an empty pair, and remembers the second as its padding.
 pub fn Memory.pad(edit self, position: Size) {
   require @text.is_boundary(position)
+  spec change = Edit { start: position, end: position, inserted: "  " }
+  proved require any each in @supplied { each.is_empty_at(position) }
+  claim @text.bytes == change.applied_to(old @text)
+  claim every kept in @supplied {
+    any earlier in old @supplied { earlier.becomes_after_padding(kept, change) }
+  }
+
+  claim every earlier in old @supplied {
+    any kept in @supplied { earlier.becomes_after_padding(kept, change) }
+  }
 
   @apply(Edit { start: position, end: position, inserted: "  " })
   @supplied = @supplied.map(supplied => supplied.with_padding(position + 1))
@@ -178,6 +208,7 @@ pub fn Memory.hand_over(edit self, position: Int) {
 
 fn Supplied.after(self, change: Edit) -> Supplied? {
   proved require 0 <= change.start <= change.end
+  proved require if @padding_at is some(at) { at <= @closer_at }
   proved require @opener_at <= @closer_at and Size.of(@closer_at + change.inserted.size) is not none
   claim if result is some(kept) { @becomes(kept, change) } else { not @survives(change) }
 
@@ -204,10 +235,32 @@ fn moved(start: Size, end: Int, change: Edit) -> Size? {
   start - (change.end - change.start) + change.inserted.size
 }
 
-// Whether the closer is at a position, or is a bracket that starts the line after it.
+pub spec fn Supplied.is_empty_at(self, position: Int) -> Bool {
+  @opener_end() == position and @closer_at == position
+}
+
+// Whether a text ends in code, where the closer would close its own opener.
+pub spec fn Supplied.is_open_after(self, syntax: Syntax, before: Str) -> Bool {
+  state = plain.read(syntax, before)
+  state.can_open() and state.opener_closed_by(@pair.close) == @opener_at
+}
+
+// Whether the padding is just before the closer.
+pub spec fn Supplied.is_padded(self) -> Bool { @padding_at == @closer_at - 1 }
+
+// Whether the closer is at a position, or its padding is and then the closer.
+pub spec fn Supplied.starts_at(self, position: Int) -> Bool {
+  @closer_at == position or (@is_padded() and @closer_at == position + 1)
+}
+
+// Whether a byte is part of the closer, or is padding just before it.
+pub spec fn Supplied.covers(self, position: Int) -> Bool {
+  @starts_at(position) or @closer_at <= position < @closer_end()
+}
+
+// Whether the closer starts at a position, or is a bracket that starts the line after it.
 pub spec fn Supplied.is_next(self, text: [u8], position: Int) -> Bool {
-  @closer_at == position
-    or (@pair.kind == :bracket and plain.is_new_line(text, position, @closer_at))
+  @starts_at(position) or (@pair.kind == :bracket and plain.is_new_line(text, position, @closer_at))
 }
 
 // Whether an edit leaves both the opener and the closer alone.
@@ -216,8 +269,28 @@ pub spec fn Supplied.survives(self, change: Edit) -> Bool {
     and (@closer_end() <= change.start or change.end <= @closer_at)
 }
 
-// Whether the other is this same opener and closer, once the edit has been made.
+// Whether the other is this same opener and closer once the edit has been made, with the same
+// padding unless the edit replaces that.
 pub spec fn Supplied.becomes(self, other: Supplied, change: Edit) -> Bool {
+  growth = change.inserted.size - (change.end - change.start)
+  @moves_to(other, change)
+    and if @padding_at is some(at) and not (change.start <= at < change.end) {
+      other.padding_at == at + (if at < change.start { 0 } else { growth })
+    } else {
+      other.padding_at is none
+    }
+}
+
+// The same for an edit that pads a pair, whose padding is then the second space.
+pub spec fn Supplied.becomes_after_padding(self, other: Supplied, change: Edit) -> Bool {
+  if @closer_at == change.start {
+    @moves_to(other, change) and other.padding_at == change.start + 1
+  } else {
+    @becomes(other, change)
+  }
+}
+
+spec fn Supplied.moves_to(self, other: Supplied, change: Edit) -> Bool {
   growth = change.inserted.size - (change.end - change.start)
   @survives(change)
     and other.pair == @pair
@@ -225,11 +298,17 @@ pub spec fn Supplied.becomes(self, other: Supplied, change: Edit) -> Bool {
     and other.closer_at == @closer_at + (if @closer_at < change.start { 0 } else { growth })
 }
 
-// Whether the other is this same opener and closer, once a pair has been added around a range.
+// Whether the other is this same opener, closer and padding, once a pair has been added around a
+// range.
 pub spec fn Supplied.becomes_beside(self, other: Supplied, added: Supplied, end: Int) -> Bool {
   other.pair == @pair
     and other.opener_at == added.pushes(@opener_at, end)
     and other.closer_at == added.pushes(@closer_at, end)
+    and if @padding_at is some(at) {
+      other.padding_at == added.pushes(at, end)
+    } else {
+      other.padding_at is none
+    }
 }
 
 spec fn Supplied.pushes(self, position: Int, end: Int) -> Int {

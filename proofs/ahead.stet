@@ -34,7 +34,7 @@ spec fn leads_on(closers: [Supplied], text: [u8], position: Int, limit: Int, lin
 
 // Only a bracket that was opened above the caret's line can start the line below.
 spec fn follows(closer: Supplied, text: [u8], position: Int, line: Int) -> Bool {
-  closer.closer_at == position or (closer.is_next(text, position) and closer.opener_at < line)
+  closer.starts_at(position) or (closer.is_next(text, position) and closer.opener_at < line)
 }
 
 spec fn encloses(outer: Supplied, inner: Supplied) -> Bool {
@@ -45,33 +45,36 @@ spec fn has_same_tail(text: [u8], other: [u8], tail: Int) -> Bool {
   0 <= tail <= min(text.size, other.size) and text[text.size - tail..] == other[other.size - tail..]
 }
 
-// Whether each opener and closer is in the text, and isn't white space.
+// Whether each opener and closer is in the text, and isn't white space, as padding is.
 spec fn are_in_text(closers: [Supplied], text: [u8]) -> Bool {
   every each in closers {
     words.has_char_at(text, each.pair.open, each.opener_at)
       and words.has_char_at(text, each.pair.close, each.closer_at)
       and not each.pair.open.is_space()
       and not each.pair.close.is_space()
+      and if each.padding_at is some(at) { words.has_char_at(text, ' ', at) }
   }
 }
 
-spec fn is_moved(each: Supplied, kept: Supplied, growth: Int) -> Bool {
+// Padding moves with its closer, unless it's before the cut.
+spec fn is_moved(each: Supplied, kept: Supplied, cut: Int, growth: Int) -> Bool {
   kept.pair == each.pair
     and kept.opener_at == each.opener_at
     and kept.closer_at == each.closer_at + growth
+    and if each.is_padded() and each.closer_at > cut { kept.is_padded() }
 }
 
 // Whether the closers from a cut on are all kept, and moved by the same amount.
 spec fn keeps_from(earlier: [Supplied], later: [Supplied], cut: Int, growth: Int) -> Bool {
   every each in earlier {
     if each.closer_at >= cut {
-      any kept in later { is_moved(each, kept, growth) }
+      any kept in later { is_moved(each, kept, cut, growth) }
     }
   }
 }
 
 spec fn comes_from(kept: Supplied, earlier: [Supplied], cut: Int, growth: Int) -> Bool {
-  any each in earlier { each.closer_at >= cut and is_moved(each, kept, growth) }
+  any each in earlier { each.closer_at >= cut and is_moved(each, kept, cut, growth) }
 }
 
 // Whether a pair has just been put around the selection, and ends at a position.
@@ -118,10 +121,6 @@ proof fn next_is_innermost(
   prove text[outer.closer_at] is not ' ' | '\t' | '\r' | '\n'
 }
 
-spec fn is_brought_up(closers: [Supplied], text: [u8], end: Int, stop: Int) -> Bool {
-  end < stop and any each in closers { each.closer_at == stop and each.is_next(text, end) }
-}
-
 // Whether closers are removed until the next one's opener isn't part of a marker.
 spec fn stops_at_marker(
   syntax: Syntax,
@@ -135,13 +134,13 @@ spec fn stops_at_marker(
     and every comment in syntax.comments {
       if plain.marker_start(comment, before, char) is some(at) {
         every each in closers {
-          each.closer_at != stop or not (at <= each.opener_at < before.size)
+          not each.starts_at(stop) or not (at <= each.opener_at < before.size)
         }
       }
     }
 }
 
-// An edit ends at stop, and the key has taken the closers before the cut.
+// The closers that a marker removes end at stop, and the key has taken the closers before the cut.
 proof fn rest_may_remain(
   syntax: Syntax,
   closers: [Supplied],
@@ -161,8 +160,7 @@ proof fn rest_may_remain(
     if is_its_turn(syntax, each, char, text, start, end) { each.closer_at < cut }
   }
 
-  require is_brought_up(closers, text, end, stop)
-    or stops_at_marker(syntax, closers, text[..start], char, end, stop)
+  require stops_at_marker(syntax, closers, text[..start], char, end, stop)
 
   claim every each in closers {
     if each.closer_at >= cut {
@@ -174,11 +172,7 @@ proof fn rest_may_remain(
       if plain.marker_start(comment, text[..start], char) is some(at) { each.opener_at < at }
     } by {
       plain.marker_is_on_last_line(syntax, comment, text[..start], char)
-      if is_brought_up(closers, text, end, stop) {
-        one_is_next(closers, text, end)
-      } else {
-        next_is_innermost(closers, text, selection, stop, tail, each)
-      }
+      next_is_innermost(closers, text, selection, stop, tail, each)
     }
   }
 }

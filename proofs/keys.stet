@@ -45,15 +45,17 @@ fn type_char(
     prove selection.end() <= change.end <= cut
     prove cut == selection.end() or any each in earlier { each.closer_end() == cut }
     prove text.bytes[cut + growth..] == was.bytes[cut..]
-    prove response.carries_over(:char(char), earlier, later)
-    prove keeps_from(earlier, later, cut, growth)
+    prove if response.selection.is_empty() { response.carries_over(:char(char), earlier, later) }
+    prove keeps_from(earlier, later, cut, growth) by { cases response.selection.is_empty() }
     prove every kept in later {
       is_innermost(kept, selection, response.selection, cut + growth)
         or comes_from(kept, earlier, cut, growth)
+    } by {
+      cases response.selection.is_empty()
     }
 
     prove response.selection.end() == cut + growth
-      or any kept in later { kept.closer_at == response.selection.end() }
+      or any kept in later { kept.starts_at(response.selection.end()) }
     prove every each in earlier { each.opener_end() <= response.selection.start() }
     spec line = line_of(was, selection)
     prove line <= change.start and (line == 0 or text[line - 1] == was[line - 1])
@@ -67,9 +69,9 @@ fn type_char(
       one_is_next(earlier, was, selection.end())
     }
 
-    prove is_brought_up(earlier, was, selection.end(), change.end)
-      or stops_at_marker(syntax, earlier, before, char, selection.end(), change.end)
-    rest_may_remain(syntax, earlier, was, selection, char, change.end, cut, tail)
+    spec stop = response.end_without_gap(:char(char), selection.end())
+    prove stops_at_marker(syntax, earlier, before, char, selection.end(), stop)
+    rest_may_remain(syntax, earlier, was, selection, char, stop, cut, tail)
   }
 
   response.selection
