@@ -50,6 +50,15 @@ A block is typed to its end like any line. Here `⏎` is a line break, and `·` 
 | `{⏎····a⏎····\|⏎}` | `}` | `{⏎····a⏎}\|` | A closer that starts its line lines up with its block. This one was supplied, so it is brought up too. |
 | `{⏎····\|⏎}` | Backspace | `{\|}` | A split is taken back, if its closer was supplied. |
 
+If your style puts a space inside each bracket, list the opening brackets in the layout, as in `Layout { padded_brackets: ['{', '['] }`. None is listed unless you do. Here `·` is a space, and the one that the package adds is the pair's *padding*.
+
+| Before | Key | After | |
+|-|-|-|-|
+| `{\|}` | Space | `{·\|·}` | An empty pair in code is padded, if its closer was supplied. |
+| `{·\|·}` | Backspace | `{\|}` | Both spaces are taken back. |
+| `{·a·\|·}` | `}` | `{·a·}\|` | The closer takes the padding away, so the line is just what was typed. |
+| `{·a\|·}` | `}` | `{·a}\|` | That holds if no space was typed before it, too. To keep the padding, move past it. |
+
 NOTES.md has the finer rules, and says what a *home line* is.
 
 ## Calls
@@ -57,7 +66,7 @@ Make one Session for each text. Positions are offsets into the text's UTF-8 byte
 
 | Call | What it does |
 |-|-|
-| `Session.new(syntax, layout)` | Fails with `BadSyntax` if a delimiter is white space or has two meanings, or a comment marker is empty or has a line break. The layout is optional, and is four spaces and LF unless you pass, say, `Layout { indent: :tab, line_break: :crlf }`. With `indents_blocks: false`, Enter keeps the line's indentation except in a split, and a closer changes none. |
+| `Session.new(syntax, layout)` | Fails with `BadSyntax` if a delimiter is white space or has two meanings, or a comment marker is empty or has a line break. The layout is optional, and is four spaces and LF unless you pass, say, `Layout { indent: :tab, line_break: :crlf }`. With `indents_blocks: false`, Enter keeps the line's indentation except in a split, and a closer changes none. `padded_brackets` lists the brackets to pad, and ignores any other character. |
 | `press(key, text, selection)` | Takes `:char(c)`, `:backspace` or `:enter`, and returns the `change` to make and the `selection` after it. Fails with `BadRange` if the selection is outside the text or splits a character. |
 | `note_edit(text, change)` | Reports any other edit, such as a paste, Delete, an undo or a completion, with the text as it was before. |
 | `forget()` | Makes every closer the writer's own. |
@@ -71,7 +80,7 @@ If the text changes and the session isn't told, it forgets its closers. It can't
 | `comments` | `:line("//")`, `:block("/*", "*/")` or `:nested("(*", "*)")`. |
 | `string_prefixes` | Words after which `'` starts a string, such as `["f", "r", "b"]` for Python. Without them, typing `f'{x}'` leaves an extra `'`. |
 
-A session keeps a copy of the text, and a delimiter key reads the text from its start, which takes about 3 ms for each megabyte of code, and 10 for Japanese prose. So does Enter if blocks are indented, and so does a Backspace that takes a split back. Splitting a pair or lining a closer up can read it twice.
+A session keeps a copy of the text, and a delimiter key reads the text from its start, which takes about 3 ms for each megabyte of code, and 10 for Japanese prose. So does Enter if blocks are indented, and so does a space that pads a pair, or a Backspace that takes padding or a split back. Splitting a pair or lining a closer up can read it twice.
 
 ## Limits
 These can leave an extra quote, which the writer has to delete.
@@ -86,21 +95,22 @@ These can leave an extra quote, which the writer has to delete.
 These hold for any accepted syntax, layout, text, selection and key.
 
 **The writer's closers**
-- Whatever a key steps over, brings up or removes from after the selection is a closer that the package inserted, or the line break and indentation just before one. Nothing else ever counts as one, whether it was typed, pasted or there already. This relies on the host to report a change that leaves the same text.
-- Apart from the selection, a typed character removes only the white space that is named below, and closers whose openers it turns into a comment marker.
-- Backspace deletes the selection. With none, it deletes an empty pair whose closer was supplied, or else the white space of a split whose closer was supplied, or else one grapheme. Where a grapheme starts is left to Stet's `unicode` package, but after two printable ASCII characters it's proved that the first one stays, unless only white space is deleted.
+- Whatever a key steps over, brings up or removes from after the selection is a closer or padding that the package inserted, or the line break and indentation just before such a closer. Nothing else ever counts as a supplied closer or as padding, whether it was typed, pasted or there already. This relies on the host to report a change that leaves the same text.
+- Apart from the selection, a typed character removes only the white space that is named below, and closers whose openers it turns into a comment marker, with their padding.
+- Backspace deletes the selection. With none, it deletes an empty pair whose closer was supplied, or else the space and the padding that are all a pair in code holds, or else the white space of a split whose closer was supplied, or else one grapheme. Where a grapheme starts is left to Stet's `unicode` package, but after two printable ASCII characters it's proved that the first one stays, unless only white space is deleted.
 
 **Balanced text**
 - Typing a balanced line key by key produces exactly that line, whatever text is before and after it or selected in its place, and however the comment markers are spelled. A line is balanced if it closes each bracket and string that it opens, in the right order, when it's read after the text before it. So `"b"` isn't balanced after `"a `. Nor is the line `'it's fine.'`, whose apostrophe ends its string. The proof covers characters that are typed one after another into a new session. If blocks are indented, it leaves out a line that starts by closing a bracket, as `} else {}` does, since that lines up.
 - Whatever is typed into a new session, with Enter for line breaks, the text before the caret is the old text and then those keys, apart from indentation. If it was typed at the end of a line, and is balanced as it came out, the text after the caret is just what was there before. So no closer is left over.
-- A supplied closer just after the caret or the selection is stepped over when the key would close the opener that it was supplied for, and never otherwise. So is a supplied bracket that only a line break and indentation come before, and those go. If that key also completes a comment marker, it may replace the closer instead.
-- A supplied closer is remembered through keys and reported edits, until it's stepped over or brought up, or it or its opener is replaced.
+- A supplied closer just after the caret or the selection is stepped over when the key would close the opener that it was supplied for, and never otherwise. So is a supplied bracket that only its padding, or only a line break and indentation, come before, and those go. If that key also completes a comment marker, it may replace the closer instead.
+- A supplied closer is remembered through keys and reported edits, until it's stepped over or brought up, or it or its opener is replaced. So is its padding, unless that is replaced first.
 
 **Pairs**
 - No pair is added in a comment or a string, or for an opener that is escaped.
 - No pair is added for a `'` or a `’` that follows a letter, even one that is stored with separate accents.
 - An opener in code does wrap a selection whose other end is in code, and does get its closer at the end of the text, unless it's an apostrophe or completes a comment marker.
 - A pair goes around the selection, which is kept whole and keeps its direction, and no other text changes.
+- A space pads a pair exactly when nothing is selected and the caret is in code between a listed bracket and the closer supplied for it, with nothing else between them, unless the space completes a comment marker. The edit is then just two spaces, with the caret between them. So nothing is padded in a comment or a string, or if no bracket is listed.
 
 **Every key**
 - A typed character ends up where it was typed, and only Backspace touches the text before the selection, with one exception. If blocks are indented, a bracket that closes something and has only indentation before it gets that of its opener's home line, unless it could be the start of a comment marker.
@@ -113,7 +123,7 @@ What counts as code, a string, a comment, a balanced line or a home line is defi
 
 ## What's only tested
 - The definitions in core/plain.stet say what a person would expect. The reader is tried on examples, and against another plain reading on every text of up to five pieces from nine alphabets and on longer generated ones. "Balanced" is compared with that reading too.
-- Enter, Backspace and closing brackets agree with a slow model of the rules in NOTES.md, under random editing.
+- Enter, Backspace, spaces and closing brackets agree with a slow model of the rules in NOTES.md, under random editing.
 - Balanced keys are still balanced once they've been indented, which the proof about several lines needs. That is tried on short and on generated texts. It can be false where a comment marker starts with a space or a tab, since indentation can then begin a comment.
 - When an opener with more text after it gets a closer: it does unless a word or another opener comes next, or the text has a spare closer. Finding a spare quote is a guess, which NOTES.md describes.
 - A balanced line also comes out as typed inside a pair that the session supplied earlier.
