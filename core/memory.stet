@@ -71,6 +71,8 @@ pub fn Memory.closer_at(self, position: Int) -> Supplied? {
 
 // Returns the closer that is at a position, or that only its padding keeps from there.
 pub fn Memory.closer_from(self, position: Int) -> Supplied? {
+  // Without this claim, `stet add` would warn that the loop in end_of_closers may not end.
+  claim if result is some(found) { found.closer_at >= position }
   claim if result is some(found) { @supplied.has(found) }
   claim every each in @supplied { (result == each) == each.starts_at(position) }
 
