@@ -92,32 +92,39 @@ These can leave an extra quote, which the writer has to delete.
 - **A comment marker in a string that is being split.** A quote after `//` is never taken for a spare one, so typing `" + a + "` after the first quote of `"/to?url=http://x"` leaves an extra `"`.
 
 ## What's proved
-These hold for any accepted syntax, layout, text, selection and key.
+These hold for any accepted syntax and layout, and any text. Code, strings and comments are what your syntax makes them. So if `#` starts a comment, the shell's `${#a}` isn't balanced, and typing it leaves an extra `}`.
 
 **The writer's closers**
-- Whatever a key steps over, brings up or removes from after the selection is a closer or padding that the package inserted, or the line break and indentation just before such a closer. Nothing else ever counts as a supplied closer or as padding, whether it was typed, pasted or there already. This relies on the host to report a change that leaves the same text.
-- Apart from the selection, a typed character removes only the white space that is named below, and closers whose openers it turns into a comment marker, with their padding.
-- Backspace deletes the selection. With none, it deletes an empty pair whose closer was supplied, or else the space and the padding that are all a pair in code holds, or else the white space of a split whose closer was supplied, or else one grapheme. Where a grapheme starts is left to Stet's `unicode` package, but after two printable ASCII characters it's proved that the first one stays, unless only white space is deleted.
+- After the caret or the selection, a key only ever steps over or removes a closer that the package supplied, padding that it added, or the line break and indentation just before such a closer.
+- Nothing else ever counts as a supplied closer or as padding, whether it was typed, pasted or there already. This relies on the host to report a change that leaves the same text.
+- Unless it's selected, a closer is removed by a typed character only when that finishes a comment marker that its opener is part of, as the `*` of `(*` does. The closer's padding goes with it.
+- Backspace deletes the selection. With none, it deletes the first of these that is at the caret: an empty pair whose closer was supplied, the two spaces of an empty padded pair in code, the white space of a split whose closer was supplied, or one grapheme. Finding the grapheme is left to Stet's `unicode` package.
+
+**Supplied closers**
+- A key steps over a supplied closer just after the caret or the selection exactly when it would close the opener that the closer was supplied for. The same goes for a bracket with only its padding, or only a line break and indentation, in between, and that white space is removed. If the key also finishes a comment marker, it may replace the closer instead.
+- A supplied closer is remembered through keys and reported edits, until it's stepped over or brought up, or it or its opener is replaced. So is its padding, unless that is replaced first.
 
 **Balanced text**
-- Typing a balanced line key by key produces exactly that line, whatever text is before and after it or selected in its place, and however the comment markers are spelled. A line is balanced if it closes each bracket and string that it opens, in the right order, when it's read after the text before it. So `"b"` isn't balanced after `"a `. Nor is the line `'it's fine.'`, whose apostrophe ends its string. The proof covers characters that are typed one after another into a new session. If blocks are indented, it leaves out a line that starts by closing a bracket, as `} else {}` does, since that lines up.
-- Whatever is typed into a new session, with Enter for line breaks, the text before the caret is the old text and then those keys, apart from indentation. If it was typed at the end of a line, and is balanced as it came out, the text after the caret is just what was there before. So no closer is left over.
-- A supplied closer just after the caret or the selection is stepped over when the key would close the opener that it was supplied for, and never otherwise. So is a supplied bracket that only its padding, or only a line break and indentation, come before, and those go. If that key also completes a comment marker, it may replace the closer instead.
-- A supplied closer is remembered through keys and reported edits, until it's stepped over or brought up, or it or its opener is replaced. So is its padding, unless that is replaced first.
+
+Text is balanced if it closes each bracket and string that it opens, in the right order, and has no stray closing bracket. It's read after the text before it, so `"b"` isn't balanced after `"a `. These proofs cover typing into a new session, with no Backspace, caret move or other edit along the way.
+- Typing a balanced line key by key produces exactly that line, whatever text is before it, after it or selected in its place. If blocks are indented, this leaves out a line that starts by closing a bracket, such as `} else {}`, since its indentation may change.
+- If you type any characters and Enters at a caret, the text before the caret is the old text and then those keys, apart from indentation. That includes the indentation of lines inside a multiline string.
+- If you typed those at the end of a line, and they're balanced as they came out, the text after the caret is just what was there before. So no closer is left over.
 
 **Pairs**
 - No pair is added in a comment or a string, or for an opener that is escaped.
 - No pair is added for a `'` or a `’` that follows a letter, even one that is stored with separate accents.
-- An opener in code does wrap a selection whose other end is in code, and does get its closer at the end of the text, unless it's an apostrophe or completes a comment marker.
-- A pair goes around the selection, which is kept whole and keeps its direction, and no other text changes.
-- A space pads a pair exactly when nothing is selected and the caret is in code between a listed bracket and the closer supplied for it, with nothing else between them, unless the space completes a comment marker. The edit is then just two spaces, with the caret between them. So nothing is padded in a comment or a string, or if no bracket is listed.
+- An opener in code wraps a selection, and gets its closer at the end of the text, unless it's escaped, is an apostrophe or finishes a comment marker. It also doesn't wrap a selection that ends in a comment, in a string or, like `C:\dir\`, with an escape. An opener that doesn't wrap the selection replaces it.
+- A wrap keeps the selection whole and in the same direction, and changes no other text.
+- A space pads a pair exactly when nothing is selected and the caret is in code between a listed bracket and the closer supplied for it, with nothing else between them, unless the space finishes a comment marker. The edit is then just two spaces, with the caret between them. So nothing is padded in a comment or a string, or if no bracket is listed.
 
 **Every key**
-- A typed character ends up where it was typed, and only Backspace touches the text before the selection, with one exception. If blocks are indented, a bracket that closes something and has only indentation before it gets that of its opener's home line, unless it could be the start of a comment marker.
-- Enter replaces the selection with a line break and the home line's indentation, one level deeper if a bracket from that line on is still open. In a string or a block comment, or if blocks aren't indented, it just keeps the line's indentation. Between a bracket and its closer in code, the caret's new line is one level deeper, and the closer gets a line that isn't.
+- A typed character ends up where it was typed, and only Backspace touches the text before the selection. The one exception is lining up. If blocks are indented, a bracket that closes something and starts its line gets the indentation of its opener's home line, unless it could be the start of a comment marker.
+- Enter replaces the selection with a line break and the home line's indentation, one level deeper if a bracket from that line on is still open. In a string or a block comment, or if blocks aren't indented, it just keeps the line's indentation.
+- In an empty pair of brackets in code, Enter puts the caret on a line that is one level deeper, and the closer on the next line, without that level.
 - The edit that comes back fits the text, and the selection fits the edited text.
-- A key or an edit is refused exactly when its range doesn't fit the text, and then the session is unchanged. A syntax is refused exactly for the reasons above.
-- No call panics or runs forever, short of running out of memory. How long one takes isn't proved. Stet doesn't carry this proof into your project, so a caller there can say `must only panic explicitly`, but not `must not panic`.
+- A key or an edit is refused exactly when its range doesn't fit the text, and then the session is unchanged. A syntax is refused exactly for the reasons under Calls.
+- No call panics or runs forever, short of running out of memory. How long one takes isn't proved. `stet release` checks this one, and `stet prove` doesn't. Stet doesn't carry it into your project, so a caller there can say `must only panic explicitly`, but not `must not panic`.
 
 What counts as code, a string, a comment, a balanced line or a home line is defined in core/plain.stet, and the package's own reader is proved to agree with it. The claims are in autoclose.stet, and those about typing balanced text are in proved.stet. They take Stet's Unicode tables as given.
 
@@ -126,6 +133,6 @@ What counts as code, a string, a comment, a balanced line or a home line is defi
 - Enter, Backspace, spaces and closing brackets agree with a slow model of the rules in NOTES.md, under random editing.
 - Balanced keys are still balanced once they've been indented, which the proof about several lines needs. That is tried on short and on generated texts. It can be false where a comment marker starts with a space or a tab, since indentation can then begin a comment.
 - When an opener with more text after it gets a closer: it does unless a word or another opener comes next, or the text has a spare closer. Finding a spare quote is a guess, which NOTES.md describes.
-- A balanced line also comes out as typed inside a pair that the session supplied earlier.
-- The one-line helpers that the claims share with the code are right: a selection's start and end, whether a range fits, a comment's markers, and the pair that a character opens.
+- A balanced line also comes out as typed inside a pair that the session supplied earlier. If its first space pads that pair, the padding stays after it.
+- The one-line helpers that the claims share with the code are right: where a selection or a supplied pair starts and ends, whether a range fits, a comment's markers, and the pair that a character opens.
 - A program that imports the package can be released. slow/import_and_release.sh tries that with the example above, and has to be run by hand after a claim or a proof changes.
