@@ -1,5 +1,5 @@
 import autoclose { Selection }
-import ../core/languages { javascript, ocaml, prose }
+import ../core/languages { javascript, ocaml, prose, python }
 import ./editor { Editor, typing }
 
 test "an opener wraps the selection, which keeps its direction" {
@@ -53,8 +53,48 @@ test "a closer replaces the selection, even one that begins with a supplied clos
 test "nothing is wrapped if either end is in a string or a comment, or is escaped" {
   expect typing(javascript, `"a ^b|"`, "(") == `"a (|"`
   expect typing(javascript, `"a ^b" c|`, "(") == `"a (|`
-  expect typing(javascript, "^a // b|", "(") == "(|"
-  expect typing(javascript, `^a\|b`, "(") == "(|b"
+  expect typing(javascript, `\^a|`, "(") == `\(|`
+  expect typing(javascript, "^a // b|", "(") == "(^a // b|"
+  expect typing(javascript, `^a\|b`, "(") == `(^a\|b`
+}
+
+test "an opener goes before a selection that ends where its closer can't go" {
+  expect typing(javascript, "^f(a) // note|", "(") == "(^f(a) // note|"
+  expect typing(javascript, "|f(a) // note^", "(") == "(|f(a) // note^"
+  expect typing(javascript, `^C:\dir\|`, `"`) == `"^C:\dir\|`
+  expect typing(javascript, "^the '90s|", "(") == "(^the '90s|"
+  expect typing(prose, "é |“é^”", "「") == "é 「|“é^”"
+}
+
+test "the next key replaces that selection" {
+  expect typing(javascript, "^f(a) // note|", "(x)") == "(x)|"
+}
+
+test "a selection that is just one opening quote is replaced" {
+  expect typing(javascript, `^"|abc"`, "'") == `'|abc"`
+  expect typing(prose, "|“^a”", "「") == "「|a”"
+  expect typing(python, "f^'|a'", `"`) == `f"|a'`
+}
+
+test "a quote with anything else, or any other single character, is kept" {
+  selected = each(`"a`, ` "`, `"""`, `\`)
+  expect typing(javascript, "^{selected}|", "(") == "(^{selected}|"
+  expect typing(python, "^#|", "(") == "(^#|"
+}
+
+test "an opener in a string replaces the selection, and so does a second quote" {
+  expect typing(javascript, `"a ^b| c"`, "(") == `"a (| c"`
+  expect typing(javascript, "^a|", `""`) == `""|`
+}
+
+test "supplied closers in and after a selection that is kept stay supplied" {
+  var editor = Editor.new(javascript, "|")
+  editor.type_keys(`[(a→"b`)
+  editor.selection = Selection { anchor: 1, caret: 6 }
+  editor.type_keys("\{")
+  expect editor.picture() == `[{^(a)"b|"]`
+  editor.type_keys(`→←←←)→→"]`)
+  expect editor.picture() == `[{(a)"b"]|`
 }
 
 test "an apostrophe after a letter wraps nothing" {
