@@ -142,6 +142,16 @@ pub fn Session.press(edit self, key: Key, text: Str, selection: Selection) -> Re
       and result.selection.caret == selection.caret + char.utf8_size()
   }
 
+  // Where an opener may start a pair, the same text stays selected, in the same direction, unless
+  // that is just one opening quote.
+  claim if succeeds and key is :char(char) and plain.would_open(@syntax, text[..start], char) {
+    plain.is_opening_quote(@syntax, text[..end], start)
+      or (result.selection.anchor == selection.anchor + char.utf8_size()
+        and result.selection.caret == selection.caret + char.utf8_size()
+        and @memory.text.bytes[result.selection.start()..result.selection.end()]
+          == text.bytes[start..end])
+  }
+
   // A pair is only added in code, and never for an apostrophe that follows a letter.
   claim if succeeds and key is :char(char) and result.adds_pair(key) {
     plain.would_open(@syntax, text[..start], char) and plain.read(@syntax, text[..end]).can_open()

@@ -86,6 +86,13 @@ pub spec fn would_open(syntax: Syntax, before: Str, char: Char) -> Bool {
     and not completes_marker(syntax, before, char)
 }
 
+// Whether the end of a text, from a position on, is just the quote that starts a string.
+pub spec fn is_opening_quote(syntax: Syntax, text: Str, start: Int) -> Bool {
+  read(syntax, text).place is :string(quote)
+    and quote.at == start
+    and start + quote.pair.open.utf8_size() == text.size
+}
+
 pub spec fn completes_marker(syntax: Syntax, before: Str, char: Char) -> Bool {
   any comment in syntax.comments { marker_start(comment, before, char) is not none }
 }
