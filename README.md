@@ -38,6 +38,8 @@ Here `|` is the caret.
 | `don\|` | `'` | `don'\|` | An apostrophe isn't a quote. |
 | `"a \|"` | `(` | `"a (\|"` | No pair is added in a string or a comment. |
 | `a`, selected | `(` | `(a)` | The selection is wrapped, and stays selected. |
+| `a // b`, selected | `(` | `(a // b` | A selection that ends in a comment, in a string or with an escape gets only the opener, and stays selected. |
+| The first `"` of `"a"`, selected | `'` | `'\|a"` | Just one opening quote is replaced. |
 | `f(\|)` | Enter | three lines | The caret is on the middle one, which is indented. |
 
 A block is typed to its end like any line. Here `⏎` is a line break, and `·` is a space of indentation.
@@ -83,6 +85,10 @@ If the text changes and the session isn't told, it forgets its closers. It can't
 A session keeps a copy of the text, and a delimiter key reads the text from its start, which takes about 3 ms for each megabyte of code, and 10 for Japanese prose. So does Enter if blocks are indented, and so does a space that pads a pair, or a Backspace that takes padding or a split back. Splitting a pair or lining a closer up can read it twice.
 
 ## Limits
+Only an opener that may start a pair keeps a selection. Other keys replace it, and that includes these.
+- **An opener inside a string or a comment.** `(` over the `b` of `"a b c"` gives `"a ( c"`. The same goes for an opener that is escaped, is an apostrophe or finishes a comment marker.
+- **The second quote of `"""` or `**`.** The first wraps the selection, and the second closes that string, so `""` over `a` gives `""`.
+
 These can leave an extra quote, which the writer has to delete.
 - **Regular expressions.** A syntax can't describe them, so the `"` of `/"/` starts a string.
 - **Python's `"""` strings.** Listed as a comment, one ends at an escaped `\"""`, so a pair can be added in the rest of it.
@@ -114,8 +120,8 @@ Text is balanced if it closes each bracket and string that it opens, in the righ
 **Pairs**
 - No pair is added in a comment or a string, or for an opener that is escaped.
 - No pair is added for a `'` or a `’` that follows a letter, even one that is stored with separate accents.
-- An opener in code wraps a selection, and gets its closer at the end of the text, unless it's escaped, is an apostrophe or finishes a comment marker. It also doesn't wrap a selection that ends in a comment, in a string or, like `C:\dir\`, with an escape. An opener that doesn't wrap the selection replaces it.
-- A wrap keeps the selection whole and in the same direction, and changes no other text.
+- An opener in code wraps a selection, and gets its closer at the end of the text, unless it's escaped, is an apostrophe or finishes a comment marker. If the selection ends in a comment, in a string or, like `C:\dir\`, with an escape, that opener goes before it with no closer, unless the selection is just one opening quote. Then the opener replaces it, as any other character does.
+- An opener that wraps a selection or goes before it keeps it whole, selected and in the same direction, and changes no other text.
 - A space pads a pair exactly when nothing is selected and the caret is in code between a listed bracket and the closer supplied for it, with nothing else between them, unless the space finishes a comment marker. The edit is then just two spaces, with the caret between them. So nothing is padded in a comment or a string, or if no bracket is listed.
 
 **Every key**

@@ -123,12 +123,11 @@ pub fn Session.press(edit self, key: Key, text: Str, selection: Selection) -> Re
   // The text that the session expects next is the one that the host will have.
   claim if succeeds { @memory.text.bytes == result.change.applied_to(text) }
 
-  // A character ends up where it was typed, just before the caret or what it wrapped. A closing
+  // A character ends up where it was typed, just before the caret or the selection. A closing
   // bracket that starts its line lines up with its opener.
   claim if succeeds and key is :char(char) {
     before = blocks.lined_up(@syntax, @layout, text[..start], char)
     result.selection.start() == before.size + char.utf8_size()
-      and (result.selection.is_empty() or result.adds_pair(key))
       and @memory.text.bytes[..result.selection.start()] == before + "{char}".bytes
   }
 
@@ -150,6 +149,16 @@ pub fn Session.press(edit self, key: Key, text: Str, selection: Selection) -> Re
         and result.selection.caret == selection.caret + char.utf8_size()
         and @memory.text.bytes[result.selection.start()..result.selection.end()]
           == text.bytes[start..end])
+  }
+
+  // No other character leaves anything selected. An opener that does, and adds no pair, just goes
+  // in before the selection.
+  claim if succeeds and key is :char(char) and not result.selection.is_empty() {
+    start < end
+      and plain.would_open(@syntax, text[..start], char)
+      and not plain.is_opening_quote(@syntax, text[..end], start)
+      and (result.adds_pair(key)
+        or (result.replaces(start, start) and result.change.inserted == "{char}"))
   }
 
   // A pair is only added in code, and never for an apostrophe that follows a letter.
@@ -201,7 +210,7 @@ pub fn Session.press(edit self, key: Key, text: Str, selection: Selection) -> Re
         and plain.read(@syntax, text[..end]).can_open())
   }
 
-  // Apart from the gap before a closer that it steps over, a character replaces or wraps just the
+  // Apart from the gap before a closer that it steps over, a character replaces or keeps just the
   // selection. It removes closers after that only by completing a marker, and then goes on until
   // the next closer's opener isn't part of that marker.
   claim if succeeds and key is :char(char) {
@@ -401,17 +410,19 @@ fn Session.type_char(edit self, char: Char, text: Str, selection: Selection) -> 
     return Response { ..response, selection: Selection.at(caret) }
   }
 
-  pair = if selection.is_empty() {
-    pairing.pair_to_insert(@syntax, text, start, char)
+  if selection.is_empty() {
+    if pairing.pair_to_insert(@syntax, text, start, char) is some(pair) {
+      return @surround(pair, text, selection)
+    }
   } else {
-    pairing.pair_to_wrap(@syntax, text, start, end, char)
+    match pairing.effect_on_selection(@syntax, text, start, end, char) {
+      :wraps(pair) => return @surround(pair, text, selection)
+      :goes_before => return @put_before(char, selection)
+      :replaces => {}
+    }
   }
 
-  if pair is some(added) {
-    @surround(added, text, selection)
-  } else {
-    @replace(lead.start, end, "{lead.indentation}{char}")
-  }
+  @replace(lead.start, end, "{lead.indentation}{char}")
 }
 
 // Whether a space that is typed at the caret gets another after it.
@@ -544,6 +555,17 @@ fn Session.surround(edit self, pair: Pair, text: Str, selection: Selection) -> R
   @memory.add_pair(pair, start, end)
   Response {
     change: Edit { start, end, inserted: "{pair.open}{text[start..end]}{pair.close}" },
+    selection: Selection { anchor: selection.anchor + shift, caret: selection.caret + shift },
+  }
+}
+
+// Puts an opener before a selection, with no closer, and leaves the same text selected.
+fn Session.put_before(edit self, opener: Char, selection: Selection) -> Response {
+  proved require edits.is_range(@memory.text, selection.start(), selection.end())
+
+  shift = opener.utf8_size()
+  Response {
+    ..@replace(selection.start(), selection.start(), "{opener}"),
     selection: Selection { anchor: selection.anchor + shift, caret: selection.caret + shift },
   }
 }
@@ -691,10 +713,10 @@ spec fn Response.steps(self, key: Key) -> Bool {
   key is :char(_) and @selection.start() > @change.start + @change.inserted.size
 }
 
-// Where the edit ends, leaving out the padding or the new line before a closer that is stepped
-// over.
+// Where the edit or the selection that it keeps ends, leaving out the padding or the new line
+// before a closer that is stepped over.
 internal spec fn Response.end_without_gap(self, key: Key, end: Int) -> Int {
-  if @steps(key) { end } else { @change.end }
+  if @steps(key) { end } else { @reach() }
 }
 
 spec fn Response.steps_over(self, key: Key, supplied: Supplied) -> Bool {

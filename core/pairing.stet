@@ -27,20 +27,36 @@ pub fn pair_to_insert(syntax: Syntax, text: Str, caret: Size, char: Char) -> Pai
   }
 }
 
-// Returns the pair to put around a selection when char is typed, or none if char replaces it. Both
-// ends have to be in code, or half of the pair would land in a string or a comment.
-pub fn pair_to_wrap(syntax: Syntax, text: Str, start: Size, end: Size, char: Char) -> Pair? {
+// What a character does to the selection that it's typed over.
+pub type Effect = wraps(Pair) | goes_before | replaces
+
+// A wrap needs both ends to be in code, or half of the pair would land in a string or a comment. If
+// only the closer has no place, the opener goes in without it.
+pub fn effect_on_selection(
+  syntax: Syntax,
+  text: Str,
+  start: Size,
+  end: Size,
+  char: Char,
+) -> Effect {
   require is_range(text, start, end)
   proved require syntax.is_valid()
-  claim (result is not none)
+  claim (result is :wraps(_))
     == (plain.would_open(syntax, text[..start], char)
       and plain.read(syntax, text[..end]).can_open())
-  claim if result is some(pair) { syntax.pair_opened_by(char) == pair }
+  claim if result is :wraps(pair) { syntax.pair_opened_by(char) == pair }
+  claim (result is :replaces)
+    == (not plain.would_open(syntax, text[..start], char)
+      or plain.is_opening_quote(syntax, text[..end], start))
 
-  pair = try pair_opened(syntax, text[..start], char)
-  is_in_code =
-    Reading.of(syntax, text[..start]).can_open() and Reading.of(syntax, text[..end]).can_open()
-  if is_in_code { pair } else { none }
+  pair = pair_opened(syntax, text[..start], char) else return :replaces
+  if not Reading.of(syntax, text[..start]).can_open() { return :replaces }
+
+  reading = Reading.of(syntax, text[..end])
+  if reading.can_open() { return :wraps(pair) }
+
+  // Typing over an opening quote is how a writer changes a string's quotes.
+  if reading.is_just_past_quote(start) { :replaces } else { :goes_before }
 }
 
 // Whether a bracket opens at the very end of one text, and closes at the very start of the other.

@@ -54,6 +54,13 @@ pub fn Reading.context(self) -> Context {
 // Whether an opener would open something here.
 pub fn Reading.can_open(self) -> Bool { @context() == :code and not @is_escaped }
 
+// Whether the last character that was read is a quote at this position, and starts a string.
+pub fn Reading.is_just_past_quote(self, quote_at: Size) -> Bool {
+  @mode is :string(string)
+    and string.opener_at == quote_at
+    and quote_at + string.pair.open.utf8_size() == @position
+}
+
 // Returns the position of the opener that char would close here, if there is one.
 pub fn Reading.opener_closed_by(self, char: Char) -> Size? {
   if @is_escaped { return none }

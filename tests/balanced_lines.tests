@@ -70,6 +70,25 @@ test "every balanced line of up to five keys replaces a selection, whichever way
   }
 }
 
+test "so does every one of up to four keys, if the selection can't be wrapped" {
+  set_time_limit(120s)
+  language = samples[each(0..samples.size)]
+  keys = language.keys.char_list()
+
+  // Among these are selections that end in a string, in a comment and with an escape.
+  for first in keys {
+    for second in keys {
+      editor = Editor.new(language.syntax, "^{first}{second}|")
+      if ending_of(language.syntax, editor.text).is_in_code() { continue }
+      for key in keys {
+        var next = copy editor
+        next.press(:char(key))
+        _ = check_lines(language, next, "{key}", 3)
+      }
+    }
+  }
+}
+
 // A layout that pads every bracket of a syntax.
 pub fn padding_all(syntax: Syntax) -> Layout {
   Layout { padded_brackets: syntax.pairs.map(pair => pair.open) }

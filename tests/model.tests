@@ -22,6 +22,9 @@ pub data Bracket { close: Char, at: Int, closed_at: Int? = none }
 
 pub fn Ending.is_balanced(self) -> Bool { @missing.is_empty() and not @has_mismatch }
 
+// Whether the next character is in code, and isn't escaped.
+pub fn Ending.is_in_code(self) -> Bool { not (@is_in_string or @is_in_comment or @is_escaped) }
+
 table is_in_words(char: Char) -> Bool {
   'a'..='z' or 'A'..='Z' or 'é' or 'Ж' => true
   '0'..='9' or '٣' or '_'              => true
@@ -65,6 +68,21 @@ pub fn lined_up(syntax: Syntax, text: Str, char: Char) -> Text {
   opener_at = ending_of(syntax, text).bracket_closed_by(char) else return text
   if indentation_of(text[line..]) != text[line..] { return text }
   text[..line] + indentation_of(text[home_line(syntax, text[..opener_at])..])
+}
+
+// Whether a character that is typed after a text is an opener in code, and neither an apostrophe
+// nor the end of a comment marker.
+pub fn may_start_pair(syntax: Syntax, text: Str, char: Char) -> Bool {
+  typed = "{text}{char}"
+  ends_in_marker = syntax.comments.any(comment => {
+    marker = opener_of(comment)
+    typed.ends_with(marker) and has_marker(syntax, typed, marker, marker)
+  })
+
+  syntax.pairs.any(pair => pair.open == char)
+    and ending_of(syntax, text).is_in_code()
+    and not (char is '\'' | '’' and ends_in_word(text))
+    and not ends_in_marker
 }
 
 fn opener_of(comment: Comment) -> Str {

@@ -115,8 +115,8 @@ fn Sides.backspace(edit self) {
   @before.truncate(unicode.grapheme_start(text, text.size - 1))
 }
 
-// Presses a key, and returns the cells after it. Whether any other character adds a pair or steps
-// over a quote isn't in question here, so the model takes that from the editor.
+// Presses a key, and returns the cells after it. Whether any other character adds a pair, keeps the
+// selection or steps over a quote isn't in question here, so the model takes that from the editor.
 fn pressed(edit editor: Editor, layout: Layout, all: [Cell], key: Key, step: Int) -> List<Cell> {
   (start, end) = (editor.selection.start(), editor.selection.end())
   var sides = Sides { before: all[..start], after: all[end..] }
@@ -130,7 +130,9 @@ fn pressed(edit editor: Editor, layout: Layout, all: [Cell], key: Key, step: Int
       growth = editor.text.size - sides.before.size - sides.after.size
       sides.before.push(Cell { byte: u8(Int(char)), opens: step })
       if growth == 0 { _ = sides.after.remove(0) }
-      if growth > 1 {
+      if not editor.selection.is_empty() and growth == 1 + end - start {
+        sides.after = all[start..end] + sides.after
+      } else if growth > 1 {
         closer = Cell { byte: editor.text[end + 1], supplied_for: step }
         sides.after = all[start..end] + [closer] + sides.after
       }

@@ -3,7 +3,7 @@ import autoclose { Edit, Key, Layout, Response, Selection, Session, Syntax }
 import random
 import ../core/languages { batch, javascript, ocaml, prose, python, swedish }
 import ./editor { Editor }
-import ./model { ending_of, ends_in_word, indentation_of, is_new_line, lined_up }
+import ./model { ending_of, ends_in_word, indentation_of, is_new_line, lined_up, may_start_pair }
 
 type Author = writer | package
 
@@ -24,6 +24,14 @@ fn Trial.expect_code_at(self, position: Int) {
   expect not ending.is_in_string and not ending.is_in_comment and not ending.is_escaped
 }
 
+// Whether a character may start a pair, and more is selected than one opening quote.
+fn Trial.keeps_selection(self, char: Char) -> Bool {
+  (start, end) = (@editor.selection.start(), @editor.selection.end())
+  is_one_quote = @editor.text[start..end].char_count() == 1
+    and ending_of(@syntax, @editor.text[..end]).is_in_string
+  may_start_pair(@syntax, @editor.text[..start], char) and not is_one_quote
+}
+
 fn Trial.press(edit self, key: Key) {
   text = copy @editor.text
   start = @editor.selection.start()
@@ -32,11 +40,14 @@ fn Trial.press(edit self, key: Key) {
   change = response.change
 
   // Whatever is removed beyond the selection was supplied, or leads to a closer that was.
-  if is_new_line(text[end..change.end]) {
-    @expect_supplied(change.end, change.end + 1)
+  removed_end = max(end, change.end)
+  if is_new_line(text[end..removed_end]) {
+    @expect_supplied(removed_end, removed_end + 1)
   } else {
-    @expect_supplied(end, change.end)
+    @expect_supplied(end, removed_end)
   }
+
+  kept = if key is :char(char) and @keeps_selection(char) { text[start..end] } else { "" }
 
   match key {
     :char(char) => @record_char(char, start, end, response)
@@ -45,6 +56,7 @@ fn Trial.press(edit self, key: Key) {
 
   change.apply(edit @editor.text)
   @editor.selection = response.selection
+  expect @editor.text[response.selection.start()..response.selection.end()] == kept
   if key is :char(char) {
     expect @editor.text[..response.selection.start()]
       == "{lined_up(@syntax, text[..start], char)}{char}"
