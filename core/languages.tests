@@ -13,6 +13,16 @@ pub const javascript = Syntax {
   comments: [:line("//"), :block("/*", "*/")],
 }
 
+pub const go = Syntax { ..javascript, raw_quotes: ['`'] }
+
+// Its raw quote isn't multiline.
+pub const shell = Syntax {
+  pairs: brackets + [Pair.quote('"'), Pair.quote('\'')],
+  escape: '\\',
+  comments: [:line("#")],
+  raw_quotes: ['\''],
+}
+
 pub const python = Syntax {
   pairs: brackets + [Pair.quote('"'), Pair.quote('\'')],
   escape: '\\',

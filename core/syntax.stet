@@ -5,11 +5,13 @@ import ./words
 
 pub data Syntax {
   pairs: List<Pair>,
-  // Takes the meaning from the character after it, in code and in strings.
+  // Takes the meaning from the character after it, in code and in strings that aren't raw.
   escape: Char? = none,
   comments: List<Comment> = [],
   // Words after which an apostrophe starts a string, such as Python's "f" and "r".
   string_prefixes: List<Text> = [],
+  // The opening quotes of raw strings, in which the escape character is an ordinary one.
+  raw_quotes: List<Char> = [],
 }
 
 // Brackets nest and hold code. Quotes hold a string, which ends with its line unless the quote is

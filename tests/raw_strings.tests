@@ -1,0 +1,55 @@
+// Inside a raw string, the escape character is an ordinary character.
+import autoclose { Pair, Syntax }
+import ../core/languages { go, javascript, shell }
+import ./editor { typing }
+
+test "a raw string may end in the escape character" {
+  expect typing(go, "|", "s = `\\`") == "s = `\\`|"
+  expect typing(shell, "|", `echo '\'`) == `echo '\'|`
+}
+
+test "the text below it is read the right way round" {
+  expect typing(go, "|", "s = `\\`⏎f(") == "s = `\\`\nf(|)"
+  expect typing(go, "s = `\\`\nt = `a | b`", "(") == "s = `\\`\nt = `a (| b`"
+}
+
+test "an escape doesn't carry a raw string on to the next line" {
+  line_break = each("\n", "\r", "\r\n")
+  expect typing(shell, "'a\\{line_break}f|", "(") == "'a\\{line_break}f(|)"
+  expect typing(shell, "\"a\\{line_break}f|", "(") == "\"a\\{line_break}f(|"
+  expect typing(go, "`a\\{line_break}f|", "(") == "`a\\{line_break}f(|"
+}
+
+test "a raw quote wraps a selection that ends in code with an escape" {
+  expect typing(go, `^C:\dir\|`, "`") == "`^C:\\dir\\|`"
+  expect typing(shell, `|C:\dir\^`, "'") == `'|C:\dir\^'`
+  expect typing(go, `^C:\dir\|`, "`→`") == "`C:\\dir\\`|"
+}
+
+test "it only goes before one that ends in a string or a comment" {
+  selected = each(`a "b\`, `a // b\`, "a `b\\")
+  expect typing(go, "^{selected}|", "`") == "`^{selected}|"
+}
+
+test "in code, an escape takes the meaning from a raw quote" {
+  expect typing(go, `\|`, "`") == "\\`|"
+  expect typing(go, `\|`, "`(") == "\\`(|)"
+}
+
+test "other strings keep their escapes" {
+  expect typing(go, "|", `"\"`) == `"\"|"`
+  expect typing(go, `^a\|`, `"`) == `"^a\|`
+  expect typing(javascript, "|", "`\\`") == "`\\`|`"
+}
+
+test "a bracket is never raw, even if it's listed" {
+  syntax = Syntax { ..go, raw_quotes: ['(', ')', 'x'] }
+  expect typing(syntax, "|", `(\)`) == `(\)|)`
+  expect typing(syntax, `^a\|`, "(") == `(^a\|`
+}
+
+test "a quote is listed by its opener" {
+  plain = Syntax { pairs: [Pair { open: '«', close: '»', kind: :quote }], escape: '\\' }
+  expect typing(Syntax { ..plain, raw_quotes: ['«'] }, "|", `«\»`) == `«\»|`
+  expect typing(Syntax { ..plain, raw_quotes: ['»'] }, "|", `«\»`) == `«\»|»`
+}
