@@ -163,7 +163,8 @@ pub fn Session.press(edit self, key: Key, text: Str, selection: Selection) -> Re
 
   // A pair is only added in code, and never for an apostrophe that follows a letter.
   claim if succeeds and key is :char(char) and result.adds_pair(key) {
-    plain.would_open(@syntax, text[..start], char) and plain.read(@syntax, text[..end]).can_open()
+    plain.would_open(@syntax, text[..start], char)
+      and plain.read(@syntax, text[..end]).can_end_wrap(@syntax, char)
   }
 
   claim if succeeds and key is :char('\'' | '’') and ends_in_letter(text[..start]) {
@@ -207,7 +208,7 @@ pub fn Session.press(edit self, key: Key, text: Str, selection: Selection) -> Re
   claim if succeeds and key is :char(char) and (start < end or end == text.size) {
     result.adds_pair(key)
       == (plain.would_open(@syntax, text[..start], char)
-        and plain.read(@syntax, text[..end]).can_open())
+        and plain.read(@syntax, text[..end]).can_end_wrap(@syntax, char))
   }
 
   // Apart from the gap before a closer that it steps over, a character replaces or keeps just the

@@ -86,6 +86,18 @@ pub spec fn would_open(syntax: Syntax, before: Str, char: Char) -> Bool {
     and not completes_marker(syntax, before, char)
 }
 
+// Whether a pair holds a string in which the escape character is an ordinary one.
+pub spec fn is_raw(syntax: Syntax, pair: Pair) -> Bool {
+  pair.kind != :bracket and any quote in syntax.raw_quotes { quote == pair.open }
+}
+
+// Whether a selection that is wrapped in a character's pair may end here. It has to end in code,
+// and an escape would take the meaning from any closer but a raw quote.
+pub spec fn State.can_end_wrap(self, syntax: Syntax, char: Char) -> Bool {
+  @place is :code
+    and (not @is_escaped or (syntax.pair_opened_by(char) is some(pair) and is_raw(syntax, pair)))
+}
+
 // Whether the end of a text, from a position on, is just the quote that starts a string.
 pub spec fn is_opening_quote(syntax: Syntax, text: Str, start: Int) -> Bool {
   read(syntax, text).place is :string(quote)
@@ -248,7 +260,10 @@ pub spec fn State.after_code(self, syntax: Syntax, before: Str, char: Char) -> S
 }
 
 spec fn State.after_string(self, syntax: Syntax, pair: Pair, before: Str, char: Char) -> State {
-  if syntax.escape == char { return State { ..self, is_escaped: true } }
+  if syntax.escape == char and not is_raw(syntax, pair) {
+    return State { ..self, is_escaped: true }
+  }
+
   if char == pair.close { return State { ..self, place: :code } }
   if char is '\r' | '\n' and pair.kind == :quote {
     return State { ..self, place: :code, mismatch_at: before.size }

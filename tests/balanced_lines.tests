@@ -1,6 +1,8 @@
 // Typing a balanced line key by key produces exactly that line.
 import autoclose { Comment, Layout, Pair, Syntax }
-import ../core/languages { algol, basic, batch, javascript, lua, ocaml, prose, python, swedish }
+import ../core/languages {
+  algol, basic, batch, go, javascript, lua, ocaml, prose, python, shell, swedish,
+}
 import ./editor { Editor, typing }
 import ./model { ending_of }
 
@@ -26,6 +28,8 @@ pub data Language { syntax: Syntax, keys: Text }
 
 pub const samples: List<Language> = [
   Language { syntax: javascript, keys: `()"'\/*a[]` },
+  Language { syntax: go, keys: "()\"`\\/a" },
+  Language { syntax: shell, keys: `()"'\#a` },
   Language { syntax: python, keys: `()"'\#fa` },
   Language { syntax: ocaml, keys: `()*"\ ` },
   Language { syntax: lua, keys: "()[]-a" },

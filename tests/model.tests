@@ -194,7 +194,7 @@ fn Ending.skip_string(edit self, edit rest: Str, syntax: Syntax, pair: Pair) {
       return
     }
 
-    if syntax.escape == char { @skip_escaped(edit rest) }
+    if syntax.escape == char and not syntax.raw_quotes.has(pair.open) { @skip_escaped(edit rest) }
   }
 
   @is_in_string = true

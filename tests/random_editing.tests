@@ -1,7 +1,7 @@
 // Edits at random, while keeping a separate record of who wrote each byte.
 import autoclose { Edit, Key, Layout, Response, Selection, Session, Syntax }
 import random
-import ../core/languages { batch, javascript, ocaml, prose, python, swedish }
+import ../core/languages { batch, go, javascript, ocaml, prose, python, shell, swedish }
 import ./editor { Editor }
 import ./model { ending_of, ends_in_word, indentation_of, is_new_line, lined_up, may_start_pair }
 
@@ -79,7 +79,9 @@ fn Trial.record_char(edit self, char: Char, start: Int, end: Int, response: Resp
     @record(change, [:writer, :package])
   } else {
     @expect_code_at(start)
-    @expect_code_at(end)
+    ending = ending_of(@syntax, @editor.text[..end])
+    expect not ending.is_in_string and not ending.is_in_comment
+    expect not ending.is_escaped or @syntax.raw_quotes.has(char)
     expect char is not '\'' | '’' or not ends_in_word(@editor.text[..start])
 
     pair = @syntax.pairs.first_where(pair => pair.open == char) else panic("it opened a pair")
@@ -128,6 +130,8 @@ test "no rule is broken by any mix of keys, moves, selections and pastes" (seed:
   var rng = random.new(seed)
   for (syntax, keys) in [
     (javascript, `(())[]"'\/*a `),
+    (go, "(())\"``\\\\/ "),
+    (shell, `(())"''\\# `),
     (python, `(())""'#f `),
     (ocaml, `(())*"`),
     (prose, "「「」」“”'é "),

@@ -53,3 +53,29 @@ test "a quote is listed by its opener" {
   expect typing(Syntax { ..plain, raw_quotes: ['«'] }, "|", `«\»`) == `«\»|`
   expect typing(Syntax { ..plain, raw_quotes: ['»'] }, "|", `«\»`) == `«\»|»`
 }
+
+// None of these is a raw quote, so whatever they spell can go in a raw string.
+const pieces: List<Text> = [`\`, `\`, `"`, "(", ")", "//", "/*", "#", "a", " "]
+
+type Picks = List<u8> where it.size <= 5
+type Strings = List<Picks> where it.size <= 4
+
+// This asks no reader where the strings are, since it has just written them.
+test "whatever raw strings hold, they come out as typed, and pairs are added only outside them" (
+  strings: Strings,
+) {
+  (syntax, quote) = each((go, "`"), (shell, "'"))
+  var line = ""
+  for picks in strings {
+    line.add(quote)
+    for pick in picks {
+      expect typing(syntax, "{line}|", "[") == "{line}[|"
+      line.add(pieces[Int(pick) % pieces.size])
+    }
+
+    expect typing(syntax, "{line}|", "[") == "{line}[|"
+    line.add("{quote} ")
+    expect typing(syntax, "{line}|", "[") == "{line}[|]"
+    expect typing(syntax, "|", line) == "{line}|"
+  }
+}

@@ -1,6 +1,6 @@
 // The package's reader against the plain one, on texts that needn't be balanced.
 import autoclose { Syntax }
-import ../core/languages { algol, basic, batch, javascript, lua, ocaml, python, swedish }
+import ../core/languages { algol, basic, batch, go, javascript, lua, ocaml, python, shell, swedish }
 import ../core/reading { Reading }
 import ./model { ending_of }
 
@@ -13,6 +13,8 @@ const samples: List<Sample> = [
     syntax: javascript,
     pieces: ["'", "1", "٣", "_", "Ж", "\u{301}", "\u{903}", "\u{20dd}"],
   },
+  Sample { syntax: go, pieces: [`"`, "`", `\`, "//", "\r", "\n"] },
+  Sample { syntax: shell, pieces: [`"`, "'", `\`, "a", "\r", "\n"] },
   Sample { syntax: python, pieces: ["'", `"`, "r", "b", "_", "1", "#", "\r"] },
   Sample { syntax: ocaml, pieces: ["(", "*", ")", "(*", "*)", `"`, `\`] },
   Sample { syntax: lua, pieces: ["-", "--", "[", "[[", "]", "\r", "\n"] },
