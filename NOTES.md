@@ -5,8 +5,8 @@ None.
 
 ## Rules that must always hold
 1. A closer that I wrote myself is never stepped over or brought up, and never removed unless I delete it.
-2. If I type a balanced line key by key, over any selection or none, I get exactly that line. If I type balanced text of several lines at the end of a line, I get exactly that text, apart from indentation, unless that indentation begins a comment.
-3. No pair is added inside a comment or a string.
+2. If I type a balanced line key by key, over any selection or none, I get exactly that line, even with raw strings in it. If I type balanced text of several lines at the end of a line, I get exactly that text, apart from indentation, unless that indentation begins a comment.
+3. No pair is added inside a comment or a string, raw or not.
 4. No pair is added for an apostrophe that follows a letter.
 5. Every character that I type ends up where I typed it, except that a closing bracket may change the indentation before it.
 6. Wrapping a selection loses none of it. Where an opener may start a pair, it never deletes my selection, unless that is just one opening quote.
@@ -22,11 +22,12 @@ None.
 - An apostrophe ends a string in single quotes, as in programming languages, so `'it's fine.'` isn't a balanced line.
 - Only `'` and `’` are apostrophes. Where `‘` opens a quote, `Hawai‘i` gets a `’`.
 - A quote after a line comment's marker is never a spare one, so `// it's` doesn't stop a pair being added before it.
-- A syntax has only pairs, an escape, comments and string prefixes. It can't describe a regular expression, or an escape in Python's `"""` strings.
+- A syntax has only pairs, an escape, comments, string prefixes and raw quotes. It can't describe a regular expression, or an escape in Python's `"""` strings.
 - An opener *may start a pair* if it's in code, and isn't escaped, an apostrophe or the end of a comment marker. Any other character replaces a selection.
 - An *opening quote* is one that starts a string where it stands. A comment marker isn't one, even if it's spelled with quotes, so an opener goes before a selected `"""`.
 - A closer that is typed straight after a wrap, or after an opener that went before the selection, replaces the selected text, so `[]` typed over a selection gives `[]`.
-- The escape character works in code and in strings, but not in comments. Before a line break, it carries a string on to the next line.
+- The escape character works in code and in strings, but not in comments or raw strings. Before a line break, it carries a string that isn't raw on to the next line.
+- An escaped quote in the code after the caret is never a spare one, even if it's raw.
 - The longest comment marker wins, and a marker wins over a delimiter. An opening or closing marker doesn't count where it would begin or end inside a word, so `REM` isn't one in `THEOREM` or `REMAINDER`. A word is letters, digits, underscores and accents, but a delimiter just after a marker isn't part of it.
 - When a key turns an opener into part of a comment marker, as the `*` of `(*` does, the closer that was supplied for it is removed, if it's next after the caret or the selection. If its padding comes first, both go. An opener that completes a marker gets no closer.
 - A closer or Enter over a selection deletes the selection, and then acts as it would at a caret.

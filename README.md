@@ -61,6 +61,11 @@ If your style puts a space inside each bracket, list the opening brackets in the
 | `{·a·\|·}` | `}` | `{·a·}\|` | The closer takes the padding away, so the line is just what was typed. |
 | `{·a\|·}` | `}` | `{·a}\|` | That holds if no space was typed before it, too. To keep the padding, move past it. |
 
+If one kind of string has no escapes, list its opening quote in the syntax, as in ``raw_quotes: ['`']``. No quote is raw unless you do. Here the backtick is.
+- In a raw string the escape character is an ordinary one, even before a line break. So typing ``s = `\` `` gives just that, and the code below it gets pairs.
+- A raw quote wraps a selection that ends in code with an escape. A backtick over `C:\dir\` gives `` `C:\dir\` ``.
+- In code, an escape still takes the meaning from a raw quote, so `` \` `` starts no string.
+
 NOTES.md has the finer rules, and says what a *home line* is.
 
 ## Calls
@@ -81,6 +86,7 @@ If the text changes and the session isn't told, it forgets its closers. It can't
 | `escape` | A character such as `\`. Leave it out where a quote is escaped by doubling it, as in a spreadsheet. |
 | `comments` | `:line("//")`, `:block("/*", "*/")` or `:nested("(*", "*)")`. |
 | `string_prefixes` | Words after which `'` starts a string, such as `["f", "r", "b"]` for Python. Without them, typing `f'{x}'` leaves an extra `'`. |
+| `raw_quotes` | The opening quotes, multiline or not, of strings that have no escapes, such as Go's backtick or the shell's `'`. Any other character is ignored, so a bracket is never raw. |
 
 A session keeps a copy of the text, and a delimiter key reads the text from its start, which takes about 3 ms for each megabyte of code, and 10 for Japanese prose. So does Enter if blocks are indented, and so does a space that pads a pair, or a Backspace that takes padding or a split back. Splitting a pair or lining a closer up can read it twice.
 
@@ -95,6 +101,7 @@ These can leave an extra quote, which the writer has to delete.
 - **A `'` after a letter.** It's an apostrophe unless the word is in `string_prefixes`, so the second `'` of `f'{x}'` or of `f''(x)` opens a string.
 - **An apostrophe inside single quotes.** It ends the string, so the last `'` of `'it's fine.'` opens another.
 - **A `‘` inside a word.** Where `‘` opens a quote, `Hawai‘i` gets a `’`.
+- **A raw string that has lost its opening quote.** Its text is then code, where an escape hides the closing quote. So a backtick that is typed back in front of `` \` `` gets a partner.
 - **A comment marker in a string that is being split.** A quote after `//` is never taken for a spare one, so typing `" + a + "` after the first quote of `"/to?url=http://x"` leaves an extra `"`.
 
 ## What's proved
@@ -118,9 +125,9 @@ Text is balanced if it closes each bracket and string that it opens, in the righ
 - If you typed those at the end of a line, and they're balanced as they came out, the text after the caret is just what was there before. So no closer is left over.
 
 **Pairs**
-- No pair is added in a comment or a string, or for an opener that is escaped.
+- No pair is added in a comment or a string, raw or not, or for an opener that is escaped.
 - No pair is added for a `'` or a `’` that follows a letter, even one that is stored with separate accents.
-- An opener in code wraps a selection, and gets its closer at the end of the text, unless it's escaped, is an apostrophe or finishes a comment marker. If the selection ends in a comment, in a string or, like `C:\dir\`, with an escape, that opener goes before it with no closer, unless the selection is just one opening quote. Then the opener replaces it, as any other character does.
+- An opener in code wraps a selection, and gets its closer at the end of the text, unless it's escaped, is an apostrophe or finishes a comment marker. If the selection ends in a comment, in a string or, like `C:\dir\`, with an escape, that opener goes before it with no closer, unless the selection is just one opening quote. Then the opener replaces it, as any other character does. A raw quote does wrap a selection that ends in code with an escape.
 - An opener that wraps a selection or goes before it keeps it whole, selected and in the same direction, and changes no other text.
 - A space pads a pair exactly when nothing is selected and the caret is in code between a listed bracket and the closer supplied for it, with nothing else between them, unless the space finishes a comment marker. The edit is then just two spaces, with the caret between them. So nothing is padded in a comment or a string, or if no bracket is listed.
 
@@ -135,7 +142,7 @@ Text is balanced if it closes each bracket and string that it opens, in the righ
 What counts as code, a string, a comment, a balanced line or a home line is defined in core/plain.stet, and the package's own reader is proved to agree with it. The claims are in autoclose.stet, and those about typing balanced text are in proved.stet. They take Stet's Unicode tables as given.
 
 ## What's only tested
-- The definitions in core/plain.stet say what a person would expect. The reader is tried on examples, and against another plain reading on every text of up to five pieces from nine alphabets and on longer generated ones. "Balanced" is compared with that reading too.
+- The definitions in core/plain.stet say what a person would expect. The reader is tried on examples, and against another plain reading on every text of up to five pieces from eleven alphabets and on longer generated ones. "Balanced" is compared with that reading too.
 - Enter, Backspace, spaces and closing brackets agree with a slow model of the rules in NOTES.md, under random editing.
 - Balanced keys are still balanced once they've been indented, which the proof about several lines needs. That is tried on short and on generated texts. It can be false where a comment marker starts with a space or a tab, since indentation can then begin a comment.
 - When an opener with more text after it gets a closer: it does unless a word or another opener comes next, or the text has a spare closer. Finding a spare quote is a guess, which NOTES.md describes.

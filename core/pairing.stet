@@ -43,7 +43,7 @@ pub fn effect_on_selection(
   proved require syntax.is_valid()
   claim (result is :wraps(_))
     == (plain.would_open(syntax, text[..start], char)
-      and plain.read(syntax, text[..end]).can_open())
+      and plain.read(syntax, text[..end]).can_end_wrap(syntax, char))
   claim if result is :wraps(pair) { syntax.pair_opened_by(char) == pair }
   claim (result is :replaces)
     == (not plain.would_open(syntax, text[..start], char)
@@ -53,7 +53,9 @@ pub fn effect_on_selection(
   if not Reading.of(syntax, text[..start]).can_open() { return :replaces }
 
   reading = Reading.of(syntax, text[..end])
-  if reading.can_open() { return :wraps(pair) }
+  if reading.can_open() or (reading.context() == :code and syntax.is_raw(pair)) {
+    return :wraps(pair)
+  }
 
   // Typing over an opening quote is how a writer changes a string's quotes.
   if reading.is_just_past_quote(start) { :replaces } else { :goes_before }

@@ -269,7 +269,7 @@ fn Reading.read_code(edit self, syntax: Syntax, before: Str, char: Char, after: 
 }
 
 fn Reading.read_string(edit self, syntax: Syntax, pair: Pair, char: Char) {
-  if syntax.escape == char {
+  if syntax.escape == char and not syntax.is_raw(pair) {
     @is_escaped = true
   } else if char == pair.close or (pair.kind == :quote and char is '\n' | '\r') {
     @mode = :code

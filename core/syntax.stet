@@ -103,6 +103,13 @@ pub fn Syntax.pair_opened_by(self, char: Char) -> Pair? {
   @pairs.first_where(pair => pair.open == char)
 }
 
+// A bracket is never raw, even if it's listed.
+pub fn Syntax.is_raw(self, pair: Pair) -> Bool {
+  claim result == plain.is_raw(self, pair)
+
+  pair.kind != :bracket and @raw_quotes.has(pair.open)
+}
+
 // If typing char after a text spells a comment's opening marker, returns where the longest one
 // starts.
 pub fn Syntax.marker_completed_by(self, before: Str, char: Char) -> Size? {
