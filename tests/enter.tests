@@ -79,7 +79,21 @@ test indentation_after {
   " (a,\n  ')' \\)"      => "  "
   " '(' /* ( */ \\("     => " "
   " f(`a\n   b`)"        => " "
-  " x = `a\n   b`"       => "   "
+  // A line that starts in a string or a block comment leads back to the line where that started.
+  " x = `a\n   b`"       => " "
+  " `a\r\n\r\n   `"      => " "
+  " 'a\\\r\n   b'"       => " "
+  " /*\n  */ `\n   `"    => " "
+  " /*\n  */ // a"       => " "
+  " `a\n`(b,\n   c)"     => " "
+  " (a,\n  b)/*\n   */"  => " "
+  " `a\n` + f("          => " >"
+  " f(`a\n`,"            => " >"
+  // The line after one, or after a string that its line cut short, starts outside it.
+  " /*\n*/\n   a"        => "   "
+  " 'a\n   b"            => "   "
+  " // a\n   b"          => "   "
+  " a\\\r\n   b"         => "   "
   // A line comment is like code, but a string and a block comment aren't.
   " f(a // )"            => " >"
   " f(a,\n   b) // ("    => " "
@@ -94,6 +108,20 @@ test "a split goes by the home line too" {
   expect typing(javascript, " if (a &&\n   b) |", "\{⏎") == " if (a &&\n   b) \{\n     |\n }"
 }
 
+test "the code after a documentation comment is in line with the code before it" {
+  expect typing(javascript, "/**\n * doc\n */|", "⏎f() \{⏎a⏎}")
+    == "/**\n * doc\n */\nf() \{\n    a\n}|"
+  expect typing(javascript, "/**\n * doc|", "⏎") == "/**\n * doc\n |"
+  expect typing(ocaml, " (* (*\n  *)\n   *)|", "⏎") == " (* (*\n  *)\n   *)\n |"
+}
+
+test "the code after a multiline string stays in its block" {
+  expect typing(javascript, "\{\n    x = `a\nb`;|\n}", "⏎") == "\{\n    x = `a\nb`;\n    |\n}"
+  expect typing(javascript, "  f(`a\nb`,|", "⏎") == "  f(`a\nb`,\n      |"
+  expect typing(javascript, "  f(`a\nb`, \{|", "⏎c⏎}") == "  f(`a\nb`, \{\n      c\n  }|"
+  expect typing(javascript, "  f(`a\nb`, |", "[⏎") == "  f(`a\nb`, [\n      |\n  ]"
+}
+
 test "brackets in a selection that Enter replaces don't count" {
   expect typing(javascript, " a^(b|", "⏎") == " a\n |"
   expect typing(javascript, " (a|\n   b)^", "⏎") == " (a\n     |"
@@ -102,4 +130,6 @@ test "brackets in a selection that Enter replaces don't count" {
 test "if blocks aren't indented, Enter goes by the caret's own line" {
   expect typing(javascript, " f(a,\n   b)|", "⏎", flat) == " f(a,\n   b)\n   |"
   expect typing(javascript, " f(a,\n   b)|", "[⏎", flat) == " f(a,\n   b)[\n       |\n   ]"
+  expect typing(javascript, "/*\n */|", "⏎", flat) == "/*\n */\n |"
+  expect typing(javascript, "  `a\nb`|", "[⏎", flat) == "  `a\nb`[\n    |\n]"
 }

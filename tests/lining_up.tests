@@ -20,6 +20,8 @@ test closed {
   // It's the opener's home line that counts, and not its own line or the closer's home line.
   " [a,\n   b](\n     |" => " [a,\n   b](\n )|"
   " [\n  (\n   ]\n|"     => " [\n  (\n   ]\n  )|"
+  " `a\n`(\n     |"      => " `a\n`(\n )|"
+  "/*\n */ f(\n   |"     => "/*\n */ f(\n)|"
   // A selection is deleted first.
   " (a\n   ^b\nc|d"      => " (a\n )|d"
   " (a\n   |(^"          => " (a\n )|"
