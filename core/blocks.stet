@@ -16,7 +16,6 @@ pub fn margin_after(syntax: Syntax, layout: Layout, before: Str) -> Margin {
 
   if layout.indents_blocks {
     reading = Reading.of(syntax, before)
-    proof plain.matches_are_orderly(syntax, before, before.size)
     if not reading.awaits_closer(syntax) {
       home = reading.home_line(before, before.size)
       return Margin {
@@ -54,7 +53,6 @@ pub fn alignment(syntax: Syntax, layout: Layout, before: Str, char: Char) -> Ali
   if syntax.may_start_marker(char) { return unchanged }
 
   reading = Reading.of(syntax, before)
-  proof plain.matches_are_orderly(syntax, before, before.size)
   if not reading.can_open() { return unchanged }
   opener_at = reading.opener_closed_by(char) else return unchanged
   Alignment {
@@ -70,7 +68,7 @@ pub fn alignment(syntax: Syntax, layout: Layout, before: Str, char: Char) -> Ali
 pub spec fn base_indentation(syntax: Syntax, layout: Layout, before: Str) -> [u8] {
   state = plain.read(syntax, before)
   line = if layout.indents_blocks and state.indents_as_code() {
-    state.home_line(before, before.size)
+    plain.home_line(syntax, before, before.size)
   } else {
     plain.last_line_start(before)
   }
@@ -83,7 +81,7 @@ pub spec fn goes_deeper(syntax: Syntax, layout: Layout, before: Str) -> Bool {
   state = plain.read(syntax, before)
   layout.indents_blocks
     and state.indents_as_code()
-    and state.has_opener_from(state.home_line(before, before.size))
+    and state.has_opener_from(plain.home_line(syntax, before, before.size))
 }
 
 // Whether a character closes a bracket with only indentation before it, and blocks are indented.
@@ -105,7 +103,7 @@ pub spec fn opener_indentation(syntax: Syntax, before: Str, char: Char) -> [u8] 
 
   state = plain.read(syntax, before)
   opener_at = state.opener_closed_by(char) else return []
-  plain.indentation(before.bytes[state.home_line(before, opener_at)..])
+  plain.indentation(before.bytes[plain.home_line(syntax, before, opener_at)..])
 }
 
 // What becomes of a text when a character is typed after it.

@@ -143,25 +143,32 @@ pub spec fn State.has_opener_from(self, position: Int) -> Bool {
   any opener in @brackets { opener.at >= position }
 }
 
-// The start of a place's home line. That is the nearest line, at or above the place, such that no
-// bracket that was opened before the line is closed between its start and the place.
-pub spec fn State.home_line(self, text: [u8], place: Int) -> Int {
+// The start of a place's home line. That is the nearest line, at or above the place, that starts
+// outside strings and block comments, and such that no bracket that was opened before the line is
+// closed between its start and the place.
+pub spec fn home_line(syntax: Syntax, text: Str, place: Int) -> Int {
   opaque
 
-  claim result == 0 or (0 < result <= place and @can_be_home(text, result, place))
-  claim every line in result + 1..place + 1 { not @can_be_home(text, line, place) }
+  claim result == 0 or (0 < result <= place and can_be_home(syntax, text, result, place))
+  claim every line in result + 1..place + 1 { not can_be_home(syntax, text, line, place) }
 
   var home = 0
   for line in 1..place + 1 {
-    if @can_be_home(text, line, place) { home = line }
+    if can_be_home(syntax, text, line, place) { home = line }
   }
 
   home
 }
 
-pub spec fn State.can_be_home(self, text: [u8], line: Int, place: Int) -> Bool {
-  is_line_start(text, line)
-    and every each in @matches { not (each.opener_at < line <= each.closer_at < place) }
+pub spec fn can_be_home(syntax: Syntax, text: Str, line: Int, place: Int) -> Bool {
+  is_outer_line(syntax, text, line) and every each in read(syntax, text).matches {
+    not (each.opener_at < line <= each.closer_at < place)
+  }
+}
+
+// Whether a line starts at a position, and outside any string or block comment.
+pub spec fn is_outer_line(syntax: Syntax, text: Str, position: Int) -> Bool {
+  is_line_start(text, position) and read_up_to(syntax, text, position).indents_as_code()
 }
 
 pub spec fn is_line_start(text: [u8], position: Int) -> Bool {

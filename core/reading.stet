@@ -87,14 +87,10 @@ pub fn Reading.has_opener_from(self, position: Size) -> Bool {
 pub fn Reading.home_line(self, text: Str, place: Size) -> Size {
   proved require place <= text.size
   claim result <= place and text.is_boundary(result)
-  claim every state: plain.State {
-    if @has_matches_of(state) and state.has_orderly_matches(text.size) {
-      result == state.home_line(text, place)
-    }
+  claim every syntax: Syntax {
+    if @has_matches_of(plain.read(syntax, text)) { result == plain.home_line(syntax, text, place) }
   } by {
-    if @has_matches_of(state) and state.has_orderly_matches(text.size) {
-      is_home(@matches, state, text, place, result)
-    }
+    if @has_matches_of(plain.read(syntax, text)) { is_home(@matches, syntax, text, place, result) }
   }
 
   var home = lines.last_start(text.bytes[..place])

@@ -104,6 +104,35 @@ test indentation_after {
 
 expect typing(ocaml, " f ((* a|", "⏎") == " f ((* a\n |"
 
+// Each piece of code is written twice, the second time with its string or comment on one line.
+const spellings: List<(Text, Text)> = [
+  ("(", "("),
+  (")", ")"),
+  ("\n", "\n"),
+  ("\n  ", "\n  "),
+  ("`a\n`", "`a`"),
+  ("`\r\n\r\n\t)`", "`)`"),
+  ("\"\\\r\n   \"", `""`),
+  ("/**\n * (\r */", "/** ( */"),
+]
+
+type Picks = List<u8> where it.size <= 12
+
+test "the lines of a string or a comment never change how the code after it is indented" (
+  picks: Picks,
+) {
+  var spread = " ", joined = " "
+  for pick in picks {
+    (long, short) = spellings[Int(pick) % spellings.size]
+    spread.add(long)
+    joined.add(short)
+    for keys in ["x⏎", "x[⏎", "x⏎)"] {
+      expect typing(javascript, "{spread}|", keys)[spread.size..]
+        == typing(javascript, "{joined}|", keys)[joined.size..]
+    }
+  }
+}
+
 test "a split goes by the home line too" {
   expect typing(javascript, " if (a &&\n   b) |", "\{⏎") == " if (a &&\n   b) \{\n     |\n }"
 }

@@ -55,11 +55,14 @@ pub fn indentation_of(line: Str) -> Str { line[..line.size - line.trim_start_cha
 pub fn home_line(syntax: Syntax, text: Str) -> Int {
   brackets = ending_of(syntax, text).brackets
   var line = line_start(text)
-  while brackets.any(each => each.at < line and each.closed_at is some(at) and at >= line) {
+  loop {
+    start = ending_of(syntax, text[..line])
+    is_inside = start.is_in_string or start.is_in_comment
+    closes_earlier =
+      brackets.any(each => each.at < line and each.closed_at is some(at) and at >= line)
+    if not is_inside and not closes_earlier { return line }
     line = line_start(text[..line - 1])
   }
-
-  line
 }
 
 // What becomes of a text when a character is typed after it, if blocks are indented.

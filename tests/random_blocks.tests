@@ -151,6 +151,8 @@ test "every Enter, Backspace, space and closing bracket does what the model does
     ("(([))]", ""),
     ("(([))] a\r\n", ""),
     ("(([))]\"`/*\\ ", ""),
+    ("(())``  \r\n", ""),
+    ("(())/*/* \n", ""),
     ("(()  ", "("),
     ("(([))]   a", "(["),
     ("(([)]\"/*\\    ", "(\")"),

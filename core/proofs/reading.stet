@@ -109,13 +109,15 @@ spec fn none_nearer(matches: [Match], text: [u8], home: Int, place: Int) -> Bool
   }
 }
 
-proof fn is_home(matches: [Match], state: plain.State, text: [u8], place: Int, home: Int) {
-  require are_same(matches, state.matches) and state.has_orderly_matches(text.size)
+proof fn is_home(matches: [Match], syntax: Syntax, text: Str, place: Int, home: Int) {
+  require are_same(matches, plain.read(syntax, text).matches)
   require 0 <= home <= place and plain.is_line_start(text, home)
   require none_nearer(matches, text, home, place)
   require if are_orderly(matches) {
     every each in matches { not each.crosses(home, place) }
   }
 
-  claim home == state.home_line(text, place)
+  claim home == plain.home_line(syntax, text, place)
+
+  plain.matches_are_orderly(syntax, text, text.size)
 }
