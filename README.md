@@ -48,6 +48,7 @@ A block is typed to its end like any line. Here `⏎` is a line break, and `·` 
 |-|-|-|-|
 | `f(a,\|)` | Enter | `f(a,⏎····\|)` | A bracket that is left open makes the next line one level deeper. |
 | `f(a,⏎····b);\|` | Enter | `f(a,⏎····b);⏎\|` | Once it's closed, lines go back to the indentation of the one where it was opened. |
+| `/**⏎·*/\|` | Enter | `/**⏎·*/⏎\|` | Code never takes its indentation from a line that starts inside a block comment or a string. |
 | `[⏎····1\|⏎]` | `]` | `[⏎····1]\|` | A supplied closer is brought up from the next line. |
 | `{⏎····a⏎····\|⏎}` | `}` | `{⏎····a⏎}\|` | A closer that starts its line lines up with its block. This one was supplied, so it is brought up too. |
 | `{⏎····\|⏎}` | Backspace | `{\|}` | A split is taken back, if its closer was supplied. |

@@ -17,7 +17,7 @@ pub fn margin_after(syntax: Syntax, layout: Layout, before: Str) -> Margin {
   if layout.indents_blocks {
     reading = Reading.of(syntax, before)
     if not reading.awaits_closer(syntax) {
-      home = reading.home_line(before, before.size)
+      home = reading.home_line(before.size)
       return Margin {
         indentation: lines.indentation(before[home..]),
         is_deeper: reading.has_opener_from(home),
@@ -55,10 +55,7 @@ pub fn alignment(syntax: Syntax, layout: Layout, before: Str, char: Char) -> Ali
   reading = Reading.of(syntax, before)
   if not reading.can_open() { return unchanged }
   opener_at = reading.opener_closed_by(char) else return unchanged
-  Alignment {
-    start,
-    indentation: lines.indentation(before[reading.home_line(before, opener_at)..]),
-  }
+  Alignment { start, indentation: lines.indentation(before[reading.home_line(opener_at)..]) }
 }
 
 // The claims above are written in these terms.

@@ -2,7 +2,6 @@
 
 part proofs/reading
 
-import ./lines
 import ./plain
 import ./syntax { Comment, Pair, Syntax }
 import ./words
@@ -21,6 +20,8 @@ pub type Reading {
   unclosed: Map<Char, List<Size>> = Map(),
   // The brackets that have been closed, in the order of their closers.
   matches: List<Match> = [],
+  // Where the lines after the first start, in order, if that is outside strings and block comments.
+  outer_lines: List<Size> = [],
   // The closers that have been met in code with nothing to close.
   strays: Set<Char> = Set(),
 }
@@ -36,7 +37,7 @@ type TokenSize = Size where it >= 1
 pub fn Reading.of(syntax: Syntax, text: Str) -> Reading {
   proved require syntax.is_valid()
   claim result.position == text.size and result.fits(syntax, text)
-  claim result.agrees(syntax, plain.read(syntax, text))
+  claim result.is_reading_of(syntax, text)
 
   var reading = Reading {}
   reading.read_on(syntax, text)
@@ -82,30 +83,42 @@ pub fn Reading.has_opener_from(self, position: Size) -> Bool {
   @unclosed.any((_, openers) => openers.any(at => at >= position))
 }
 
-// Returns the start of the nearest line, at or above a place in the text that has been read, such
-// that no bracket from before that line is closed between its start and the place.
-pub fn Reading.home_line(self, text: Str, place: Size) -> Size {
-  proved require place <= text.size
-  claim result <= place and text.is_boundary(result)
-  claim every syntax: Syntax {
-    if @has_matches_of(plain.read(syntax, text)) { result == plain.home_line(syntax, text, place) }
+// Returns the start of the nearest outer line, at or above a place in the text that has been read,
+// such that no bracket from before that line is closed between its start and the place.
+pub fn Reading.home_line(self, place: Size) -> Size {
+  claim every syntax: Syntax, text: Str {
+    if @is_reading_of(syntax, text) and place <= text.size {
+      result == plain.home_line(syntax, text, place)
+    }
   } by {
-    if @has_matches_of(plain.read(syntax, text)) { is_home(@matches, syntax, text, place, result) }
-  }
-
-  var home = lines.last_start(text.bytes[..place])
-  for each in reverse @matches {
-    // Each line that has been passed lies between a bracket and its closer.
-    invariant none_nearer(@matches, text, home, place)
-
-    // The closers that are left all come earlier still.
-    if each.closer_at < home { break }
-    if each.opener_at < home and each.closer_at < place {
-      home = lines.last_start(text.bytes[..each.opener_at])
+    if @is_reading_of(syntax, text) and place <= text.size {
+      is_home(self, syntax, text, place, result)
     }
   }
 
+  var home = @outer_line(place)
+  for each in reverse @matches {
+    // Each outer line that has been passed lies between a bracket and its closer.
+    invariant home <= place and (home == 0 or @outer_lines.has(home))
+    invariant if is_rising(@outer_lines) { @has_none_nearer(home, place) }
+
+    // The closers that are left all come earlier still.
+    if each.closer_at < home { break }
+    if each.opener_at < home and each.closer_at < place { home = @outer_line(each.opener_at) }
+  }
+
   home
+}
+
+// Returns the start of the nearest outer line at or above a place.
+fn Reading.outer_line(self, place: Size) -> Size {
+  claim result <= place and (result == 0 or @outer_lines.has(result))
+  claim if is_rising(@outer_lines) {
+    every line in @outer_lines { line <= result or place < line }
+  }
+
+  count = @outer_lines.partition_point(line => line <= place)
+  if count == 0 { 0 } else { @outer_lines[count - 1] }
 }
 
 // Whether the rest of the text has a closer that lacks an opener of this pair. The text has to
@@ -172,7 +185,20 @@ fn Reading.read_on(edit self, syntax: Syntax, text: Str) {
     @position += @read_token(syntax, before, rest)
 
     proof if was_in_step { rest_of_token(syntax, text, before.size, @position) }
+
+    if rest[0] is '\r' | '\n' { @note_line(syntax, before.size) }
   }
+}
+
+// Notes the line that starts after the line break that has just been read, if it's an outer one.
+fn Reading.note_line(edit self, syntax: Syntax, break_at: Size) {
+  proved require @mode.fits(syntax, @position)
+
+  if @awaits_closer(syntax) { return }
+
+  // An escaped CRLF is one token, but its CR ends a line as any other does.
+  if break_at + 1 < @position { @outer_lines.push(break_at + 1) }
+  @outer_lines.push(@position)
 }
 
 // Says of each byte whether a line break, a delimiter, an escape or a marker starts with it.
@@ -376,6 +402,27 @@ pub spec fn Reading.fits(self, syntax: Syntax, text: Str) -> Bool {
 // An open comment is one of the syntax's, and each level of it took at least a byte to open.
 spec fn Mode.fits(self, syntax: Syntax, position: Int) -> Bool {
   if self is :comment(open) { open.index < syntax.comments.size and open.depth <= position }
+}
+
+// Whether this says the same as the plain reading of a whole text.
+pub spec fn Reading.is_reading_of(self, syntax: Syntax, text: Str) -> Bool {
+  @agrees(syntax, plain.read(syntax, text))
+    and are_outer_lines(@outer_lines, syntax, text, text.size)
+}
+
+// Whether these are all the outer lines after the first, in order, up to a position.
+spec fn are_outer_lines(lines: [Size], syntax: Syntax, text: Str, end: Int) -> Bool {
+  is_rising(lines)
+    and (every line in lines { 0 < line <= end and plain.is_outer_line(syntax, text, line) })
+    and every line in 1..end + 1 {
+      if plain.is_outer_line(syntax, text, line) { lines.has(line) }
+    }
+}
+
+spec fn is_rising(lines: [Size]) -> Bool {
+  every j in 0..lines.size {
+    every i in 0..j { lines[i] < lines[j] }
+  }
 }
 
 // Whether this says the same as a state of the plain reading.

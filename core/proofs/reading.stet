@@ -4,7 +4,9 @@ part of reading
 // Whether this is what the plain reading has found by the same position, between two tokens.
 spec fn Reading.is_in_step(self, syntax: Syntax, text: Str) -> Bool {
   state = plain.read_up_to(syntax, text, @position)
-  @agrees(syntax, state) and state.marker_end <= @position
+  @agrees(syntax, state)
+    and state.marker_end <= @position
+    and are_outer_lines(@outer_lines, syntax, text, @position)
 }
 
 spec fn has_token_starts(stops: [Bool; 256], syntax: Syntax) -> Bool {
@@ -100,21 +102,20 @@ spec fn are_orderly(matches: [Match]) -> Bool {
   }
 }
 
-// Whether each line after this one, down to the place, is ruled out as its home line.
-spec fn none_nearer(matches: [Match], text: [u8], home: Int, place: Int) -> Bool {
-  every line in home + 1..place + 1 {
-    if plain.is_line_start(text, line) {
-      any each in matches { each.crosses(line, place) }
+// Whether each outer line after this one, down to the place, is ruled out as its home line.
+spec fn Reading.has_none_nearer(self, home: Int, place: Int) -> Bool {
+  every line in @outer_lines {
+    if home < line <= place {
+      any each in @matches { each.crosses(line, place) }
     }
   }
 }
 
-proof fn is_home(matches: [Match], syntax: Syntax, text: Str, place: Int, home: Int) {
-  require are_same(matches, plain.read(syntax, text).matches)
-  require 0 <= home <= place and plain.is_line_start(text, home)
-  require none_nearer(matches, text, home, place)
-  require if are_orderly(matches) {
-    every each in matches { not each.crosses(home, place) }
+proof fn is_home(reading: Reading, syntax: Syntax, text: Str, place: Int, home: Size) {
+  require reading.is_reading_of(syntax, text) and home <= place <= text.size
+  require (home == 0 or reading.outer_lines.has(home)) and reading.has_none_nearer(home, place)
+  require if are_orderly(reading.matches) {
+    every each in reading.matches { not each.crosses(home, place) }
   }
 
   claim home == plain.home_line(syntax, text, place)
