@@ -14,7 +14,7 @@ None.
 8. Padding changes only spaces, and never happens in a comment or a string. The only space that it adds, or removes from after the caret, is its own.
 
 ## Other rules
-- An opener that is typed just before a word or another opener gets no closer.
+- With nothing selected, an opener that is typed just before a word, another opener or one of `$ @ # - ! ~` gets no closer. That holds whatever the sign means there, even if it starts a comment.
 - A spare closer is looked for in all of the text after the caret, but for a quote that isn't multiline, only on the same line. Each kind of bracket is counted by itself.
 - A quote that could be spare is taken to be. That includes a `'` or `’` at the end of a word, as in `dogs'`, and any that is there when a string or a block comment is left unfinished.
 - A `'` or `’` after a digit, an underscore or an accent is an apostrophe too.

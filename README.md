@@ -35,6 +35,7 @@ Here `|` is the caret.
 | `f(a\|)` | `)` | `f(a)\|` | A supplied closer is stepped over. If the writer typed that one, the key adds another. |
 | `f(\|)` | Backspace | `f\|` | A supplied closer goes with its opener. |
 | `f\| a)` | `(` | `f(\| a)` | The text already has a spare closer. |
+| `=\|$A$1` | `(` | `=(\|$A$1` | No closer goes just before a word, another opener or one of `$ @ # - ! ~`. |
 | `don\|` | `'` | `don'\|` | An apostrophe isn't a quote. |
 | `"a \|"` | `(` | `"a (\|"` | No pair is added in a string or a comment. |
 | `a`, selected | `(` | `(a)` | The selection is wrapped, and stays selected. |
@@ -96,6 +97,8 @@ Only an opener that may start a pair keeps a selection. Other keys replace it, a
 - **An opener inside a string or a comment.** `(` over the `b` of `"a b c"` gives `"a ( c"`. The same goes for an opener that is escaped, is an apostrophe or finishes a comment marker.
 - **The second quote of `"""` or `**`.** The first wraps the selection, and the second closes that string, so `""` over `a` gives `""`.
 
+An operand that starts with any other symbol than `$ @ # - ! ~` still gets a closer in front of it, so `ABS(` typed before `.5` gives `ABS().5`.
+
 These can leave an extra quote, which the writer has to delete.
 - **Regular expressions.** A syntax can't describe them, so the `"` of `/"/` starts a string.
 - **Python's `"""` strings.** Listed as a comment, one ends at an escaped `\"""`, so a pair can be added in the rest of it.
@@ -146,7 +149,7 @@ What counts as code, a string, a comment, a balanced line or a home line is defi
 - The definitions in core/plain.stet say what a person would expect. The reader is tried on examples, and against another plain reading on every text of up to five pieces from eleven alphabets and on longer generated ones. "Balanced" is compared with that reading too.
 - Enter, Backspace, spaces and closing brackets agree with a slow model of the rules in NOTES.md, under random editing.
 - Balanced keys are still balanced once they've been indented, which the proof about several lines needs. That is tried on short and on generated texts. It can be false where a comment marker starts with a space or a tab, since indentation can then begin a comment.
-- When an opener with more text after it gets a closer: it does unless a word or another opener comes next, or the text has a spare closer. Finding a spare quote is a guess, which NOTES.md describes.
+- When an opener with more text after it gets a closer: it does unless a word, another opener or one of `$ @ # - ! ~` comes next, or the text has a spare closer. Finding a spare quote is a guess, which NOTES.md describes.
 - A balanced line also comes out as typed inside a pair that the session supplied earlier. If its first space pads that pair, the padding stays after it.
 - The one-line helpers that the claims share with the code are right: where a selection or a supplied pair starts and ends, whether a range fits, a comment's markers, and the pair that a character opens.
 - A program that imports the package can be released. slow/import_and_release.sh tries that with the example above, and has to be run by hand after a claim or a proof changes.

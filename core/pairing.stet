@@ -80,9 +80,11 @@ fn pair_opened(syntax: Syntax, before: Str, char: Char) -> Pair? {
   if syntax.marker_completed_by(before, char) is none { pair } else { none }
 }
 
-// An opener that is typed against a word or another opener is usually meant to enclose it, so a
-// closer between the two would be in the way.
+// An opener that is typed against a word, a sign or another opener is usually meant to enclose it,
+// so a closer between the two would be in the way.
 fn starts_an_operand(syntax: Syntax, text: Str) -> Bool {
   next = words.first_char(text) else return false
-  words.is_word_char(next) or syntax.pair_opened_by(next) is not none
+  words.is_word_char(next)
+    or next is '$' | '@' | '#' | '-' | '!' | '~'
+    or syntax.pair_opened_by(next) is not none
 }
