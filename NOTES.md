@@ -22,7 +22,7 @@ None.
 - An apostrophe ends a string in single quotes, as in programming languages, so `'it's fine.'` isn't a balanced line.
 - Only `'` and `’` are apostrophes. Where `‘` opens a quote, `Hawai‘i` gets a `’`.
 - A quote after a line comment's marker is never a spare one, so `// it's` doesn't stop a pair being added before it.
-- A syntax has only pairs, an escape, comments, string prefixes and raw quotes. It can't describe a regular expression, or an escape in Python's `"""` strings.
+- A syntax has only pairs, an escape, comments, string prefixes and raw quotes. It can't describe a regular expression, an interpolation, or an escape in Python's triple-quoted strings.
 - An opener *may start a pair* if it's in code, and isn't escaped, an apostrophe or the end of a comment marker. Any other character replaces a selection.
 - An *opening quote* is one that starts a string where it stands. A comment marker isn't one, even if it's spelled with quotes, so an opener goes before a selected `"""`.
 - A closer that is typed straight after a wrap, or after an opener that went before the selection, replaces the selected text, so `[]` typed over a selection gives `[]`.

@@ -84,11 +84,33 @@ If the text changes and the session isn't told, it forgets its closers. It can't
 
 | In a `Syntax` | What it holds |
 |-|-|
-| `pairs` | `Pair.bracket('(', ')')`, `Pair.quote('"')`, `Pair.multiline_quote(mark)`, or `Pair { open: '“', close: '”', kind: :quote }`. Each delimiter is one character. List Python's `"""` as a block comment, which is right unless the string holds an escaped `\"""`. |
+| `pairs` | `Pair.bracket('(', ')')`, `Pair.quote('"')`, `Pair.multiline_quote(mark)`, or `Pair { open: '“', close: '”', kind: :quote }`. Each delimiter is one character. |
 | `escape` | A character such as `\`. Leave it out where a quote is escaped by doubling it, as in a spreadsheet. |
 | `comments` | `:line("//")`, `:block("/*", "*/")` or `:nested("(*", "*)")`. |
-| `string_prefixes` | Words after which `'` starts a string, such as `["f", "r", "b"]` for Python. Without them, typing `f'{x}'` leaves an extra `'`. |
+| `string_prefixes` | Words after which `'` starts a string, such as Python's `f`. Without them, typing `f'{x}'` leaves an extra `'`. |
 | `raw_quotes` | The opening quotes, multiline or not, of strings that have no escapes, such as Go's backtick or the shell's `'`. Any other character is ignored, so a bracket is never raw. |
+
+Here is a whole syntax for Python. A delimiter is one character, so both kinds of triple quote are listed as block comments. No quote is raw, since a backslash keeps a quote from ending even an `r` string.
+
+```stet
+const python = Syntax {
+  pairs: [
+    Pair.bracket('(', ')'),
+    Pair.bracket('[', ']'),
+    Pair.bracket('{', '}'),
+    Pair.quote('"'),
+    Pair.quote('\''),
+  ],
+  escape: '\\',
+  comments: [:line("#"), :block(`"""`, `"""`), :block("'''", "'''")],
+  string_prefixes: [
+    "r", "u", "b", "f", "t", "R", "U", "B", "F", "T",
+    "br", "bR", "Br", "BR", "rb", "rB", "Rb", "RB",
+    "fr", "fR", "Fr", "FR", "rf", "rF", "Rf", "RF",
+    "tr", "tR", "Tr", "TR", "rt", "rT", "Rt", "RT",
+  ],
+}
+```
 
 A session keeps a copy of the text, and a delimiter key reads the text from its start, which takes about 3 ms for each megabyte of code, and 10 for Japanese prose. So does Enter if blocks are indented, and so does a space that pads a pair, or a Backspace that takes padding or a split back. Splitting a pair or lining a closer up can read it twice.
 
@@ -99,9 +121,11 @@ Only an opener that may start a pair keeps a selection. Other keys replace it, a
 
 An operand that starts with any other symbol than `$ @ # - ! ~` still gets a closer in front of it, so `ABS(` typed before `.5` gives `ABS().5`.
 
+A string that is nested in an interpolation can be read as code, and so get pairs. The inner string's first quote seems to end the outer one, so `(` gets a closer after the `x` of `` `${a ? `x y` : b}` ``.
+
 These can leave an extra quote, which the writer has to delete.
 - **Regular expressions.** A syntax can't describe them, so the `"` of `/"/` starts a string.
-- **Python's `"""` strings.** Listed as a comment, one ends at an escaped `\"""`, so a pair can be added in the rest of it.
+- **Python's triple quotes.** Listed as a comment, such a string ends at an escaped `\"""` or `\'''`, so a pair can be added in the rest of it.
 - **A `'` after a letter.** It's an apostrophe unless the word is in `string_prefixes`, so the second `'` of `f'{x}'` or of `f''(x)` opens a string.
 - **An apostrophe inside single quotes.** It ends the string, so the last `'` of `'it's fine.'` opens another.
 - **A `‘` inside a word.** Where `‘` opens a quote, `Hawai‘i` gets a `’`.
@@ -152,4 +176,5 @@ What counts as code, a string, a comment, a balanced line or a home line is defi
 - When an opener with more text after it gets a closer: it does unless a word, another opener or one of `$ @ # - ! ~` comes next, or the text has a spare closer. Finding a spare quote is a guess, which NOTES.md describes.
 - A balanced line also comes out as typed inside a pair that the session supplied earlier. If its first space pads that pair, the padding stays after it.
 - The one-line helpers that the claims share with the code are right: where a selection or a supplied pair starts and ends, whether a range fits, a comment's markers, and the pair that a character opens.
+- The syntax for Python above reads each kind of string rightly, with any prefix. That is tried on generated strings, which hold no escaped triple quote or interpolation.
 - A program that imports the package can be released. slow/import_and_release.sh tries that with the example above, and has to be run by hand after a claim or a proof changes.

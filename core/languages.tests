@@ -23,11 +23,23 @@ pub const shell = Syntax {
   raw_quotes: ['\''],
 }
 
+// This is the one that README.md gives.
 pub const python = Syntax {
-  pairs: brackets + [Pair.quote('"'), Pair.quote('\'')],
+  pairs: [
+    Pair.bracket('(', ')'),
+    Pair.bracket('[', ']'),
+    Pair.bracket('{', '}'),
+    Pair.quote('"'),
+    Pair.quote('\''),
+  ],
   escape: '\\',
-  comments: [:line("#"), :block(`"""`, `"""`)],
-  string_prefixes: ["f", "r", "b", "rb"],
+  comments: [:line("#"), :block(`"""`, `"""`), :block("'''", "'''")],
+  string_prefixes: [
+    "r", "u", "b", "f", "t", "R", "U", "B", "F", "T",
+    "br", "bR", "Br", "BR", "rb", "rB", "Rb", "RB",
+    "fr", "fR", "Fr", "FR", "rf", "rF", "Rf", "RF",
+    "tr", "tR", "Tr", "TR", "rt", "rT", "Rt", "RT",
+  ],
 }
 
 pub const ocaml = Syntax {
