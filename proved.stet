@@ -39,9 +39,10 @@ pub fn retyped(
   while words.first_char(line[at..]) is some(char) {
     invariant identical(session.language(), syntax) and session.line_layout() == layout
     invariant start <= at and line.is_boundary(at)
-    invariant selection.is_empty()
-      or (at == start and not selected.is_empty())
-      or not session.closers_in(typed).is_empty()
+    invariant if is_exact and at == end and (start < end or selected.is_empty()) {
+      selection.is_empty()
+    }
+
     invariant if is_exact {
       selection.start() == at
         and typed.bytes[..at] == line.bytes[..at]
@@ -56,6 +57,7 @@ pub fn retyped(
     proof if is_exact {
       prove typed[..at] == line[..at]
       stays_in_place(syntax, layout, line, start, at, char)
+      opener_is_not_last(syntax, line, start, at, char)
     }
 
     selection = type_char(edit session, edit typed, selection, char, proof_only(tail))

@@ -103,6 +103,19 @@ proof fn stays_awaited(
   }
 }
 
+// Only an opener keeps a selection, so the last key of a balanced line replaces it.
+proof fn opener_is_not_last(syntax: Syntax, line: Str, start: Int, at: Size, char: Char) {
+  require syntax.is_valid() and plain.is_balanced(syntax, line, start)
+  require 0 <= start <= at and line.is_boundary(at) and words.first_char(line[at..]) == char
+  claim if plain.would_open(syntax, line[..at], char) { at + char.utf8_size() < line.size }
+
+  // Had it been given a closer, that would be awaited.
+  if plain.would_open(syntax, line[..at], char) and syntax.pair_opened_by(char) is some(pair) {
+    closer = Supplied { pair, opener_at: at, closer_at: at }
+    stays_awaited(syntax, line, start, at, char, [], closer)
+  }
+}
+
 proof fn still_in_marker(syntax: Syntax, line: Str, at: Int, char: Char, opener_at: Int, end: Int) {
   require line.is_boundary(at) and words.first_char(line[at..]) == char
   require opener_at <= at < end and plain.is_in_marker(syntax, line, opener_at, end)

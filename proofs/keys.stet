@@ -18,7 +18,7 @@ fn type_char(
   proved require edits.is_range(text, selection.start(), selection.end())
   claim identical(session.language(), syntax) and session.line_layout() == layout
   claim edits.is_range(text, result.start(), result.end())
-  claim result.is_empty() or not (selection.is_empty() or session.closers_in(text).is_empty())
+  claim result.is_empty() or (not selection.is_empty() and plain.would_open(syntax, before, char))
   claim text.bytes[..result.start()]
     == blocks.lined_up(syntax, layout, before, char) + "{char}".bytes
   claim if was_ahead {
@@ -42,16 +42,17 @@ fn type_char(
       and every at in change.start..selection.start() { was[at] is ' ' | '\t' }
 
     openers_are_before(earlier, was, change.start, selection.start())
-    prove selection.end() <= change.end <= cut
+    prove max(selection.end(), change.end) <= cut
     prove cut == selection.end() or any each in earlier { each.closer_end() == cut }
     prove text.bytes[cut + growth..] == was.bytes[cut..]
-    prove if response.selection.is_empty() { response.carries_over(:char(char), earlier, later) }
-    prove keeps_from(earlier, later, cut, growth) by { cases response.selection.is_empty() }
+    spec wraps = not response.selection.is_empty() and change.end == selection.end()
+    prove if not wraps { response.carries_over(:char(char), earlier, later) }
+    prove keeps_from(earlier, later, cut, growth) by { cases wraps }
     prove every kept in later {
       is_innermost(kept, selection, response.selection, cut + growth)
         or comes_from(kept, earlier, cut, growth)
     } by {
-      cases response.selection.is_empty()
+      cases wraps
     }
 
     prove response.selection.end() == cut + growth
