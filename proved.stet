@@ -13,7 +13,7 @@ import ./core/plain
 import ./core/words
 
 // Takes a range out of a text, and types it back in, key by key, in a new session. Any other text
-// may be selected in its place when the typing begins.
+// may be selected in its place when the typing begins, in either direction.
 pub fn retyped(
   syntax: Syntax,
   text: Str,
@@ -21,6 +21,7 @@ pub fn retyped(
   end: Size,
   selected: Str = "",
   layout: Layout = Layout {},
+  is_backward: Bool = false,
 ) -> Text fails BadSyntax {
   require edits.is_range(text, start, end)
   spec is_exact = plain.is_balanced(syntax, text[..end], start)
@@ -36,6 +37,10 @@ pub fn retyped(
   spec tail = text.size - end
   var session = Session.new(syntax, layout), typed = text[..start] + selected + text[end..]
   var selection = Selection { anchor: start, caret: start + selected.size }, at = start
+  if is_backward {
+    selection = Selection { anchor: selection.caret, caret: start }
+  }
+
   while words.first_char(line[at..]) is some(char) {
     invariant identical(session.language(), syntax) and session.line_layout() == layout
     invariant start <= at and line.is_boundary(at)

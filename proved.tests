@@ -4,6 +4,8 @@ import ./tests/model { ending_of }
 
 expect retyped(javascript, "g(f(a))", 2, 6) == "g(f(a))"
 
+expect retyped(javascript, "(x)", 0, 3, "f(a) // note", is_backward: each(false, true)) == "(x)"
+
 // A line that isn't balanced is left with the closer that was supplied.
 expect retyped(javascript, "f(a", 0, 3) == "f(a)"
 
