@@ -51,7 +51,7 @@ Indentation is the spaces and tabs that start a line, and may be empty. A line b
 - When the caret is at the end of its line, and the next line starts, after its indentation, with a supplied closing bracket, a key that would close that bracket's opener brings it up. The line break and that indentation go, the closer is stepped over, and whatever follows it is kept. With anything else in between, even a blank line, the key adds a closer. A quote is never brought up.
 - When nothing is selected, the caret ends a line that holds only indentation, the line above ends with an opening bracket, and the line below starts, after its indentation, with the closer supplied for it, Backspace joins the two. The caret is left between them, and the closer still counts as supplied.
 - A character that is typed between the CR and the LF of a CRLF makes them two line breaks, so a closer can be brought up there. To Backspace they are one.
-- The *home line* of a place is the nearest line, at or above it, that starts outside strings and block comments, and such that no bracket opened before that line is closed between the line's start and the place. A string that an escape carries on to the next line counts too.
+- The *home line* of a place is the nearest line, at or above it, that starts outside strings and block comments, and such that no bracket opened before that line is closed between the line's start and the place. A line that an escape carries a string on to starts inside that string.
 - The layout's `indents_blocks` is on unless the host turns it off. With it on:
   - Enter gives the new line the indentation of the caret's home line, counting only what is before the caret. It goes one level deeper if any bracket opened from the start of that line on is still open at the caret.
   - When Enter splits a pair, the closer's line gets the home line's indentation, and the middle line one level more.

@@ -112,14 +112,14 @@ const python = Syntax {
 }
 ```
 
-A session keeps a copy of the text, and a delimiter key reads the text from its start, which takes about 3 ms for each megabyte of code, and 10 for Japanese prose. So does Enter if blocks are indented, and so does a space that pads a pair, or a Backspace that takes padding or a split back. Splitting a pair or lining a closer up can read it twice.
+A session keeps a copy of the text, and a delimiter key reads the text from its start, which takes about 3 ms for each megabyte of code, and 10 for Japanese prose. So does Enter if blocks are indented, and so does a space that pads a pair, or a Backspace that takes padding or a split back. An opener over a selection, splitting a pair or lining a closer up can read it twice.
 
 ## Limits
-Only an opener that may start a pair keeps a selection. Other keys replace it, and that includes these.
+Only an opener in code keeps a selection. Other keys replace it, and that includes these.
 - **An opener inside a string or a comment.** `(` over the `b` of `"a b c"` gives `"a ( c"`. The same goes for an opener that is escaped, is an apostrophe or finishes a comment marker.
 - **The second quote of `"""` or `**`.** The first wraps the selection, and the second closes that string, so `""` over `a` gives `""`.
 
-An operand that starts with any other symbol than `$ @ # - ! ~` still gets a closer in front of it, so `ABS(` typed before `.5` gives `ABS().5`.
+An operand is only recognized if it starts with a word, an opener or one of `$ @ # - ! ~`. Others still get a closer in front of them, so `ABS(` typed before `.5` gives `ABS().5`.
 
 A string that is nested in an interpolation can be read as code, and so get pairs. The inner string's first quote seems to end the outer one, so `(` gets a closer after the `x` of `` `${a ? `x y` : b}` ``.
 
