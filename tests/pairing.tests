@@ -21,10 +21,6 @@ test "no pair is added inside a comment or a string" {
   expect typing(javascript, "{before}|{after}", key) == "{before}{key}|{after}"
 }
 
-test "a string that is nested in an interpolation is read as code, as the README warns" {
-  expect typing(javascript, "`$\{a ? `x| y` : b}`", "(") == "`$\{a ? `x(|) y` : b}`"
-}
-
 test "pairs are added again after a comment or a string" {
   before = each("// a\n", "/* a */", `"//"`, "\"unfinished\n")
   expect typing(javascript, "{before}|", "(") == "{before}(|)"

@@ -1,5 +1,5 @@
 // Inside a raw string, the escape character is an ordinary character.
-import autoclose { Pair, Syntax }
+import autoclose { Layout, Pair, Syntax }
 import ../core/languages { go, javascript, shell }
 import ./editor { typing }
 
@@ -11,6 +11,13 @@ test "a raw string may end in the escape character" {
 test "the text below it is read the right way round" {
   expect typing(go, "|", "s = `\\`⏎f(") == "s = `\\`\nf(|)"
   expect typing(go, "s = `\\`\nt = `a | b`", "(") == "s = `\\`\nt = `a (| b`"
+}
+
+test "padding and blocks work around a raw string that ends in the escape character" {
+  padded = Layout { padded_brackets: ['{'] }
+  expect typing(go, "|", "\{ `\\`", padded) == "\{ `\\`| }"
+  expect typing(go, "|", "\{ `\\` }", padded) == "\{ `\\` }|"
+  expect typing(go, "|", "f(`\\`,⏎b⏎)", padded) == "f(`\\`,\n    b\n)|"
 }
 
 test "an escape doesn't carry a raw string on to the next line" {

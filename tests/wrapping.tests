@@ -70,6 +70,12 @@ test "the next key replaces that selection" {
   expect typing(javascript, "^f(a) // note|", "(x)") == "(x)|"
 }
 
+test "that selection is still there for another opener, Backspace or Enter" {
+  expect typing(javascript, "^f(a) // note|", "([") == "([^f(a) // note|"
+  expect typing(javascript, "^f(a) // note|", "(⌫") == "(|"
+  expect typing(javascript, "^f(a) // note|", "(⏎") == "(\n    |"
+}
+
 test "a selection that is just one opening quote is replaced" {
   expect typing(javascript, `^"|abc"`, "'") == `'|abc"`
   expect typing(prose, "|“^a”", "「") == "「|a”"
