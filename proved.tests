@@ -1,6 +1,7 @@
 import ./core/languages { javascript }
 import ./tests/balanced_lines { Language, balanced_line, samples }
-import ./tests/model { ending_of }
+import ./tests/helpers/model { ending_of }
+import ./tests/helpers/picks { Picks, picked }
 
 expect retyped(javascript, "g(f(a))", 2, 6) == "g(f(a))"
 
@@ -10,23 +11,21 @@ expect retyped(javascript, "(x)", 0, 3, "f(a) // note", is_backward: each(false,
 expect retyped(javascript, "f(a", 0, 3) == "f(a)"
 
 type SampleIndex = Int where 0 <= it < samples.size
-type FewPicks = List<u8> where it.size <= 16
 
 // The proof would say little if its "balanced" left lines out, so that definition is tried against
 // the tests' own.
-fn sample_line(index: SampleIndex, picks: FewPicks, is_balanced: Bool) -> Text {
+fn sample_line(index: SampleIndex, picks: Picks<16>, is_balanced: Bool) -> Text {
   spec syntax = samples[index].syntax
   tested claim if is_balanced { plain.is_balanced(syntax, result, 0) }
   tested claim ending_of(syntax, result).is_in_comment
     or plain.is_balanced(syntax, result, 0) == ending_of(syntax, result).is_balanced()
 
-  keys = samples[index].keys.char_list()
   if is_balanced { return balanced_line(samples[index], picks) }
-  Text.from_chars(picks.map(pick => keys[Int(pick) % keys.size]))
+  Text.from_chars(picked(samples[index].keys.char_list(), picks))
 }
 
 test "the proof means the same by a balanced line as these tests do" (
-  picks: FewPicks,
+  picks: Picks<16>,
   is_balanced: Bool,
 ) {
   for index, language in samples {
@@ -49,7 +48,7 @@ test "the proof about several lines is about the keys that a host would press" {
 
 // That proof reads the text as it comes out, so it would say little if indenting could unbalance
 // it.
-fn sample_block(index: SampleIndex, picks: FewPicks) -> Text {
+fn sample_block(index: SampleIndex, picks: Picks<16>) -> Text {
   spec syntax = samples[index].syntax
   tested claim succeeds and plain.is_balanced(syntax, result, 0)
 
@@ -57,7 +56,7 @@ fn sample_block(index: SampleIndex, picks: FewPicks) -> Text {
   typed_between(language.syntax, Layout {}, "", balanced_line(language, picks), "", "").before
 }
 
-test "balanced text is still balanced once it has been indented" (picks: FewPicks) {
+test "balanced text is still balanced once it has been indented" (picks: Picks<16>) {
   for index, language in samples {
     expect ending_of(language.syntax, sample_block(index, picks)).is_balanced()
   }

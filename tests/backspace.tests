@@ -1,6 +1,6 @@
 import autoclose { Edit, Layout, Selection }
 import ../core/languages { javascript, prose }
-import ./editor { Editor, typing }
+import ./helpers/editor { Editor, typing }
 
 test "deleting the opener of an empty pair removes its supplied closer" {
   expect typing(javascript, "f|", "(⌫") == "f|"

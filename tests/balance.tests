@@ -1,5 +1,5 @@
 import ../core/languages { javascript, prose, python }
-import ./editor { typing }
+import ./helpers/editor { typing }
 
 test "an opener gets no closer if a spare one is waiting for it" {
   expect typing(javascript, "f| a)", "(") == "f(| a)"

@@ -3,8 +3,9 @@ import autoclose { Comment, Layout, Pair, Syntax }
 import ../core/languages {
   algol, basic, batch, go, javascript, lua, ocaml, prose, python, shell, swedish,
 }
-import ./editor { Editor, typing }
-import ./model { ending_of }
+import ./helpers/editor { Editor, typing }
+import ./helpers/model { ending_of }
+import ./helpers/picks { Picks, picked }
 
 test "lines of real code come out as they were typed" {
   (syntax, line) = each(
@@ -109,7 +110,7 @@ test "every balanced line of up to five keys comes out as it was typed when pair
   expect check_lines(language, editor, "", 5) > 500
 }
 
-type Spelling = List<u8> where 1 <= it.size <= 3
+type Spelling = Picks<3> where it.size >= 1
 
 test "short balanced lines come out as typed, however comment markers are spelled" (
   line: Spelling,
@@ -136,16 +137,14 @@ test "short balanced lines come out as typed, however comment markers are spelle
 }
 
 fn spelled(keys: Str, spelling: Spelling) -> Text {
-  chars = keys.char_list()
-  Text.from_chars(spelling.map(pick => chars[Int(pick) % chars.size]))
+  Text.from_chars(picked(keys.char_list(), spelling))
 }
 
 // Takes each picked key after which the line can still be balanced, and then balances it.
 pub fn balanced_line(language: Language, picks: [u8]) -> Text {
-  keys = language.keys.char_list()
   var line = ""
-  for pick in picks {
-    longer = "{line}{keys[Int(pick) % keys.size]}"
+  for key in picked(language.keys.char_list(), picks) {
+    longer = "{line}{key}"
     if ending_of(language.syntax, closed(language.syntax, longer)).is_balanced() { line = longer }
   }
 
@@ -157,9 +156,7 @@ fn closed(syntax: Syntax, line: Str) -> Text {
   line + ending_of(syntax, line).missing.reversed().map(closer => " {closer}").join("")
 }
 
-type Picks = List<u8> where it.size <= 60
-
-test "a long balanced line comes out as it was typed, wherever that is" (picks: Picks) {
+test "a long balanced line comes out as it was typed, wherever that is" (picks: Picks<60>) {
   set_time_limit(120s)
   for language in samples {
     line = balanced_line(language, picks)

@@ -1,8 +1,9 @@
 // Typing balanced text of several lines produces exactly that text, apart from indentation.
 import autoclose { Layout, Pair, Syntax }
 import ./balanced_lines { Language, balanced_line, padding_all, samples }
-import ./editor { Editor, typing }
-import ./model { ending_of, indentation_of }
+import ./helpers/editor { Editor, typing }
+import ./helpers/model { ending_of, indentation_of }
+import ./helpers/picks { Picks }
 
 const syntax = Syntax {
   pairs: [
@@ -131,9 +132,7 @@ test "and every one of up to seven brackets, spaces and line breaks when pairs a
   expect check_texts(Language { syntax, keys: "()\{} \n" }, editor, "", 7) > 1000
 }
 
-type Picks = List<u8> where it.size <= 40
-
-test "a long balanced text comes out as it was typed, at the end of any line" (picks: Picks) {
+test "a long balanced text comes out as it was typed, at the end of any line" (picks: Picks<40>) {
   set_time_limit(120s)
   for sample in samples {
     language = with_enter(with_enter(sample))
@@ -148,7 +147,7 @@ test "a long balanced text comes out as it was typed, at the end of any line" (p
   }
 }
 
-test "so does one whose pairs are padded" (picks: Picks) {
+test "so does one whose pairs are padded" (picks: Picks<40>) {
   set_time_limit(120s)
   for sample in samples {
     language = Language { ..sample, keys: sample.keys + "\n   " }

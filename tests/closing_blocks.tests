@@ -1,7 +1,7 @@
 // A supplied closer that starts the next line is brought up.
 import autoclose { Edit, Selection }
 import ../core/languages { javascript, prose }
-import ./editor { Editor, typing }
+import ./helpers/editor { Editor, typing }
 
 // Supplies the ) of `(a)`, and then puts some text between it and the caret.
 fn with_gap(gap: Str) -> Editor {

@@ -1,6 +1,7 @@
 import autoclose { Layout, Session }
 import ../core/languages { javascript, ocaml, prose }
-import ./editor { Editor, typing }
+import ./helpers/editor { Editor, typing }
+import ./helpers/picks { Picks, picked }
 
 const flat = Layout { indents_blocks: false }
 
@@ -116,14 +117,11 @@ const spellings: List<(Text, Text)> = [
   ("/**\n * (\r */", "/** ( */"),
 ]
 
-type Picks = List<u8> where it.size <= 12
-
 test "the lines of a string or a comment never change how the code after it is indented" (
-  picks: Picks,
+  picks: Picks<12>,
 ) {
   var spread = " ", joined = " "
-  for pick in picks {
-    (long, short) = spellings[Int(pick) % spellings.size]
+  for (long, short) in picked(spellings, picks) {
     spread.add(long)
     joined.add(short)
     for keys in ["x⏎", "x[⏎", "x⏎)"] {

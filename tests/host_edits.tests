@@ -1,6 +1,6 @@
 import autoclose { BadRange, Edit }
 import ../core/languages { javascript }
-import ./editor { Editor }
+import ./helpers/editor { Editor }
 
 fn editor_after(keys: Str) -> Editor {
   var editor = Editor.new(javascript, "|")

@@ -1,6 +1,6 @@
 // What the package gets wrong, as the README's limits warn.
 import ../core/languages { javascript }
-import ./editor { typing }
+import ./helpers/editor { typing }
 
 test "Enter indents the contents of a multiline string" {
   expect typing(javascript, "|", "\{⏎x = `a⏎b`") == "\{\n    x = `a\n    b`|\n}"

@@ -1,7 +1,7 @@
 // A closing bracket that starts its line gets the indentation of its opener's home line.
 import autoclose { Layout, Pair, Syntax }
 import ../core/languages { javascript, prose }
-import ./editor { typing }
+import ./helpers/editor { typing }
 
 test "a closer lines up whether it's added, stepped over or brought up" {
   expect typing(javascript, " f(a\n     |", ")") == " f(a\n )|"

@@ -1,7 +1,7 @@
 // Comment markers that are spelled with brackets or quotes.
 import autoclose { Pair, Syntax }
 import ../core/languages { basic, batch, ocaml, python }
-import ./editor { typing }
+import ./helpers/editor { typing }
 
 const handlebars = Syntax { pairs: [Pair.bracket('{', '}')], comments: [:block(`{{!`, `}}`)] }
 

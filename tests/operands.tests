@@ -1,14 +1,15 @@
 // An opener that is typed just before an operand is meant to enclose it.
 import ../core/languages { javascript, python }
-import ./editor { typing }
+import ./helpers/editor { typing }
+import ./helpers/picks { Picks, spelled }
 
 const signs: List<Text> = ["$", "@", "#", "-", "!", "~"]
 
-type Picks = List<u8> where it.size <= 3
-
-test "no closer comes between an opener and the operand that it was typed before" (picks: Picks) {
+test "no closer comes between an opener and the operand that it was typed before" (
+  picks: Picks<3>,
+) {
   body = each("A1", "1", "é", "_a", "(a)", `"a"`)
-  operand = picks.map(pick => signs[Int(pick) % signs.size][..]).join("") + body
+  operand = spelled(signs, picks) + body
   for syntax in [javascript, python] {
     for pair in syntax.pairs {
       expect typing(syntax, "= |{operand}", "{pair.open}") == "= {pair.open}|{operand}"

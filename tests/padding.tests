@@ -1,7 +1,7 @@
 // A space in an empty pair of listed brackets gets another after the caret.
 import autoclose { Comment, Edit, Layout, Pair, Response, Selection, Syntax }
 import ../core/languages { ocaml, prose }
-import ./editor { Editor, typing }
+import ./helpers/editor { Editor, typing }
 
 const syntax = Syntax {
   pairs: [Pair.bracket('(', ')'), Pair.bracket('[', ']'), Pair.bracket('{', '}'), Pair.quote('"')],

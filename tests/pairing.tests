@@ -1,6 +1,6 @@
 import autoclose { BadRange, Pair, Selection, Session, Syntax }
 import ../core/languages { javascript, prose, python, swedish }
-import ./editor { typing }
+import ./helpers/editor { typing }
 
 test "an opener gets its closer" {
   expect typing(javascript, "f|", "(") == "f(|)"

@@ -1,6 +1,7 @@
 // Python's strings, in the syntax that the README gives for it.
 import ../core/languages { python }
-import ./editor { typing }
+import ./helpers/editor { typing }
+import ./helpers/picks { Picks, spelled }
 
 test "no pair is added in a string in three single quotes" {
   expect typing(python, "'''\na |\n'''", "(") == "'''\na (|\n'''"
@@ -29,13 +30,12 @@ fn pieces_for(quote: Str) -> List<Text> {
   if quote.size == 1 { common } else { common + ["\nb", "{mark}b"] }
 }
 
-type Picks = List<u8> where it.size <= 5
-
-test "every kind of string comes out as typed, and pairs are added only outside it" (picks: Picks) {
+test "every kind of string comes out as typed, and pairs are added only outside it" (
+  picks: Picks<5>,
+) {
   set_time_limit(120s)
   quote = each("'", `"`, "'''", `"""`)
-  pieces = pieces_for(quote)
-  contents = "a" + picks.map(pick => pieces[Int(pick) % pieces.size][..]).join("")
+  contents = "a" + spelled(pieces_for(quote), picks)
   for prefix in prefixes() {
     start = "f({prefix}{quote}{contents}"
     line = "{start}{quote})"

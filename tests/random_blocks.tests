@@ -4,8 +4,8 @@ import autoclose { Key, Layout, Selection }
 import random
 import unicode
 import ../core/languages { javascript }
-import ./editor { Editor }
-import ./model { ending_of, home_line, indentation_of, is_new_line, line_start, lined_up }
+import ./helpers/editor { Editor }
+import ./helpers/model { ending_of, home_line, indentation_of, is_new_line, line_start, lined_up }
 
 // A byte of the text. A supplied closer shares a number with its opener, and so does padding.
 data Cell { byte: u8, opens: Int? = none, supplied_for: Int? = none, pads: Int? = none }

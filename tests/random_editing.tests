@@ -2,8 +2,10 @@
 import autoclose { Edit, Key, Layout, Response, Selection, Session, Syntax }
 import random
 import ../core/languages { batch, go, javascript, ocaml, prose, python, shell, swedish }
-import ./editor { Editor }
-import ./model { ending_of, ends_in_word, indentation_of, is_new_line, lined_up, may_start_pair }
+import ./helpers/editor { Editor }
+import ./helpers/model {
+  ending_of, ends_in_word, indentation_of, is_new_line, lined_up, may_start_pair,
+}
 
 type Author = writer | package
 

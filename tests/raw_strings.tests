@@ -1,7 +1,8 @@
 // Inside a raw string, the escape character is an ordinary character.
 import autoclose { Layout, Pair, Syntax }
 import ../core/languages { go, javascript, shell }
-import ./editor { typing }
+import ./helpers/editor { typing }
+import ./helpers/picks { Picks, picked }
 
 test "a raw string may end in the escape character" {
   expect typing(go, "|", "s = `\\`") == "s = `\\`|"
@@ -64,8 +65,7 @@ test "a quote is listed by its opener" {
 // None of these is a raw quote, so whatever they spell can go in a raw string.
 const pieces: List<Text> = [`\`, `\`, `"`, "(", ")", "//", "/*", "#", "a", " "]
 
-type Picks = List<u8> where it.size <= 5
-type Strings = List<Picks> where it.size <= 4
+type Strings = List<Picks<5>> where it.size <= 4
 
 // This asks no reader where the strings are, since it has just written them.
 test "whatever raw strings hold, they come out as typed, and pairs are added only outside them" (
@@ -75,9 +75,9 @@ test "whatever raw strings hold, they come out as typed, and pairs are added onl
   var line = ""
   for picks in strings {
     line.add(quote)
-    for pick in picks {
+    for piece in picked(pieces, picks) {
       expect typing(syntax, "{line}|", "[") == "{line}[|"
-      line.add(pieces[Int(pick) % pieces.size])
+      line.add(piece)
     }
 
     expect typing(syntax, "{line}|", "[") == "{line}[|"

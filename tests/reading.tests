@@ -2,7 +2,8 @@
 import autoclose { Syntax }
 import ../core/languages { algol, basic, batch, go, javascript, lua, ocaml, python, shell, swedish }
 import ../core/reading { Reading }
-import ./model { ending_of }
+import ./helpers/model { ending_of }
+import ./helpers/picks { Picks, picked }
 
 // A piece may be a whole marker, so that a few of them reach past a comment's end.
 data Sample { syntax: Syntax, pieces: List<Text> }
@@ -44,14 +45,12 @@ test "both readers agree on every text of up to five pieces" {
   check_texts(samples[each(0..samples.size)], "", 5)
 }
 
-type Picks = List<u8> where it.size <= 40
-
-test "both readers agree all along a longer text" (picks: Picks) {
+test "both readers agree all along a longer text" (picks: Picks<40>) {
   set_time_limit(120s)
   for sample in samples {
     var text = ""
-    for pick in picks {
-      text.add(sample.pieces[Int(pick) % sample.pieces.size])
+    for piece in picked(sample.pieces, picks) {
+      text.add(piece)
       expect_same_reading(sample.syntax, text)
     }
   }

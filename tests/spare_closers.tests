@@ -1,22 +1,17 @@
 // An opener that is typed back into a line finds the closer that it had, and adds no other.
 import autoclose { Pair, Syntax }
 import ../core/languages { javascript, prose, python, swedish }
-import ./editor { typing }
+import ./helpers/editor { typing }
+import ./helpers/picks { Picks, spelled }
 
 const british = Syntax { pairs: [Pair { open: '‘', close: '’', kind: :quote }] }
 
 // No piece starts a line comment, since a closer after one is taken to be part of it.
 const pieces: List<Text> = ["a", "f", "e\u{301}", "1", "_", " ", ".", "(b)"]
 
-type Picks = List<u8> where it.size <= 6
-
-fn spelled(choices: [Text], picks: [u8]) -> Text {
-  picks.map(pick => choices[Int(pick) % choices.size][..]).join("")
-}
-
 test "an opener that is typed back in front of its closer restores the line" (
-  contents: Picks,
-  later_contents: Picks,
+  contents: Picks<6>,
+  later_contents: Picks<6>,
 ) {
   for syntax in [javascript, python, prose, swedish, british] {
     for pair in syntax.pairs {

@@ -1,6 +1,6 @@
 import autoclose { Selection }
 import ../core/languages { javascript, prose }
-import ./editor { Editor, typing }
+import ./helpers/editor { Editor, typing }
 
 test "a supplied closer is stepped over" {
   expect typing(javascript, "|", "f(a)") == "f(a)|"

@@ -1,6 +1,6 @@
 import autoclose { Selection }
 import ../core/languages { javascript, ocaml, prose, python }
-import ./editor { Editor, typing }
+import ./helpers/editor { Editor, typing }
 
 test "an opener wraps the selection, which keeps its direction" {
   expect typing(javascript, "a ^b c| d", "(") == "a (^b c|) d"
