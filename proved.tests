@@ -1,7 +1,7 @@
 import ./core/languages { javascript }
-import ./tests/balanced_lines { Language, balanced_line, samples }
 import ./tests/helpers/model { ending_of }
-import ./tests/helpers/picks { Picks, picked }
+import ./tests/helpers/picks { Picks, spelled }
+import ./tests/helpers/samples { samples }
 
 expect retyped(javascript, "g(f(a))", 2, 6) == "g(f(a))"
 
@@ -20,18 +20,18 @@ fn sample_line(index: SampleIndex, picks: Picks<16>, is_balanced: Bool) -> Text 
   tested claim ending_of(syntax, result).is_in_comment
     or plain.is_balanced(syntax, result, 0) == ending_of(syntax, result).is_balanced()
 
-  if is_balanced { return balanced_line(samples[index], picks) }
-  Text.from_chars(picked(samples[index].keys.char_list(), picks))
+  sample = samples[index]
+  if is_balanced { sample.balanced_text(picks) } else { spelled(sample.pieces, picks) }
 }
 
 test "the proof means the same by a balanced line as these tests do" (
   picks: Picks<16>,
   is_balanced: Bool,
 ) {
-  for index, language in samples {
+  for index, sample in samples {
     line = sample_line(index, picks, is_balanced)
-    if ending_of(language.syntax, line).is_balanced() {
-      expect retyped(language.syntax, line, 0, line.size) == line
+    if ending_of(sample.syntax, line).is_balanced() {
+      expect retyped(sample.syntax, line, 0, line.size) == line
     }
   }
 }
@@ -52,12 +52,12 @@ fn sample_block(index: SampleIndex, picks: Picks<16>) -> Text {
   spec syntax = samples[index].syntax
   tested claim succeeds and plain.is_balanced(syntax, result, 0)
 
-  language = Language { ..samples[index], keys: samples[index].keys + "\n\n" }
-  typed_between(language.syntax, Layout {}, "", balanced_line(language, picks), "", "").before
+  sample = samples[index].with_keys("\n\n")
+  typed_between(sample.syntax, Layout {}, "", sample.balanced_text(picks), "", "").before
 }
 
 test "balanced text is still balanced once it has been indented" (picks: Picks<16>) {
-  for index, language in samples {
-    expect ending_of(language.syntax, sample_block(index, picks)).is_balanced()
+  for index, sample in samples {
+    expect ending_of(sample.syntax, sample_block(index, picks)).is_balanced()
   }
 }

@@ -1,9 +1,9 @@
 // Typing balanced text of several lines produces exactly that text, apart from indentation.
 import autoclose { Layout, Pair, Syntax }
-import ./balanced_lines { Language, balanced_line, padding_all, samples }
 import ./helpers/editor { Editor, typing }
-import ./helpers/model { ending_of, indentation_of }
+import ./helpers/model { indentation_of }
 import ./helpers/picks { Picks }
+import ./helpers/samples { Sample, padding_all, samples }
 
 const syntax = Syntax {
   pairs: [
@@ -85,26 +85,12 @@ fn expect_typed(editor: Editor, text: Str, after: Str) {
   expect unindented(editor.text[..caret].replace("\r\n", "\n")) == unindented(text)
 }
 
-// Types every text that adds up to `more` keys to this one, and returns how many were balanced.
-fn check_texts(language: Language, editor: Editor, text: Str, more: Int) -> Int {
-  var balanced = 0
-  if ending_of(language.syntax, text).is_balanced() {
+// Types every text of up to max_count keys at the end of a line, and returns how many were
+// balanced.
+fn check_at_line_end(sample: Sample, layout: Layout, max_count: Int) -> Int {
+  sample.check_balanced(Editor.new(sample.syntax, "|\n]", layout), max_count, (editor, text) => {
     expect_typed(editor, text, "\n]")
-    balanced += 1
-  }
-
-  if more == 0 { return balanced }
-  for key in language.keys.chars {
-    var next = copy editor
-    next.press(if key == '\n' { :enter } else { :char(key) })
-    balanced += check_texts(language, next, "{text}{key}", more - 1)
-  }
-
-  balanced
-}
-
-fn with_enter(language: Language) -> Language {
-  Language { ..language, keys: language.keys + "\n" }
+  })
 }
 
 const layouts: List<Layout> = [
@@ -115,45 +101,40 @@ const layouts: List<Layout> = [
 
 test "every balanced text of up to five keys comes out as it was typed" {
   set_time_limit(120s)
-  language = with_enter(samples[each(0..samples.size)])
-  editor = Editor.new(language.syntax, "|\n]", layouts[each(0..layouts.size)])
-  expect check_texts(language, editor, "", 5) > 1000
+  sample = samples[each(0..samples.size)].with_keys("\n")
+  expect check_at_line_end(sample, layouts[each(0..layouts.size)], 5) > 1000
 }
 
-test "so does every one of up to eight brackets and line breaks" {
+test "every balanced text of up to eight brackets and line breaks comes out as it was typed" {
   set_time_limit(120s)
-  editor = Editor.new(syntax, "|\n]", layouts[each(0..layouts.size)])
-  expect check_texts(Language { syntax, keys: "()\{}\n" }, editor, "", 8) > 1000
+  expect check_at_line_end(Sample.of(syntax, "()\{}\n"), layouts[each(0..layouts.size)], 8) > 1000
 }
 
-test "and every one of up to seven brackets, spaces and line breaks when pairs are padded" {
+test "every balanced text of up to seven keys comes out as it was typed when pairs are padded" {
   set_time_limit(120s)
-  editor = Editor.new(syntax, "|\n]", padding_all(syntax))
-  expect check_texts(Language { syntax, keys: "()\{} \n" }, editor, "", 7) > 1000
+  expect check_at_line_end(Sample.of(syntax, "()\{} \n"), padding_all(syntax), 7) > 1000
 }
 
 test "a long balanced text comes out as it was typed, at the end of any line" (picks: Picks<40>) {
   set_time_limit(120s)
   for sample in samples {
-    language = with_enter(with_enter(sample))
-    text = balanced_line(language, picks)
+    text = sample.with_keys("\n\n").balanced_text(picks)
     for layout in layouts {
       for (before, after) in [("", ""), (" g( ", "\n )"), ("g(\n\t", "\r\n)\"]")] {
-        var editor = Editor.new(language.syntax, "{before}|{after}", layout)
-        editor.type_keys(text.replace("\n", "⏎"))
+        var editor = Editor.new(sample.syntax, "{before}|{after}", layout)
+        editor.type_text(text)
         expect_typed(editor, before + text, after)
       }
     }
   }
 }
 
-test "so does one whose pairs are padded" (picks: Picks<40>) {
+test "a long balanced text comes out as it was typed when pairs are padded" (picks: Picks<40>) {
   set_time_limit(120s)
   for sample in samples {
-    language = Language { ..sample, keys: sample.keys + "\n   " }
-    text = balanced_line(language, picks)
-    var editor = Editor.new(language.syntax, " g( |\n )", padding_all(language.syntax))
-    editor.type_keys(text.replace("\n", "⏎"))
+    text = sample.with_keys("\n   ").balanced_text(picks)
+    var editor = Editor.new(sample.syntax, " g( |\n )", padding_all(sample.syntax))
+    editor.type_text(text)
     expect_typed(editor, " g( " + text, "\n )")
   }
 }

@@ -4,11 +4,10 @@ import ../core/languages { algol, basic, batch, go, javascript, lua, ocaml, pyth
 import ../core/reading { Reading }
 import ./helpers/model { ending_of }
 import ./helpers/picks { Picks, picked }
+import ./helpers/samples { Sample }
 
 // A piece may be a whole marker, so that a few of them reach past a comment's end.
-data Sample { syntax: Syntax, pieces: List<Text> }
-
-const samples: List<Sample> = [
+const alphabets: List<Sample> = [
   Sample { syntax: javascript, pieces: [`"`, "`", `\`, "/", "*", "\r", "\n", "é"] },
   Sample {
     syntax: javascript,
@@ -34,20 +33,20 @@ fn expect_same_reading(syntax: Syntax, text: Str) {
     == not (ending.is_in_string or ending.is_in_comment or ending.is_escaped)
 }
 
-fn check_texts(sample: Sample, text: Str, more: Int) {
-  expect_same_reading(sample.syntax, text)
-  if more == 0 { return }
-  for piece in sample.pieces { check_texts(sample, text + piece, more - 1) }
-}
-
 test "both readers agree on every text of up to five pieces" {
   set_time_limit(120s)
-  check_texts(samples[each(0..samples.size)], "", 5)
+  sample = alphabets[each(0..alphabets.size)]
+  sample.walk(
+    Text(),
+    5,
+    (edit text, piece) => text.add(piece),
+    text => { expect_same_reading(sample.syntax, text) },
+  )
 }
 
 test "both readers agree all along a longer text" (picks: Picks<40>) {
   set_time_limit(120s)
-  for sample in samples {
+  for sample in alphabets {
     var text = ""
     for piece in picked(sample.pieces, picks) {
       text.add(piece)

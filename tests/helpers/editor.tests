@@ -48,6 +48,13 @@ pub fn Editor.type_keys(edit self, keys: Str) {
   }
 }
 
+// Presses a key for each character of a text, with Enter for each line break.
+pub fn Editor.type_text(edit self, text: Str) {
+  for char in text.chars {
+    @press(if char == '\n' { :enter } else { :char(char) })
+  }
+}
+
 fn Editor.move_caret(edit self, direction: Int) {
   var caret = @selection.caret
   if @selection.is_empty() {
