@@ -1,4 +1,4 @@
-import autoclose { Edit, Layout, Selection }
+import autoclose { Layout, Selection }
 import ../core/languages { javascript, prose }
 import ./helpers/editor { Editor, typing }
 
@@ -50,12 +50,8 @@ test "it does so with any line break, and however the middle line is indented" {
   expect typing(javascript, " |", "(⏎{each("", " \t")}⌫", layout) == " (|)"
 }
 
-// Supplies the ) of `()`, puts two texts inside it, and presses Backspace between them.
 fn backspace_between(before: Str, after: Str) -> Text {
-  var editor = Editor.new(javascript, "|")
-  editor.type_keys("(")
-  editor.paste(Edit { start: 1, end: 1, inserted: before + after })
-  editor.selection = Selection.at(1 + before.size)
+  var editor = Editor.in_supplied_pair(javascript, before, after)
   editor.type_keys("⌫")
   editor.picture()
 }

@@ -1,16 +1,7 @@
 // A supplied closer that starts the next line is brought up.
-import autoclose { Edit, Selection }
+import autoclose { Selection }
 import ../core/languages { javascript, prose }
 import ./helpers/editor { Editor, typing }
-
-// Supplies the ) of `(a)`, and then puts some text between it and the caret.
-fn with_gap(gap: Str) -> Editor {
-  var editor = Editor.new(javascript, "|")
-  editor.type_keys("(a")
-  editor.paste(Edit { start: 2, end: 2, inserted: gap })
-  editor.selection = Selection.at(2)
-  editor
-}
 
 test "a supplied closer is brought up from the next line, and what follows it is kept" {
   expect typing(javascript, "|;", "(⏎a)") == "(\n    a)|;"
@@ -20,14 +11,15 @@ test "a supplied closer is brought up from the next line, and what follows it is
 }
 
 test "any line break goes, and so does any indentation" {
-  var editor = with_gap(each("\n", "\r", "\r\n") + each("", "  ", "\t \t"))
+  gap = each("\n", "\r", "\r\n") + each("", "  ", "\t \t")
+  var editor = Editor.in_supplied_pair(javascript, "a", gap)
   editor.type_keys(")")
   expect editor.picture() == "(a)|"
 }
 
 test "with anything else in between, the key adds a closer" {
   gap = each(" ", " \n", "\n\n", "\n \n", "\n\r", "\r\r\n", "\r\n\r\n", "\nb", "b\n", "\n\u{a0}")
-  var editor = with_gap(gap)
+  var editor = Editor.in_supplied_pair(javascript, "a", gap)
   editor.type_keys(")")
   expect editor.picture() == "(a)|{gap})"
 }
@@ -49,14 +41,14 @@ test "a closer that has been brought up is the writer's own" {
 }
 
 test "a closer over a selection deletes it, and then brings the next one up" {
-  var editor = with_gap("b\nc\n")
+  var editor = Editor.in_supplied_pair(javascript, "a", "b\nc\n")
   editor.selection = Selection { anchor: 5, caret: 2 }
   editor.type_keys(")")
   expect editor.picture() == "(a)|"
 }
 
 test "a closer that is typed inside a CRLF leaves the CR before it" {
-  var editor = with_gap("\n")
+  var editor = Editor.in_supplied_pair(javascript, "a", "\n")
   editor.type_keys("b\r)")
   expect editor.picture() == "(ab\r)|"
 }

@@ -13,6 +13,16 @@ pub fn Editor.new(syntax: Syntax, picture: Str, layout: Layout = Layout {}) -> E
   }
 }
 
+// An editor that holds a ( and the ) that was supplied for it. Between them, the host has pasted a
+// text on each side of the caret.
+pub fn Editor.in_supplied_pair(syntax: Syntax, before: Str, after: Str) -> Editor {
+  var editor = Editor.new(syntax, "|")
+  editor.type_keys("(")
+  editor.paste(Edit { start: 1, end: 1, inserted: before + after })
+  editor.selection = Selection.at(1 + before.size)
+  editor
+}
+
 pub fn Editor.picture(self) -> Text {
   start = @selection.start()
   end = @selection.end()
