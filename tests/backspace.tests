@@ -1,3 +1,4 @@
+// Backspace deletes an empty pair or takes a split back, if the closer was supplied.
 import autoclose { Layout, Selection }
 import ../core/languages { javascript, prose }
 import ./helpers/editor { Editor, typing }

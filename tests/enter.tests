@@ -1,3 +1,4 @@
+// Enter splits a pair, and indents the new line by its block.
 import autoclose { Layout, Session }
 import ../core/languages { javascript, ocaml, prose }
 import ./helpers/editor { Editor, typing }

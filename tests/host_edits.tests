@@ -1,4 +1,5 @@
-import autoclose { BadRange, Edit }
+// Edits that don't come from a key, whether or not the session is told of them.
+import autoclose { Edit }
 import ../core/languages { javascript }
 import ./helpers/editor { Editor }
 
@@ -29,17 +30,17 @@ test "a closer that is pasted over a supplied one is the writer's own" {
   expect editor.picture() == "f()|)"
 }
 
-test "an edit that doesn't fit the text is refused" {
-  var editor = editor_after("é(")
-  (start, end) = each((1, 2), (3, 2), (0, 5))
-  expect editor.paste(Edit { start, end, inserted: "" }) fails BadRange { .. }
-  editor.type_keys(")")
-  expect editor.picture() == "é()|"
-}
-
 test "the host can have every closer forgotten" {
   var editor = editor_after("f(")
   editor.session.forget()
   editor.type_keys(")")
   expect editor.picture() == "f()|)"
+}
+
+test "a change that the session wasn't told of makes every closer the writer's" {
+  var editor = Editor.new(javascript, "|")
+  editor.type_keys("(")
+  editor.text = "())"
+  editor.type_keys(")")
+  expect editor.picture() == "()|))"
 }

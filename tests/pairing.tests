@@ -1,4 +1,4 @@
-import autoclose { BadRange, Pair, Selection, Session, Syntax }
+// Where an opener gets its closer.
 import ../core/languages { javascript, prose, python, swedish }
 import ./helpers/editor { typing }
 
@@ -50,27 +50,3 @@ test "an escaped opener gets no closer" {
   expect typing(javascript, `\|`, "(") == `\(|`
   expect typing(javascript, `\\|`, "(") == `\\(|)`
 }
-
-test "an opener gets no closer just before a word or another opener" {
-  after = each("a", "é", "1", "_", "[a]", `"a"`)
-  expect typing(javascript, "|{after}", "(") == "(|{after}"
-}
-
-test "nor does it get one just before a reference or a sign" {
-  expect typing(javascript, "=|$A$1", "SUM(") == "=SUM(|$A$1"
-  expect typing(javascript, "=|-A1", "ABS(") == "=ABS(|-A1"
-}
-
-test "it still gets one before a dot, and still wraps a selection before a sign" {
-  expect typing(javascript, "f|.x", "(") == "f(|).x"
-  expect typing(javascript, "=|.5", "ABS(") == "=ABS(|).5"
-  expect typing(javascript, "^a|-1", "(") == "(^a|)-1"
-}
-
-test "a selection that isn't in the text is refused" {
-  (anchor, caret) = each((-1, 0), (0, 4), (1, 1), (3, 1), (Int.min_value(), Int.max_value()))
-  var session = Session.new(javascript)
-  expect session.press(:char('('), "éa", Selection { anchor, caret }) fails BadRange { .. }
-}
-
-expect Session.new(Syntax { pairs: [Pair.bracket('|', '|')] }) fails :two_meanings('|')

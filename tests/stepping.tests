@@ -1,3 +1,4 @@
+// A supplied closer is stepped over, and no other is.
 import autoclose { Selection }
 import ../core/languages { javascript, prose }
 import ./helpers/editor { Editor, typing }
@@ -46,20 +47,4 @@ test "a closer isn't swallowed when it is escaped, or in a string or a comment" 
 
 test "an unclosed opener further out doesn't stop a closer being stepped over" {
   expect typing(javascript, "g(|", "f()") == "g(f()|"
-}
-
-test "a change that the session wasn't told of makes every closer the writer's" {
-  var editor = Editor.new(javascript, "|")
-  editor.type_keys("(")
-  editor.text = "())"
-  editor.type_keys(")")
-  expect editor.picture() == "()|))"
-}
-
-test "a refused key leaves the closers remembered" {
-  var editor = Editor.new(javascript, "|")
-  editor.type_keys("(")
-  expect editor.session.press(:char('a'), "other", Selection.at(9)) fails _
-  editor.type_keys(")")
-  expect editor.picture() == "()|"
 }

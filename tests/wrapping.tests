@@ -1,3 +1,4 @@
+// What a key does to a selection.
 import autoclose { Selection }
 import ../core/languages { javascript, ocaml, prose, python }
 import ./helpers/editor { Editor, typing }
