@@ -28,7 +28,7 @@ test "a supplied closer that was deleted isn't mistaken for the next one" {
   expect typing(javascript, "(|)", "(→⌫⌫") == "(|)"
 }
 
-test "otherwise Backspace deletes the selection, or what looks like one character" {
+test "outside an empty pair, Backspace deletes the selection or what looks like one character" {
   expect typing(javascript, "a^bc|d", "⌫") == "a|d"
   expect typing(javascript, "a{each("é", "e\u{301}", "\r\n", "🇳🇿")}|b", "⌫") == "a|b"
   expect typing(javascript, "|a", "⌫") == "|a"
@@ -41,7 +41,7 @@ test "Backspace takes a split back, and the closer is still a supplied one" {
   expect typing(prose, "|", "「⏎⌫」") == "「」|"
 }
 
-test "it does so with any line break, and however the middle line is indented" {
+test "Backspace takes a split back with any line break, and any indentation in the middle" {
   layout = Layout {
     indent: each(:tab, :spaces(0), :spaces(2)),
     line_break: each(:lf, :crlf),

@@ -10,14 +10,14 @@ test "a supplied closer is brought up from the next line, and what follows it is
   expect typing(prose, "|", "「⏎é」") == "「\n    é」|"
 }
 
-test "any line break goes, and so does any indentation" {
+test "bringing a closer up removes any line break and any indentation" {
   gap = each("\n", "\r", "\r\n") + each("", "  ", "\t \t")
   var editor = Editor.in_supplied_pair(javascript, "a", gap)
   editor.type_keys(")")
   expect editor.picture() == "(a)|"
 }
 
-test "with anything else in between, the key adds a closer" {
+test "a closer isn't brought up past anything but one line break and indentation" {
   gap = each(" ", " \n", "\n\n", "\n \n", "\n\r", "\r\r\n", "\r\n\r\n", "\nb", "b\n", "\n\u{a0}")
   var editor = Editor.in_supplied_pair(javascript, "a", gap)
   editor.type_keys(")")

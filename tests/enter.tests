@@ -132,7 +132,7 @@ test "the lines of a string or a comment never change how the code after it is i
   }
 }
 
-test "a split goes by the home line too" {
+test "a split takes its indentation from the home line" {
   expect typing(javascript, " if (a &&\n   b) |", "\{⏎") == " if (a &&\n   b) \{\n     |\n }"
 }
 

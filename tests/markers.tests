@@ -37,7 +37,7 @@ test "a marker that begins with a letter doesn't end or deepen a comment from in
   expect typing(algol, "begin rebegin end |", "(") == "begin rebegin end (|)"
 }
 
-test "nor does it count at the start of a longer word" {
+test "a marker doesn't count at the start of a longer word" {
   syntax = Syntax {
     pairs: [Pair.bracket('(', ')')],
     comments: [:block("co", "co"), :nested("begin", "end"), :line("REM")],
@@ -49,7 +49,7 @@ test "nor does it count at the start of a longer word" {
   expect typing(syntax, "REMAINDER|", "(") == "REMAINDER(|)"
 }
 
-test "nor does it take an opener's closer from inside a word" {
+test "a marker that starts inside a word doesn't take an opener's closer" {
   expect typing(batch, "|", "R(1") == "R(1|"
   expect typing(batch, "|", "FOR(1") == "FOR(1|)"
 

@@ -8,12 +8,12 @@ test "an opener gets no closer just before a word or another opener" {
   expect typing(javascript, "|{after}", "(") == "(|{after}"
 }
 
-test "nor does it get one just before a reference or a sign" {
+test "an opener gets no closer just before a reference or a sign" {
   expect typing(javascript, "=|$A$1", "SUM(") == "=SUM(|$A$1"
   expect typing(javascript, "=|-A1", "ABS(") == "=ABS(|-A1"
 }
 
-test "it still gets one before a dot, and still wraps a selection before a sign" {
+test "an opener gets its closer before a dot, and wraps a selection before a sign" {
   expect typing(javascript, "f|.x", "(") == "f(|).x"
   expect typing(javascript, "=|.5", "ABS(") == "=ABS(|).5"
   expect typing(javascript, "^a|-1", "(") == "(^a|)-1"

@@ -22,7 +22,7 @@ test "a space pads an empty pair" {
   expect typing(prose, "|", "「 é", Layout { padded_brackets: ['「'] }) == "「 é| 」"
 }
 
-test "both spaces come in one edit" {
+test "a space and its padding come in one edit" {
   var editor = Editor.new(syntax, "|", padded)
   editor.type_keys("[")
   expect editor.session.press(:char(' '), "[]", Selection.at(1))
@@ -36,7 +36,7 @@ test "only a listed bracket is padded" {
   expect typing(syntax, "|", `" `, Layout { padded_brackets: ['{', '[', '"'] }) == `" |"`
 }
 
-test "any other space goes in by itself" {
+test "only a plain space in an empty supplied pair is padded" {
   expect typed(`{a `) == `{a |}`
   expect typed(`{a← `) == `{ |a}`
   expect typed(`{  `) == `{  | }`
@@ -57,11 +57,11 @@ test "nothing is padded in a string or a comment" {
   expect typed(`[←"→ `) == `"[ |]`
 }
 
-test "nor after an opener that has been escaped" {
+test "nothing is padded after an opener that has been escaped" {
   expect typing(Syntax { ..syntax, escape: '\\' }, "|", `[[←\→ `, padded) == `[\[ |]]`
 }
 
-test "nor by a space that opens a comment" {
+test "nothing is padded by a space that opens a comment" {
   expect typing(with_comment(:block("[ ", "]")), "|", "[ ", padded) == "[ |"
   expect typing(with_comment(:line(" ")), "|", "[ ", padded) == "[ |]"
 }
@@ -73,7 +73,7 @@ test "the closer takes the padding away, so a line comes out as it was typed" {
   expect typed(line) == "{line}|"
 }
 
-test "so does a block" {
+test "a block with padded pairs comes out as it was typed" {
   expect typed("[ ⏎a⏎]") == "[ \n    a\n]|"
   expect typed("[ (⏎a) ]") == "[ (\n    a) ]|"
   expect typed("(⏎[ a ])") == "(\n    [ a ])|"
@@ -105,7 +105,7 @@ test "a closer never takes the writer's own space" {
   expect typed("[ a→⌫ ←]") == "[ a]| ]"
 }
 
-test "nor one that was pasted over the padding" {
+test "a closer never takes a space that was pasted over the padding" {
   var editor = Editor.new(syntax, "|", padded)
   editor.type_keys("[ a")
   editor.paste(Edit { start: 3, end: 4, inserted: " " })
@@ -133,7 +133,7 @@ test "Backspace takes both spaces back, and the closer is still a supplied one" 
   expect typing(prose, "|", "「 ⌫", Layout { padded_brackets: ['「'] }) == "「|」"
 }
 
-test "it does so once the pair holds nothing else, and a space pads it again" {
+test "Backspace takes padding back once the pair holds nothing else, and a space pads it again" {
   expect typed(`{ a⌫`) == `{ | }`
   expect typed(`{ a⌫⌫`) == `{|}`
   expect typed(`{ a⌫⌫ `) == `{ | }`
@@ -147,7 +147,7 @@ test "Backspace never takes the writer's own space from after the caret" {
   expect typed("[ →]←←⌫") == "[| ]"
 }
 
-test "anywhere else in a padded pair, it deletes what it would without padding" {
+test "except between the two spaces of an empty padded pair, Backspace ignores padding" {
   expect typed("[ →⌫") == "[ |]"
   expect typed("[ ←⌫") == "|  ]"
   expect typed("[  ⌫") == "[ | ]"
@@ -163,7 +163,7 @@ test "padding isn't taken back over a selection" {
   expect editor.picture() == "[| ]"
 }
 
-test "nor once its pair is in a comment or a string" {
+test "padding isn't taken back once its pair is in a comment or a string" {
   expect typed("[ ←←//→→⌫") == "//[| ]"
   expect typed(`[ ←←"→→⌫`) == `"[| ]`
 }

@@ -10,7 +10,7 @@ test "an opener gets its closer" {
   expect typing(prose, "|", "「“") == "「“|”」"
 }
 
-test "any other character goes in by itself" {
+test "a character that opens nothing goes in by itself" {
   expect typing(javascript, "a|c", "é)") == "aé)|c"
   expect typing(javascript, "a^bb|c", "x") == "ax|c"
 }

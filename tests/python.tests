@@ -7,7 +7,7 @@ test "no pair is added in a string in three single quotes" {
   expect typing(python, "'''\na |\n'''", "(") == "'''\na (|\n'''"
 }
 
-test "such a string comes out as it was typed" {
+test "a string in three single quotes comes out as it was typed" {
   expect typing(python, "|", "'''a⏎b'''") == "'''a\nb'''|"
 }
 

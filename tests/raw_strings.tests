@@ -9,7 +9,7 @@ test "a raw string may end in the escape character" {
   expect typing(shell, "|", `echo '\'`) == `echo '\'|`
 }
 
-test "the text below it is read the right way round" {
+test "the text below a raw string that ends in the escape character is read the right way round" {
   expect typing(go, "|", "s = `\\`⏎f(") == "s = `\\`\nf(|)"
   expect typing(go, "s = `\\`\nt = `a | b`", "(") == "s = `\\`\nt = `a (| b`"
 }
@@ -34,7 +34,7 @@ test "a raw quote wraps a selection that ends in code with an escape" {
   expect typing(go, `^C:\dir\|`, "`→`") == "`C:\\dir\\`|"
 }
 
-test "it only goes before one that ends in a string or a comment" {
+test "a raw quote only goes before a selection that ends in a string or a comment" {
   selected = each(`a "b\`, `a // b\`, "a `b\\")
   expect typing(go, "^{selected}|", "`") == "`^{selected}|"
 }
@@ -44,7 +44,7 @@ test "in code, an escape takes the meaning from a raw quote" {
   expect typing(go, `\|`, "`(") == "\\`(|)"
 }
 
-test "other strings keep their escapes" {
+test "strings that aren't raw keep their escapes" {
   expect typing(go, "|", `"\"`) == `"\"|"`
   expect typing(go, `^a\|`, `"`) == `"^a\|`
   expect typing(javascript, "|", "`\\`") == "`\\`|`"
@@ -56,7 +56,7 @@ test "a bracket is never raw, even if it's listed" {
   expect typing(syntax, `^a\|`, "(") == `(^a\|`
 }
 
-test "a quote is listed by its opener" {
+test "a raw quote is listed by its opener" {
   plain = Syntax { pairs: [Pair { open: '«', close: '»', kind: :quote }], escape: '\\' }
   expect typing(Syntax { ..plain, raw_quotes: ['«'] }, "|", `«\»`) == `«\»|`
   expect typing(Syntax { ..plain, raw_quotes: ['»'] }, "|", `«\»`) == `«\»|»`

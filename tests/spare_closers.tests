@@ -15,7 +15,7 @@ test "a closer that has its opener isn't spare" {
   expect typing(javascript, "f| + g()", "(") == "f(|) + g()"
 }
 
-test "nor is one that is earlier, of another kind, escaped, or in a string or a comment" {
+test "a closer isn't spare if it's earlier, of another kind, escaped, or in a string or a comment" {
   (before, after) = each((") ", ""), ("", "]"), ("", ` \)`), ("", ` ")"`), ("", " // :)"))
   expect typing(javascript, "{before}|{after}", "(") == "{before}(|){after}"
 }
@@ -31,7 +31,7 @@ test "a quote at the end of a word can be the spare one" {
   expect typing(javascript, "'the dogs| bowl'", "''") == "'the dogs''| bowl'"
 }
 
-test "so can one that seems to be in a string or a comment that never ends" {
+test "a quote that seems to be in a string or a comment that never ends can be the spare one" {
   expect typing(javascript, `"|/*.js"`, `" + a + "`) == `"" + a + "|/*.js"`
   expect typing(python, `x = | """'`, "'") == `x = '| """'`
   expect typing(javascript, `'<a href="|/x">'`, "' + a + '") == `'<a href="' + a + '|/x">'`

@@ -30,7 +30,7 @@ test "a key that replaces a selection leaves alone a closer whose opener was sel
   expect editor.picture() == "({key}|)"
 }
 
-test "nor does it touch the writer's own closer after the selection" {
+test "a key that replaces a selection doesn't touch the writer's own closer after the selection" {
   key = each(")", "*")
   expect typing(ocaml, "(^a|)", key) == "({key}|)"
 }
@@ -67,11 +67,11 @@ test "an opener goes before a selection that ends where its closer can't go" {
   expect typing(prose, "é |“é^”", "「") == "é 「|“é^”"
 }
 
-test "the next key replaces that selection" {
+test "a selection that an opener went before is replaced by the next character" {
   expect typing(javascript, "^f(a) // note|", "(x)") == "(x)|"
 }
 
-test "that selection is still there for another opener, Backspace or Enter" {
+test "a selection that an opener went before is still there for another opener, Backspace or Enter" {
   expect typing(javascript, "^f(a) // note|", "([") == "([^f(a) // note|"
   expect typing(javascript, "^f(a) // note|", "(⌫") == "(|"
   expect typing(javascript, "^f(a) // note|", "(⏎") == "(\n    |"
@@ -83,7 +83,7 @@ test "a selection that is just one opening quote is replaced" {
   expect typing(python, "f^'|a'", `"`) == `f"|a'`
 }
 
-test "a quote with anything else, or any other single character, is kept" {
+test "an opener keeps a selection that is more than an opening quote, or is another character" {
   selected = each(`"a`, ` "`, `"""`, `\`)
   expect typing(javascript, "^{selected}|", "(") == "(^{selected}|"
   expect typing(python, "^#|", "(") == "(^#|"
