@@ -16,7 +16,7 @@ pub fn margin_after(syntax: Syntax, layout: Layout, before: Str) -> Margin {
 
   if layout.indents_blocks {
     reading = Reading.of(syntax, before)
-    if not reading.awaits_closer(syntax) {
+    if not reading.is_in_string_or_block_comment(syntax) {
       home = reading.home_line(before.size)
       return Margin {
         indentation: lines.indentation(before[home..]),

@@ -1,4 +1,8 @@
 // Reads a text from its start, to find what is open at some point in it.
+//
+// It also notes each *outer line*, which is one that starts outside strings and block comments.
+// Code only takes its indentation from those, since the start of any other line is part of a string
+// or a comment.
 
 part proofs/reading
 
@@ -20,7 +24,7 @@ pub type Reading {
   unclosed: Map<Char, List<Size>> = Map(),
   // The brackets that have been closed, in the order of their closers.
   matches: List<Match> = [],
-  // Where the lines after the first start, in order, if that is outside strings and block comments.
+  // Where the outer lines after the first start, in order.
   outer_lines: List<Size> = [],
   // The closers that have been met in code with nothing to close.
   strays: Set<Char> = Set(),
@@ -136,11 +140,13 @@ pub fn Reading.finds_spare_closer(take self, syntax: Syntax, text: Str, pair: Pa
   // A spare quote looks like the start of a string that never ends. Or the rest of its own string
   // seems to open something, as `">'` and `/*.js'` do, and it hides in that.
   ahead.strays.has(pair.close)
-    or (pair.kind != :bracket and ahead.awaits_closer(syntax) and reach.contains("{pair.close}"))
+    or (pair.kind != :bracket
+      and ahead.is_in_string_or_block_comment(syntax)
+      and reach.contains("{pair.close}"))
 }
 
-// Whether this is inside a string, or a comment that needs a marker to end it.
-pub fn Reading.awaits_closer(self, syntax: Syntax) -> Bool {
+// A nested comment counts as a block comment here.
+pub fn Reading.is_in_string_or_block_comment(self, syntax: Syntax) -> Bool {
   proved require @mode.fits(syntax, @position)
 
   match @mode {
@@ -178,27 +184,18 @@ fn Reading.read_on(edit self, syntax: Syntax, text: Str) {
       @position += distance
     }
 
+    if text[@position] is '\r' | '\n' {
+      @read_line_break(syntax, text)
+      continue
+    }
+
     before = text[..@position]
-    rest = text[@position..]
     spec state = plain.read_up_to(syntax, text, @position)
     prove if was_in_step { @agrees(syntax, state) and state.marker_end <= before.size }
-    @position += @read_token(syntax, before, rest)
+    @position += @read_token(syntax, before, text[@position..])
 
     proof if was_in_step { rest_of_token(syntax, text, before.size, @position) }
-
-    if rest[0] is '\r' | '\n' { @note_line(syntax, before.size) }
   }
-}
-
-// Notes the line that starts after the line break that has just been read, if it's an outer one.
-fn Reading.note_line(edit self, syntax: Syntax, break_at: Size) {
-  proved require @mode.fits(syntax, @position)
-
-  if @awaits_closer(syntax) { return }
-
-  // An escaped CRLF is one token, but its CR ends a line as any other does.
-  if break_at + 1 < @position { @outer_lines.push(break_at + 1) }
-  @outer_lines.push(@position)
 }
 
 // Says of each byte whether a line break, a delimiter, an escape or a marker starts with it.
@@ -227,9 +224,44 @@ fn token_starts(syntax: Syntax) -> [Bool; 256] {
 
 fn first_byte(char: Char) -> u8 { "{char}"[0] }
 
+// Reads the line break that comes next. That closes whatever ends with its line, and the new line
+// is an outer one unless a string or a block comment is still open.
+fn Reading.read_line_break(edit self, syntax: Syntax, text: Str) {
+  proved require @fits(syntax, text) and @position < text.size and text[@position] is '\r' | '\n'
+  claim @position > old @position and @fits(syntax, text)
+  claim if (old self).is_in_step(syntax, text) { @is_in_step(syntax, text) }
+
+  // An escape covers the whole of a CRLF, though its CR ends a line as any other does.
+  is_escaped_crlf = @is_escaped and text[@position..].starts_with("\r\n")
+  if not @is_escaped and @mode.ends_with_line(syntax) { @mode = :code }
+  @is_escaped = false
+  if is_escaped_crlf { @start_line(syntax) }
+  @start_line(syntax)
+}
+
+// Moves past a CR or an LF, and notes the line after it if that is an outer one.
+fn Reading.start_line(edit self, syntax: Syntax) {
+  proved require @mode.fits(syntax, @position) and Size.of(@position + 1) is not none
+
+  @position += 1
+  if not @is_in_string_or_block_comment(syntax) { @outer_lines.push(@position) }
+}
+
+// Whether this is a line comment, or a string that isn't multiline.
+fn Mode.ends_with_line(self, syntax: Syntax) -> Bool {
+  proved require if self is :comment(open) { open.index < syntax.comments.size }
+
+  match self {
+    :code => false
+    :string(string) => string.pair.kind == :quote
+    :comment(open) => syntax.comments[open.index].closer() is none
+  }
+}
+
 // Reads the marker or the character that rest starts with, and returns its size.
 fn Reading.read_token(edit self, syntax: Syntax, before: Str, rest: Str) -> TokenSize {
-  proved require syntax.is_valid() and not rest.is_empty() and @mode.fits(syntax, before.size)
+  proved require syntax.is_valid() and @mode.fits(syntax, before.size)
+  proved require not rest.is_empty() and rest[0] is not '\r' | '\n'
   claim rest.is_boundary(result)
   claim @position == old @position and @mode.fits(syntax, before.size + result)
   claim every state: plain.State {
@@ -244,7 +276,7 @@ fn Reading.read_token(edit self, syntax: Syntax, before: Str, rest: Str) -> Toke
   char = words.first_char(rest) else never
   if @is_escaped {
     @is_escaped = false
-    return if rest.starts_with("\r\n") { 2 } else { char.utf8_size() }
+    return char.utf8_size()
   }
 
   match @mode {
@@ -293,13 +325,13 @@ fn Reading.read_code(edit self, syntax: Syntax, before: Str, char: Char, after: 
 fn Reading.read_string(edit self, syntax: Syntax, pair: Pair, char: Char) {
   if syntax.escape == char and not syntax.is_raw(pair) {
     @is_escaped = true
-  } else if char == pair.close or (pair.kind == :quote and char is '\n' | '\r') {
+  } else if char == pair.close {
     @mode = :code
   }
 }
 
-// Inside a comment, reads the marker or line break that rest starts with and returns its size. It
-// returns none if rest starts with more of the comment's text.
+// Inside a comment, reads the marker that rest starts with and returns its size. It returns none if
+// rest starts with more of the comment's text.
 fn Reading.read_marker(
   edit self,
   syntax: Syntax,
@@ -307,16 +339,11 @@ fn Reading.read_marker(
   before: Str,
   rest: Str,
 ) -> Size? {
-  proved require not rest.is_empty() and open.index < syntax.comments.size
+  proved require open.index < syntax.comments.size
   proved require Size.of(open.depth + 1) is not none
 
   comment = syntax.comments[open.index]
-  closer = comment.closer() else {
-    if rest[0] is not '\n' | '\r' { return none }
-    @mode = :code
-    return 1
-  }
-
+  closer = try comment.closer()
   if is_marker_at(syntax, before, rest, closer) {
     @mode = if open.depth > 1 {
       :comment(OpenComment { ..open, depth: open.depth - 1 })
