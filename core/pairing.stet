@@ -16,7 +16,7 @@ pub fn pair_to_insert(syntax: Syntax, text: Str, caret: Size, char: Char) -> Pai
     not would_open or caret < text.size
   }
 
-  pair = try pair_opened(syntax, text[..caret], char)
+  pair = try candidate_pair(syntax, text[..caret], char)
   if starts_an_operand(syntax, text[caret..]) { return none }
 
   reading = Reading.of(syntax, text[..caret])
@@ -30,8 +30,8 @@ pub fn pair_to_insert(syntax: Syntax, text: Str, caret: Size, char: Char) -> Pai
 // What a character does to the selection that it's typed over.
 pub type Effect = wraps(Pair) | goes_before | replaces
 
-// A wrap needs both ends to be in code, or half of the pair would land in a string or a comment. If
-// only the closer has no place, the opener goes in without it.
+// A wrap needs a place for both halves of the pair. If only the closer has none, the opener goes in
+// without it.
 pub fn effect_on_selection(
   syntax: Syntax,
   text: Str,
@@ -49,16 +49,21 @@ pub fn effect_on_selection(
     == (not plain.would_open(syntax, text[..start], char)
       or plain.is_opening_quote(syntax, text[..end], start))
 
-  pair = pair_opened(syntax, text[..start], char) else return :replaces
+  pair = candidate_pair(syntax, text[..start], char) else return :replaces
   if not Reading.of(syntax, text[..start]).can_open() { return :replaces }
 
   reading = Reading.of(syntax, text[..end])
-  if reading.can_open() or (reading.context() == :code and syntax.is_raw(pair)) {
-    return :wraps(pair)
-  }
+  if has_place_for_closer(syntax, reading, pair) { return :wraps(pair) }
 
   // Typing over an opening quote is how a writer changes a string's quotes.
   if reading.is_just_past_quote(start) { :replaces } else { :goes_before }
+}
+
+// A closer means nothing in a string or a comment, or straight after an escape. A raw quote may
+// follow an escape all the same, because wrapping `C:\dir\` puts that escape inside the raw string,
+// where it's an ordinary character.
+fn has_place_for_closer(syntax: Syntax, reading: Reading, pair: Pair) -> Bool {
+  reading.can_open() or (reading.context() == :code and syntax.is_raw(pair))
 }
 
 // Whether a bracket opens at the very end of one text, and closes at the very start of the other.
@@ -73,8 +78,10 @@ pub fn is_between_brackets(syntax: Syntax, before: Str, after: Str) -> Bool {
     and Reading.of(syntax, before).opener_closed_by(pair.close) == before.size - opener.utf8_size()
 }
 
-// Returns the pair that char would open after a text, if that text ends in code.
-fn pair_opened(syntax: Syntax, before: Str, char: Char) -> Pair? {
+// Returns the pair that char opens, unless it's an apostrophe or the end of a comment marker. This
+// only looks at the end of the text, so the caller still has to read all of it to see that it ends
+// in code.
+fn candidate_pair(syntax: Syntax, before: Str, char: Char) -> Pair? {
   pair = try syntax.pair_opened_by(char)
   if words.is_apostrophe(before, char) { return none }
   if syntax.marker_completed_by(before, char) is none { pair } else { none }
