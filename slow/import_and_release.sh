@@ -12,6 +12,8 @@ cd "$project"
 stet new . tool empty
 stet add "$package" editing/autoclose
 rm -f src/*.tests
-awk '/^```stet/ { inside = 1; next } /^```/ { inside = 0 } inside' "$package/README.md" >src/main.stet
+
+# The example is the README's first block of Stet.
+awk '/^```stet/ { inside = 1; next } inside && /^```/ { exit } inside' "$package/README.md" >src/main.stet
 stet release
 test "$(stet run src/main.stet)" = 'len("a)"|)'
