@@ -432,7 +432,7 @@ fn Session.wants_padding(self, text: Str, caret: Size) -> Bool {
   claim result
     == any each in @memory.supplied { is_due_padding(@syntax, @layout, each, text, caret) }
 
-  supplied = @memory.closer_at(caret) else return false
+  supplied = @memory.find_closer(caret) else return false
   supplied.opener_end() == caret
     and supplied.pair.kind == :bracket
     and @layout.padded_brackets.has(supplied.pair.open)
@@ -466,7 +466,7 @@ fn Session.closer_to_step_over(self, char: Char, text: Str, start: Size, end: Si
     plain.closes_only_brackets(@syntax, text[..start], char)
   }
 
-  supplied = @memory.closer_from(end) else try @bracket_below(text, end)
+  supplied = @memory.find_closer_past_padding(end) else try @bracket_below(text, end)
   is_closed = supplied.pair.close == char
     and Reading.of(@syntax, text[..start]).opener_closed_by(char) == supplied.opener_at
   if is_closed { supplied.closer_at } else { none }
@@ -481,7 +481,7 @@ fn Session.bracket_below(self, text: Str, position: Size) -> Supplied? {
       == (each.pair.kind == :bracket and plain.is_new_line(text, position, each.closer_at))
   }
 
-  supplied = try @memory.closer_at(try lines.past_new_line(text, position))
+  supplied = try @memory.find_closer(try lines.past_new_line(text, position))
   if supplied.pair.kind == :bracket { supplied } else { none }
 }
 
@@ -493,7 +493,7 @@ fn Session.backspace(edit self, text: Str, selection: Selection) -> Response {
     return @replace(selection.start(), selection.end(), "")
   }
 
-  if @memory.closer_at(caret) is some(supplied) and supplied.opener_end() == caret {
+  if @memory.find_closer(caret) is some(supplied) and supplied.opener_end() == caret {
     return @replace(supplied.opener_at, supplied.closer_end(), "")
   }
 
@@ -511,7 +511,7 @@ fn Session.is_in_padded_pair(self, text: Str, caret: Size) -> Bool {
   proved require @is_editing(text, caret, caret)
   claim result == @has_padded_pair_at(text, caret)
 
-  supplied = @memory.closer_from(caret) else return false
+  supplied = @memory.find_closer_past_padding(caret) else return false
   supplied.is_padded_at(caret)
     and supplied.opener_end() == caret - 1
     and text[caret - 1] == ' '

@@ -63,14 +63,15 @@ pub fn Memory.catch_up(edit self, text: Str) {
   if @text != text { self = Memory { text } }
 }
 
-pub fn Memory.closer_at(self, position: Int) -> Supplied? {
+// Returns the pair whose closer is at a position.
+pub fn Memory.find_closer(self, position: Int) -> Supplied? {
   claim if result is some(supplied) { supplied.closer_at == position }
 
   @supplied.first_where(supplied => supplied.closer_at == position)
 }
 
-// Returns the closer that is at a position, or that only its padding keeps from there.
-pub fn Memory.closer_from(self, position: Int) -> Supplied? {
+// Returns the pair whose closer is at a position, or comes straight after its own padding there.
+pub fn Memory.find_closer_past_padding(self, position: Int) -> Supplied? {
   // Without this claim, `stet add` would warn that the loop in end_of_closers may not end.
   claim if result is some(found) { found.closer_at >= position }
   claim if result is some(found) { @supplied.has(found) }
@@ -94,7 +95,8 @@ pub fn Memory.end_of_closers(self, start: Size, marker_start: Size, marker_end: 
   }
 
   var end = start
-  while @closer_from(end) is some(supplied) and marker_start <= supplied.opener_at < marker_end {
+  while @find_closer_past_padding(end) is some(supplied)
+      and marker_start <= supplied.opener_at < marker_end {
     // With the text's size here, `stet add` would warn that this loop may not end.
     decreases Int.max_value() - end
 
