@@ -251,7 +251,7 @@ pub fn Session.press(edit self, key: Key, text: Str, selection: Selection) -> Re
   claim if succeeds and result.adds_pair(key) {
     any added in @memory.supplied {
       result.supplies(key, added) and every earlier in (old self).closers_in(text) {
-        any kept in @memory.supplied { earlier.becomes_beside(kept, added, end) }
+        any kept in @memory.supplied { earlier.becomes(kept, :wrap(added.pair, start, end)) }
       }
     }
   }
@@ -261,7 +261,7 @@ pub fn Session.press(edit self, key: Key, text: Str, selection: Selection) -> Re
     every kept in @memory.supplied {
       result.supplies(key, kept) or any added in @memory.supplied {
         result.supplies(key, added) and any earlier in (old self).closers_in(text) {
-          earlier.becomes_beside(kept, added, end)
+          earlier.becomes(kept, :wrap(added.pair, start, end))
         }
       }
     }
@@ -358,7 +358,7 @@ pub fn Session.note_edit(edit self, text: Str, change: Edit) fails BadRange {
   claim if succeeds {
     every supplied in (old self).closers_in(text) {
       if supplied.survives(change) {
-        any kept in @memory.supplied { supplied.becomes(kept, change) }
+        any kept in @memory.supplied { supplied.becomes(kept, :replace(change)) }
       }
     }
   }
@@ -745,9 +745,9 @@ internal spec fn Response.carries_over(
 
 spec fn Response.carries(self, key: Key, supplied: Supplied, kept: Supplied) -> Bool {
   if @pads(key) {
-    supplied.becomes_after_padding(kept, @change)
+    supplied.becomes(kept, :pad(@change.start))
   } else {
-    supplied.becomes(kept, @change)
+    supplied.becomes(kept, :replace(@change))
   }
 }
 

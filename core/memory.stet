@@ -123,18 +123,18 @@ pub fn Memory.apply(edit self, change: Edit) {
   }
 
   claim every kept in @supplied {
-    any earlier in old @supplied { earlier.becomes(kept, change) }
+    any earlier in old @supplied { earlier.becomes(kept, :replace(change)) }
   }
 
   claim every earlier in old @supplied {
     if earlier.survives(change) {
-      any kept in @supplied { earlier.becomes(kept, change) }
+      any kept in @supplied { earlier.becomes(kept, :replace(change)) }
     }
   }
 
   @supplied = @supplied.filter_map(supplied => supplied.after(change))
   prove every kept in @supplied {
-    any earlier in old @supplied { earlier.becomes(kept, change) }
+    any earlier in old @supplied { earlier.becomes(kept, :replace(change)) }
   }
 
   @text.replace_range(change.start, change.end, change.inserted)
@@ -171,11 +171,11 @@ pub fn Memory.add_pair(edit self, pair: Pair, start: Size, end: Size) {
   spec added = Supplied { pair, opener_at: start, closer_at }
   claim @supplied.has(added)
   claim every kept in @supplied {
-    kept == added or any earlier in old @supplied { earlier.becomes_beside(kept, added, end) }
+    kept == added or any earlier in old @supplied { earlier.becomes(kept, :wrap(pair, start, end)) }
   }
 
   claim every earlier in old @supplied {
-    any kept in @supplied { earlier.becomes_beside(kept, added, end) }
+    any kept in @supplied { earlier.becomes(kept, :wrap(pair, start, end)) }
   }
 
   @apply(Edit { start: end, end, inserted: "{pair.close}" })
@@ -190,11 +190,11 @@ pub fn Memory.pad(edit self, position: Size) {
   proved require any each in @supplied { each.is_empty_at(position) }
   claim @text.bytes == change.applied_to(old @text)
   claim every kept in @supplied {
-    any earlier in old @supplied { earlier.becomes_after_padding(kept, change) }
+    any earlier in old @supplied { earlier.becomes(kept, :pad(position)) }
   }
 
   claim every earlier in old @supplied {
-    any kept in @supplied { earlier.becomes_after_padding(kept, change) }
+    any kept in @supplied { earlier.becomes(kept, :pad(position)) }
   }
 
   @apply(Edit { start: position, end: position, inserted: "  " })
@@ -214,7 +214,7 @@ fn Supplied.after(self, change: Edit) -> Supplied? {
   proved require 0 <= change.start <= change.end
   proved require if @padding_at is some(at) { at <= @closer_at }
   proved require @opener_at <= @closer_at and Size.of(@closer_at + change.inserted.size) is not none
-  claim if result is some(kept) { @becomes(kept, change) } else { not @survives(change) }
+  claim if result is some(kept) { @becomes(kept, :replace(change)) } else { not @survives(change) }
 
   Supplied {
     pair: @pair,
@@ -273,50 +273,44 @@ pub spec fn Supplied.survives(self, change: Edit) -> Bool {
     and (@closer_end() <= change.start or change.end <= @closer_at)
 }
 
-// Whether the other is this same opener and closer once the edit has been made, with the same
-// padding unless the edit replaces that.
-pub spec fn Supplied.becomes(self, other: Supplied, change: Edit) -> Bool {
-  growth = change.inserted.size - (change.end - change.start)
-  @moves_to(other, change)
-    and if @padding_at is some(at) and not (change.start <= at < change.end) {
-      other.padding_at == at + (if at < change.start { 0 } else { growth })
-    } else {
-      other.padding_at is none
-    }
-}
+// The three ways in which the text moves under the pairs that are remembered. Padding puts two
+// spaces at a position, and a wrap puts a pair around a range, which it leaves alone.
+pub spec type Move = replace(Edit) | pad(Int) | wrap(Pair, Int, Int)
 
-// The same for an edit that pads a pair, whose padding is then the second space.
-pub spec fn Supplied.becomes_after_padding(self, other: Supplied, change: Edit) -> Bool {
-  if @closer_at == change.start {
-    @moves_to(other, change) and other.padding_at == change.start + 1
-  } else {
-    @becomes(other, change)
+// Where a byte is after a move that leaves it in the text.
+spec fn Move.destination_of(self, position: Int) -> Int {
+  match self {
+    :replace(change) =>
+      position + shift(position, change.start, change.inserted.size - (change.end - change.start))
+    :pad(at) => position + shift(position, at, 2)
+    :wrap(pair, start, end) => position
+      + shift(position, start, pair.open.utf8_size())
+      + shift(position, end, pair.close.utf8_size())
   }
 }
 
-spec fn Supplied.moves_to(self, other: Supplied, change: Edit) -> Bool {
-  growth = change.inserted.size - (change.end - change.start)
-  @survives(change)
-    and other.pair == @pair
-    and other.opener_at == @opener_at + (if @opener_at < change.start { 0 } else { growth })
-    and other.closer_at == @closer_at + (if @closer_at < change.start { 0 } else { growth })
+// How far a byte goes when the text grows at some place.
+spec fn shift(position: Int, at: Int, growth: Int) -> Int {
+  if position < at { 0 } else { growth }
 }
 
-// Whether the other is this same opener, closer and padding, once a pair has been added around a
-// range.
-pub spec fn Supplied.becomes_beside(self, other: Supplied, added: Supplied, end: Int) -> Bool {
-  other.pair == @pair
-    and other.opener_at == added.pushes(@opener_at, end)
-    and other.closer_at == added.pushes(@closer_at, end)
-    and if @padding_at is some(at) {
-      other.padding_at == added.pushes(at, end)
+// Whether the other is this same pair after a move.
+pub spec fn Supplied.becomes(self, other: Supplied, move: Move) -> Bool {
+  (if move is :replace(change) { @survives(change) })
+    and other.pair == @pair
+    and other.opener_at == move.destination_of(@opener_at)
+    and other.closer_at == move.destination_of(@closer_at)
+    and if @padding_after(move) is some(at) {
+      other.padding_at == at
     } else {
       other.padding_at is none
     }
 }
 
-spec fn Supplied.pushes(self, position: Int, end: Int) -> Int {
-  position
-    + (if position < @opener_at { 0 } else { @pair.open.utf8_size() })
-    + (if position < end { 0 } else { @pair.close.utf8_size() })
+// A pair keeps its padding unless that is replaced. The pair that is padded gets the second space.
+spec fn Supplied.padding_after(self, move: Move) -> Int? {
+  if move is :pad(caret) and @closer_at == caret { return caret + 1 }
+  at = try @padding_at
+  if move is :replace(change) and change.start <= at < change.end { return none }
+  move.destination_of(at)
 }
