@@ -5,8 +5,20 @@ import ./reading { Reading }
 import ./syntax { Pair, Syntax }
 import ./words
 
+// What a character does to the selection that it's typed over. A pair that is added at a caret
+// wraps an empty one.
+pub type Effect = wraps(Pair) | goes_before | replaces
+
+pub fn effect_of(syntax: Syntax, text: Str, start: Size, end: Size, char: Char) -> Effect {
+  require is_range(text, start, end)
+  proved require syntax.is_valid()
+
+  if start < end { return effect_on_selection(syntax, text, start, end, char) }
+  if pair_to_insert(syntax, text, start, char) is some(pair) { :wraps(pair) } else { :replaces }
+}
+
 // Returns the pair to add when char is typed at the caret, or none if it goes in by itself.
-pub fn pair_to_insert(syntax: Syntax, text: Str, caret: Size, char: Char) -> Pair? {
+fn pair_to_insert(syntax: Syntax, text: Str, caret: Size, char: Char) -> Pair? {
   require text.is_boundary(caret)
   proved require syntax.is_valid()
   spec would_open = plain.would_open(syntax, text[..caret], char)
@@ -27,18 +39,9 @@ pub fn pair_to_insert(syntax: Syntax, text: Str, caret: Size, char: Char) -> Pai
   }
 }
 
-// What a character does to the selection that it's typed over.
-pub type Effect = wraps(Pair) | goes_before | replaces
-
 // A wrap needs a place for both halves of the pair. If only the closer has none, the opener goes in
 // without it.
-pub fn effect_on_selection(
-  syntax: Syntax,
-  text: Str,
-  start: Size,
-  end: Size,
-  char: Char,
-) -> Effect {
+fn effect_on_selection(syntax: Syntax, text: Str, start: Size, end: Size, char: Char) -> Effect {
   require is_range(text, start, end)
   proved require syntax.is_valid()
   claim (result is :wraps(_))

@@ -1,6 +1,9 @@
 // What each key does to the text and to the closers that are remembered.
 part of autoclose
 
+// Finishing a comment marker is tried first, since a marker wins over a delimiter, and its last
+// character may be one. The rest can't overlap: a space is no delimiter, and a key that closes
+// something opens nothing. So opening is left for last, as it can take the most reading.
 fn Session.type_char(edit self, char: Char, text: Str, selection: Selection) -> Response {
   proved require @is_editing(text, selection.start(), selection.end())
 
@@ -17,35 +20,29 @@ fn Session.type_char(edit self, char: Char, text: Str, selection: Selection) -> 
   end = selection.end()
   proof blocks.only_closes(@syntax, @layout, text[..start], char)
 
-  // The * of (* turns a bracket into a comment marker, so its closer would be left over.
-  if @syntax.marker_completed_by(text[..start], char) is some(marker_start) {
-    closers_end = @memory.end_of_closers(end, marker_start, start)
-    if closers_end > end { return @replace(start, closers_end, "{char}") }
-  }
+  closers_end = @end_of_marker_closers(char, text, start, end)
+  if closers_end > end { return @replace(start, closers_end, "{char}") }
 
   if char == ' ' and selection.is_empty() and @wants_padding(text, start) { return @pad(start) }
 
-  lead = blocks.alignment(@syntax, @layout, text[..start], char)
   if @closer_to_step_over(char, text, start, end) is some(closer_at) {
-    @memory.hand_over(closer_at)
-    response = @replace(lead.start, closer_at, lead.indentation)
-    caret = response.selection.caret + char.utf8_size()
-    return Response { ..response, selection: Selection.at(caret) }
+    return @step_over(char, text, start, closer_at)
   }
 
-  if selection.is_empty() {
-    if pairing.pair_to_insert(@syntax, text, start, char) is some(pair) {
-      return @surround(pair, text, selection)
-    }
-  } else {
-    match pairing.effect_on_selection(@syntax, text, start, end, char) {
-      :wraps(pair) => return @surround(pair, text, selection)
-      :goes_before => return @put_before(char, selection)
-      :replaces => {}
-    }
+  match pairing.effect_of(@syntax, text, start, end, char) {
+    :wraps(pair) => @surround(pair, text, selection)
+    :goes_before => @put_before(char, selection)
+    :replaces => @put_in(char, text, start, end)
   }
+}
 
-  @replace(lead.start, end, "{lead.indentation}{char}")
+// The * of (* turns a bracket into a comment marker, so its closer would be left over. Returns
+// where such closers end after the selection, or the selection's own end if there are none.
+fn Session.end_of_marker_closers(self, char: Char, text: Str, start: Size, end: Size) -> Size {
+  proved require @is_editing(text, start, end)
+
+  marker_start = @syntax.marker_completed_by(text[..start], char) else return end
+  @memory.end_of_closers(end, marker_start, start)
 }
 
 // Whether a space that is typed at the caret gets another after it.
@@ -167,6 +164,25 @@ fn Session.enter(edit self, text: Str, start: Size, end: Size) -> Response {
   Response { ..response, selection: Selection.at(start + inner_line.size) }
 }
 
+// Puts a character in place of the selection. If it's a closing bracket, it may line up.
+fn Session.put_in(edit self, char: Char, text: Str, start: Size, end: Size) -> Response {
+  proved require @is_editing(text, start, end)
+
+  lead = blocks.alignment(@syntax, @layout, text[..start], char)
+  @replace(lead.start, end, "{lead.indentation}{char}")
+}
+
+// Removes everything from the selection's start up to a supplied closer, which may line up, and
+// leaves the caret after that closer.
+fn Session.step_over(edit self, closer: Char, text: Str, start: Size, closer_at: Size) -> Response {
+  proved require @is_editing(text, start, closer_at) and words.has_char_at(text, closer, closer_at)
+
+  lead = blocks.alignment(@syntax, @layout, text[..start], closer)
+  @memory.hand_over(closer_at)
+  response = @replace(lead.start, closer_at, lead.indentation)
+  Response { ..response, selection: Selection.at(response.selection.caret + closer.utf8_size()) }
+}
+
 // Puts a pair around a selection, which may be empty, and leaves the same text selected.
 fn Session.surround(edit self, pair: Pair, text: Str, selection: Selection) -> Response {
   proved require @is_editing(text, selection.start(), selection.end())
@@ -174,11 +190,10 @@ fn Session.surround(edit self, pair: Pair, text: Str, selection: Selection) -> R
 
   start = selection.start()
   end = selection.end()
-  shift = pair.open.utf8_size()
   @memory.add_pair(pair, start, end)
   Response {
     change: Edit { start, end, inserted: "{pair.open}{text[start..end]}{pair.close}" },
-    selection: Selection { anchor: selection.anchor + shift, caret: selection.caret + shift },
+    selection: pushed_by(pair.open, selection),
   }
 }
 
@@ -186,11 +201,16 @@ fn Session.surround(edit self, pair: Pair, text: Str, selection: Selection) -> R
 fn Session.put_before(edit self, opener: Char, selection: Selection) -> Response {
   proved require edits.is_range(@memory.text, selection.start(), selection.end())
 
+  response = @replace(selection.start(), selection.start(), "{opener}")
+  Response { ..response, selection: pushed_by(opener, selection) }
+}
+
+// The same text, selected in the same direction, once an opener has gone in before it.
+fn pushed_by(opener: Char, selection: Selection) -> Selection {
+  proved require Size.of(selection.end()) is not none
+
   shift = opener.utf8_size()
-  Response {
-    ..@replace(selection.start(), selection.start(), "{opener}"),
-    selection: Selection { anchor: selection.anchor + shift, caret: selection.caret + shift },
-  }
+  Selection { anchor: selection.anchor + shift, caret: selection.caret + shift }
 }
 
 // Puts two spaces in an empty pair, and leaves the caret between them.
