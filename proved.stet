@@ -5,7 +5,7 @@ must terminate
 
 part proofs/ahead, proofs/balance, proofs/keys, proofs/several_lines
 
-import ./autoclose { BadSyntax, Layout, Pair, Selection, Session, Syntax, is_its_turn }
+import ./autoclose { BadSyntax, Keystroke, Layout, Pair, Selection, Session, Syntax, is_its_turn }
 import ./core/blocks
 import ./core/edits
 import ./core/memory { Supplied }

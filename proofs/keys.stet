@@ -35,7 +35,8 @@ fn type_char(
   response.change.apply(edit text) catch _ { never }
   spec later = session.closers_in(text)
   spec change = response.change
-  spec cut = response.reach()
+  spec stroke = Keystroke { session: old session, key: :char(char), text: was, selection, response }
+  spec cut = stroke.consumed_end()
   spec growth = text.size - was.size
   proof if was_ahead {
     prove change.start <= selection.start()
@@ -46,7 +47,7 @@ fn type_char(
     prove cut == selection.end() or any each in earlier { each.closer_end() == cut }
     prove text.bytes[cut + growth..] == was.bytes[cut..]
     spec wraps = not response.selection.is_empty() and change.end == selection.end()
-    prove if not wraps { response.carries_over(:char(char), earlier, later) }
+    prove if not wraps { stroke.carries_over(earlier, later) }
     prove keeps_from(earlier, later, cut, growth) by { cases wraps }
     prove every kept in later {
       is_innermost(kept, selection, response.selection, cut + growth)
@@ -70,7 +71,7 @@ fn type_char(
       one_is_next(earlier, was, selection.end())
     }
 
-    spec stop = response.end_without_gap(:char(char), selection.end())
+    spec stop = stroke.removed_closers_end()
     prove stops_at_marker(syntax, earlier, before, char, selection.end(), stop)
     rest_may_remain(syntax, earlier, was, selection, char, stop, cut, tail)
   }
@@ -112,8 +113,9 @@ fn press_enter(
   spec later = session.closers_in(text)
   spec growth = text.size - was.size
   spec next = response.selection
+  spec stroke = Keystroke { session: old session, key: :enter, text: was, selection, response }
   spec splits = plain.is_between_brackets(syntax, was[..caret], was[caret..])
-  prove response.carries_over(:enter, earlier, later)
+  prove stroke.carries_over(earlier, later)
   prove is_entered(was.bytes[..caret], layout.break_bytes(), text.bytes[..next.caret])
   prove if splits {
     plain.is_new_line(text, next.caret, caret + growth)

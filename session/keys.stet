@@ -7,14 +7,10 @@ part of autoclose
 fn Session.type_char(edit self, char: Char, text: Str, selection: Selection) -> Response {
   proved require @is_editing(text, selection.start(), selection.end())
 
-  // Without this claim, that of press needs a longer search than `stet add` makes.
-  claim every position: Int {
-    if @memory.is_supplied(position) {
-      result.is_new_closer(:char(char), position)
-        or (result.origin_of(:char(char), selection.start(), position) is some(origin)
-          and (old self).has_supplied(text, origin))
-    }
-  }
+  // Without these claims, those of press need a longer search than `stet add` makes.
+  spec stroke = Keystroke { session: old self, key: :char(char), text, selection, response: result }
+  claim stroke.counts_no_other_closer_as_supplied(@memory)
+  claim stroke.follows_closers_through_edit(@memory)
 
   start = selection.start()
   end = selection.end()
