@@ -2,8 +2,17 @@
 //
 // reading.stet is proved to agree with it. Keep the two apart, so that a slip in one is caught by
 // the other.
+//
+// The lemmas about these definitions are in proofs/, and each file there says who uses it.
+// - progress: what stays true as the reading moves on.
+// - openers: what can be open, and in what order.
+// - prefixes: when the start of a text reads as it does in the whole.
+// - markers: what is known in the middle of a comment marker.
+// - line_edges: no marker reaches from one line into the next.
+// - indentation: changing it doesn't change what a line's first character means.
 
-part proofs/plain
+part proofs/progress, proofs/openers, proofs/prefixes, proofs/markers, proofs/line_edges
+part proofs/indentation
 
 import unicode
 import ./syntax { Comment, Pair, Syntax }

@@ -1,0 +1,45 @@
+// What stays true as the plain reading moves on. The reader needs the order of the closed brackets
+// to find a home line, and the proofs about balanced text use the rest.
+part of plain
+
+// The reading moves on by a whole character at a time.
+pub proof fn after_char(syntax: Syntax, text: Str, at: Int, char: Char) {
+  require text.is_boundary(at) and words.first_char(text[at..]) == char
+
+  spec state = read_up_to(syntax, text, at)
+  claim text.is_boundary(at + char.utf8_size())
+  claim read_up_to(syntax, text, at + char.utf8_size())
+    == if at < state.marker_end { state } else { state.after_token(syntax, text[..at], text[at..]) }
+}
+
+// Nothing later in a text makes up for a mismatch.
+pub proof fn mismatch_stays(syntax: Syntax, text: Str, start: Int, at: Int, end: Int) {
+  require start <= at <= end and at >= 0 and read_up_to(syntax, text, end).mismatch_at < start
+  decreases end - at
+  claim read_up_to(syntax, text, at).mismatch_at < start
+
+  if at < end { mismatch_stays(syntax, text, start, at + 1, end) }
+}
+
+// A bracket that has been closed stays closed.
+pub proof fn matches_stay(syntax: Syntax, text: Str, at: Int, end: Int) {
+  require 0 <= at <= end
+  decreases end - at
+  claim read_up_to(syntax, text, at).matches.is_prefix_of(read_up_to(syntax, text, end).matches)
+
+  if at < end { matches_stay(syntax, text, at, end - 1) }
+}
+
+pub spec fn State.has_orderly_matches(self, end: Int) -> Bool {
+  every i, each in @matches {
+    each.closer_at < end and every earlier in @matches[..i] { earlier.closer_at < each.closer_at }
+  }
+}
+
+pub proof fn matches_are_orderly(syntax: Syntax, text: Str, position: Int) {
+  require position >= 0
+  decreases position
+  claim read_up_to(syntax, text, position).has_orderly_matches(position)
+
+  if position > 0 { matches_are_orderly(syntax, text, position - 1) }
+}
