@@ -228,23 +228,22 @@ fn first_byte(char: Char) -> u8 { "{char}"[0] }
 // is an outer one unless a string or a block comment is still open.
 fn Reading.read_line_break(edit self, syntax: Syntax, text: Str) {
   proved require @fits(syntax, text) and @position < text.size and text[@position] is '\r' | '\n'
-  claim @position > old @position and @fits(syntax, text)
+
+  // This claim stands by itself, or `stet add` would warn that the loop in read_on may not end.
+  claim @position > old @position
+  claim @fits(syntax, text)
   claim if (old self).is_in_step(syntax, text) { @is_in_step(syntax, text) }
 
   // An escape covers the whole of a CRLF, though its CR ends a line as any other does.
   is_escaped_crlf = @is_escaped and text[@position..].starts_with("\r\n")
+  line = @position + 1
+  @position = if is_escaped_crlf { line + 1 } else { line }
   if not @is_escaped and @mode.ends_with_line(syntax) { @mode = :code }
   @is_escaped = false
-  if is_escaped_crlf { @start_line(syntax) }
-  @start_line(syntax)
-}
 
-// Moves past a CR or an LF, and notes the line after it if that is an outer one.
-fn Reading.start_line(edit self, syntax: Syntax) {
-  proved require @mode.fits(syntax, @position) and Size.of(@position + 1) is not none
-
-  @position += 1
-  if not @is_in_string_or_block_comment(syntax) { @outer_lines.push(@position) }
+  if @is_in_string_or_block_comment(syntax) { return }
+  @outer_lines.push(line)
+  if is_escaped_crlf { @outer_lines.push(@position) }
 }
 
 // Whether this is a line comment, or a string that isn't multiline.

@@ -10,7 +10,11 @@ trap 'rm -rf "$project"' EXIT
 cd "$project"
 
 stet new . tool empty
-stet add "$package" editing/autoclose
+stet add "$package" editing/autoclose >added 2>&1 || { cat added; exit 1; }
+
+# A user is warned of any guard or loop that a quick search can't prove.
+if grep -E 'unproved guard|may not terminate' added; then exit 1; fi
+
 rm -f src/*.tests
 
 # The example is the README's first block of Stet.
