@@ -61,13 +61,13 @@ pub fn retyped(
     spec earlier = session.closers_in(typed)
     proof if is_exact {
       prove typed[..at] == line[..at]
-      stays_in_place(syntax, layout, line, start, at, char)
+      key_does_not_line_up(syntax, layout, line, start, at, char)
       opener_is_not_last(syntax, line, start, at, char)
     }
 
-    selection = type_char(edit session, edit typed, selection, char, proof_only(tail))
+    selection = press_char(edit session, edit typed, selection, char, proof_only(tail))
     proof if is_exact {
-      stay_awaited(syntax, line, start, at, char, earlier, session.closers_in(typed))
+      char_keeps_all_awaited(syntax, line, start, at, char, earlier, session.closers_in(typed))
     }
 
     at += char.utf8_size()
@@ -151,19 +151,28 @@ pub fn typed_between(
       proof enter_settles(typed, layout.break_bytes(), next, outcome)
       proof enter_is_as_meant(typed, meant, layout.break_bytes(), next)
       proof if is_due and leads_to(next, outcome) {
-        await_enter(syntax, outcome, start, typed, layout.break_bytes(), earlier)
+        enter_keeps_all_open(syntax, outcome, start, typed, layout.break_bytes(), earlier)
         splits_only_brackets(syntax, outcome, start, was, was_at.caret, earlier)
       }
 
       at += line_break.size
       prove before.bytes + keys.bytes[..at] == meant + layout.break_bytes()
     } else {
-      selection = type_char(edit session, edit text, selection, char, proof_only(after.size))
+      selection = press_char(edit session, edit text, selection, char, proof_only(after.size))
       spec next = text.bytes[..selection.caret]
       proof char_settles(syntax, layout, typed, char, outcome)
       proof char_is_as_meant(syntax, layout, typed, meant, char)
       proof if is_due and leads_to(next, outcome) {
-        await_char(syntax, layout, outcome, start, typed, char, earlier, session.closers_in(text))
+        awaited_once_char_settles(
+          syntax,
+          layout,
+          outcome,
+          start,
+          typed,
+          char,
+          earlier,
+          session.closers_in(text),
+        )
       }
 
       at += char.utf8_size()
@@ -174,7 +183,7 @@ pub fn typed_between(
   prove at == keys.size
   prove are_in_text(session.closers_in(text), text)
   proof if is_due and text[..selection.caret] == outcome {
-    await_blanks(syntax, outcome, start, outcome, session.closers_in(text))
+    blanks_keep_all_awaited(syntax, outcome, start, outcome, session.closers_in(text))
     none_awaited(syntax, outcome, start, session.closers_in(text))
   }
 

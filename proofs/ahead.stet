@@ -197,7 +197,9 @@ proof fn still_leads_on(
   claim leads_on(later, text, position + growth, limit + growth, next_line)
 }
 
-proof fn stay_ahead(
+// The closers are still ahead after an edit that keeps the text from a cut on, and adds no pair but
+// one around the selection.
+proof fn edit_keeps_closers_ahead(
   earlier: [Supplied],
   later: [Supplied],
   was: [u8],

@@ -23,7 +23,8 @@ proof fn none_awaited(syntax: Syntax, line: Str, start: Int, closers: [Supplied]
   claim closers.is_empty()
 }
 
-proof fn stay_awaited(
+// After the next character of the line, all of the closers that may remain are awaited.
+proof fn char_keeps_all_awaited(
   syntax: Syntax,
   line: Str,
   start: Int,
@@ -44,11 +45,12 @@ proof fn stay_awaited(
   prove every kept in later {
     start <= kept.opener_at < next and is_awaited(syntax, line, next, kept)
   } by {
-    stays_awaited(syntax, line, start, at, char, earlier, kept)
+    closer_is_awaited_after_char(syntax, line, start, at, char, earlier, kept)
   }
 }
 
-proof fn stays_awaited(
+// The same for just one closer.
+proof fn closer_is_awaited_after_char(
   syntax: Syntax,
   line: Str,
   start: Int,
@@ -73,14 +75,14 @@ proof fn stays_awaited(
     // The key is part of a marker, and takes back the marker's closers if it's the last part.
     if kept.opener_at == at { plain.half_typed_marker(syntax, line, at, at, char) }
     if not state.openers().has(opener) {
-      still_in_marker(syntax, line, at, char, kept.opener_at, state.marker_end)
+      marker_is_not_finished(syntax, line, at, char, kept.opener_at, state.marker_end)
     }
   } else if kept.opener_at == at {
     // The key opened a pair, or began a marker.
     plain.prefix_reads_the_same(syntax, line, at, at)
     prove state.can_open()
     if plain.comment_at(syntax, line[..at], line[at..]) is some(comment) {
-      prove plain.starts_at(syntax, comment, line, at)
+      prove plain.comment_starts_at(syntax, comment, line, at)
       plain.marker_goes_on(syntax, comment, line, at, at, char)
       prove plain.is_in_marker(syntax, line, at, at + comment.opener().size)
     } else {
@@ -95,8 +97,8 @@ proof fn stays_awaited(
     }
 
     plain.mismatch_stays(syntax, line, start, next, line.size)
-    plain.is_orderly(syntax, line, at)
-    plain.stays_open(syntax, state, line[..at], line[at..], opener)
+    plain.state_is_well_formed(syntax, line, at)
+    plain.token_keeps_opener_open(syntax, state, line[..at], line[at..], opener)
     prove if state.openers().last() == opener {
       every each in earlier { each.opener_at <= kept.opener_at }
     }
@@ -112,11 +114,19 @@ proof fn opener_is_not_last(syntax: Syntax, line: Str, start: Int, at: Size, cha
   // Had it been given a closer, that would be awaited.
   if plain.would_open(syntax, line[..at], char) and syntax.pair_opened_by(char) is some(pair) {
     closer = Supplied { pair, opener_at: at, closer_at: at }
-    stays_awaited(syntax, line, start, at, char, [], closer)
+    closer_is_awaited_after_char(syntax, line, start, at, char, [], closer)
   }
 }
 
-proof fn still_in_marker(syntax: Syntax, line: Str, at: Int, char: Char, opener_at: Int, end: Int) {
+// If a closer outlasts a character of the marker that its opener is in, more of that is to come.
+proof fn marker_is_not_finished(
+  syntax: Syntax,
+  line: Str,
+  at: Int,
+  char: Char,
+  opener_at: Int,
+  end: Int,
+) {
   require line.is_boundary(at) and words.first_char(line[at..]) == char
   require opener_at <= at < end and plain.is_in_marker(syntax, line, opener_at, end)
   require every comment in syntax.comments {
@@ -127,7 +137,7 @@ proof fn still_in_marker(syntax: Syntax, line: Str, at: Int, char: Char, opener_
 }
 
 // A key only lines up if the whole line, too, has it close a bracket.
-proof fn stays_in_place(
+proof fn key_does_not_line_up(
   syntax: Syntax,
   layout: Layout,
   line: Str,

@@ -3,7 +3,7 @@ part of proved
 
 // Types a character as a host would. `tail` is how much of the text was there after the caret
 // before any typing began.
-fn type_char(
+fn press_char(
   edit session: Session,
   edit text: Text,
   selection: Selection,
@@ -62,7 +62,7 @@ fn type_char(
     spec line = line_of(was, selection)
     prove line <= change.start and (line == 0 or text[line - 1] == was[line - 1])
     prove line <= line_of(text, response.selection)
-    stay_ahead(earlier, later, was, text, selection, response.selection, cut, tail)
+    edit_keeps_closers_ahead(earlier, later, was, text, selection, response.selection, cut, tail)
     prove every each in earlier {
       if is_its_turn(syntax, each, char, was, selection.start(), selection.end()) {
         each.closer_at < cut
@@ -136,7 +136,7 @@ fn press_enter(
         prove any kept in later { follows(kept, text, next.caret, line_of(text, next)) }
       }
 
-      stay_ahead(earlier, later, was, text, selection, next, caret, tail)
+      edit_keeps_closers_ahead(earlier, later, was, text, selection, next, caret, tail)
     }
   }
 

@@ -136,10 +136,10 @@ proof fn space_closes_nothing(
   if from < to {
     at = to - 1
     space_closes_nothing(syntax, outcome, start, from, at, supplied)
-    plain.is_orderly(syntax, outcome, at)
+    plain.state_is_well_formed(syntax, outcome, at)
     plain.mismatch_stays(syntax, outcome, start, to, outcome.size)
     opener = plain.Opener { pair: supplied.pair, at: supplied.opener_at }
-    plain.stays_open(
+    plain.token_keeps_opener_open(
       syntax,
       plain.read_up_to(syntax, outcome, at),
       outcome[..at],
@@ -150,7 +150,13 @@ proof fn space_closes_nothing(
 }
 
 // What is awaited where a text is settled is still awaited at its end.
-proof fn await_blanks(syntax: Syntax, outcome: Str, start: Int, typed: [u8], closers: [Supplied]) {
+proof fn blanks_keep_all_awaited(
+  syntax: Syntax,
+  outcome: Str,
+  start: Int,
+  typed: [u8],
+  closers: [Supplied],
+) {
   spec settled = settled_size(typed)
 
   require syntax.is_valid() and plain.is_balanced(syntax, outcome, start) and 0 <= start <= settled
@@ -166,7 +172,7 @@ proof fn await_blanks(syntax: Syntax, outcome: Str, start: Int, typed: [u8], clo
   }
 }
 
-proof fn await_enter(
+proof fn enter_keeps_all_open(
   syntax: Syntax,
   outcome: Str,
   start: Int,
@@ -184,7 +190,7 @@ proof fn await_enter(
   claim every each in closers {
     is_open(syntax, outcome, typed.size, each) and is_open(syntax, outcome, next, each)
   } by {
-    await_blanks(syntax, outcome, start, typed, closers)
+    blanks_keep_all_awaited(syntax, outcome, start, typed, closers)
     is_open_at_break(syntax, outcome, typed.size, each)
     space_closes_nothing(syntax, outcome, start, typed.size, next, each)
   }
@@ -211,7 +217,8 @@ proof fn splits_only_brackets(
   }
 }
 
-proof fn await_char(
+// This is char_keeps_all_awaited for a character that may change the indentation before it.
+proof fn awaited_once_char_settles(
   syntax: Syntax,
   layout: Layout,
   outcome: Str,
@@ -247,8 +254,8 @@ proof fn await_char(
       prove outcome[..at] == typed
     }
 
-    await_blanks(syntax, outcome, start, lined, earlier)
-    stay_awaited(syntax, outcome, start, at, char, earlier, later)
+    blanks_keep_all_awaited(syntax, outcome, start, lined, earlier)
+    char_keeps_all_awaited(syntax, outcome, start, at, char, earlier, later)
   }
 }
 

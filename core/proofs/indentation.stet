@@ -23,13 +23,13 @@ pub proof fn first_is_no_marker(syntax: Syntax, text: Str, at: Int, char: Char) 
     half_typed_marker(syntax, text, at, at, char)
     prove every comment in syntax.comments {
       start = end - comment.opener().size
-      not (start <= at and starts_at(syntax, comment, text, start))
+      not (start <= at and comment_starts_at(syntax, comment, text, start))
     } by {
       marker_over_indentation(syntax, comment, text, end - comment.opener().size, at, char)
     }
   }
 
-  prove every comment in syntax.comments { not starts_at(syntax, comment, text, at) } by {
+  prove every comment in syntax.comments { not comment_starts_at(syntax, comment, text, at) } by {
     marker_over_indentation(syntax, comment, text, at, at, char)
   }
 }
@@ -47,7 +47,7 @@ proof fn marker_over_indentation(
   require ends_in_indentation(text[..at]) and not char.is_space()
 
   spec is_covered =
-    starts_at(syntax, comment, text, start) and start <= at < start + comment.opener().size
+    comment_starts_at(syntax, comment, text, start) and start <= at < start + comment.opener().size
   claim if is_covered { may_start_marker(syntax, char) }
 
   if is_covered {
@@ -66,14 +66,14 @@ pub proof fn indentation_opens_nothing(syntax: Syntax, text: Str, line: Int) {
   claim text.is_boundary(line) and read(syntax, text).has_same_openers(read(syntax, text[..line]))
 
   line_reads_the_same(syntax, text, line)
-  blanks_open_nothing(syntax, text, line, text.size)
+  blank_run_opens_nothing(syntax, text, line, text.size)
 }
 
 pub spec fn State.has_same_openers(self, other: State) -> Bool {
   @brackets == other.brackets and (@place is :string(_)) == (other.place is :string(_))
 }
 
-proof fn blanks_open_nothing(syntax: Syntax, text: Str, start: Int, end: Int) {
+proof fn blank_run_opens_nothing(syntax: Syntax, text: Str, start: Int, end: Int) {
   require syntax.is_valid() and 0 <= start <= end <= text.size
   require every at in start..end { text[at] is ' ' | '\t' }
   decreases end - start
@@ -81,13 +81,13 @@ proof fn blanks_open_nothing(syntax: Syntax, text: Str, start: Int, end: Int) {
 
   if start < end {
     at = end - 1
-    blanks_open_nothing(syntax, text, start, at)
-    is_orderly(syntax, text, at)
-    blank_opens_nothing(syntax, read_up_to(syntax, text, at), text[..at], text[at..])
+    blank_run_opens_nothing(syntax, text, start, at)
+    state_is_well_formed(syntax, text, at)
+    blank_token_opens_nothing(syntax, read_up_to(syntax, text, at), text[..at], text[at..])
   }
 }
 
-proof fn blank_opens_nothing(syntax: Syntax, state: State, before: Str, rest: Str) {
+proof fn blank_token_opens_nothing(syntax: Syntax, state: State, before: Str, rest: Str) {
   require syntax.is_valid() and state.place.is_of(syntax)
   require rest.size > 0 and rest[0] is ' ' | '\t'
   claim state.after_token(syntax, before, rest).has_same_openers(state)

@@ -36,7 +36,7 @@ proof fn marker_ends_in_its_line(syntax: Syntax, text: Str, position: Int, cut: 
   if position > 0 {
     at = position - 1
     marker_ends_in_its_line(syntax, text, at, cut)
-    is_orderly(syntax, text, at)
+    state_is_well_formed(syntax, text, at)
     if text.is_boundary(at) {
       token_ends_in_its_line(syntax, read_up_to(syntax, text, at), text, at, cut)
     }

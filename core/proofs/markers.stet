@@ -2,14 +2,14 @@
 // does in the whole text. The proofs about balanced text use this.
 part of plain
 
-pub spec fn starts_at(syntax: Syntax, comment: Comment, text: Str, at: Int) -> Bool {
+pub spec fn comment_starts_at(syntax: Syntax, comment: Comment, text: Str, at: Int) -> Bool {
   text.is_boundary(at) and starts(syntax, comment, text[..at], text[at..])
 }
 
 // Whether an opening marker starts at or before one position, and ends at another.
 pub spec fn is_in_marker(syntax: Syntax, text: Str, position: Int, end: Int) -> Bool {
   any comment in syntax.comments {
-    starts_at(syntax, comment, text, end - comment.opener().size)
+    comment_starts_at(syntax, comment, text, end - comment.opener().size)
       and end - comment.opener().size <= position
   }
 }
@@ -23,7 +23,8 @@ pub proof fn marker_goes_on(
   at: Int,
   char: Char,
 ) {
-  require starts_at(syntax, comment, text, start) and start <= at < start + comment.opener().size
+  require comment_starts_at(syntax, comment, text, start)
+    and start <= at < start + comment.opener().size
   require text.is_boundary(at) and words.first_char(text[at..]) == char
   claim at + char.utf8_size() < start + comment.opener().size
     or marker_start(comment, text[..at], char) == start
@@ -50,25 +51,33 @@ pub proof fn half_typed_marker(syntax: Syntax, text: Str, position: Int, cut: In
   } else if state.is_escaped {
     prove cut == at + 1 and char == '\n'
   } else if state.place is :comment(comment, _) {
-    is_orderly(syntax, text, at)
+    state_is_well_formed(syntax, text, at)
     if comment.closer() is some(closer) and is_marker_at(syntax, text[..at], text[at..], closer) {
       prefix_reads_the_same(syntax, text, cut, at)
-      stays_in_comment(syntax, text[..cut], comment, at, cut)
+      comment_needs_room_to_end(syntax, text[..cut], comment, at, cut)
     } else {
-      prove starts_at(syntax, comment, text, at) and end == at + comment.opener().size
+      prove comment_starts_at(syntax, comment, text, at) and end == at + comment.opener().size
     }
   } else if comment_at(syntax, text[..at], text[at..]) is some(comment) {
-    prove starts_at(syntax, comment, text, at) and end == at + comment.opener().size
+    prove comment_starts_at(syntax, comment, text, at) and end == at + comment.opener().size
   }
 }
 
 // A comment can't end where there is no room left for its closing marker.
-proof fn stays_in_comment(syntax: Syntax, text: Str, comment: Comment, start: Int, end: Int) {
+proof fn comment_needs_room_to_end(
+  syntax: Syntax,
+  text: Str,
+  comment: Comment,
+  start: Int,
+  end: Int,
+) {
   require text.size <= Size.max_items()
   require 0 <= start <= end and comment.closer() is some(closer) and text.size < start + closer.size
   require read_up_to(syntax, text, start).place is :comment(open, _) and open == comment
   decreases end - start
   claim read_up_to(syntax, text, end).place is :comment(open, _) and open == comment
 
-  if start < end { stays_in_comment(syntax, text, comment, start, end - 1) }
+  if start < end {
+    comment_needs_room_to_end(syntax, text, comment, start, end - 1)
+  }
 }

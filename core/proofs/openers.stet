@@ -2,45 +2,46 @@
 // proofs about balanced text all use this.
 part of plain
 
-spec fn are_in_order(openers: [Opener], end: Int) -> Bool {
+// Whether each opener comes after those that are listed before it, and before an end.
+spec fn are_outermost_first(openers: [Opener], end: Int) -> Bool {
   every i, opener in openers {
     opener.at < end and every earlier in openers[..i] { earlier.at < opener.at }
   }
 }
 
 // Whatever is open belongs to the syntax, and the innermost opener is the latest.
-pub proof fn is_orderly(syntax: Syntax, text: Str, position: Int) {
+pub proof fn state_is_well_formed(syntax: Syntax, text: Str, position: Int) {
   require position >= 0
 
   spec state = read_up_to(syntax, text, position)
 
   decreases position
 
-  claim state.place.is_of(syntax) and are_in_order(state.openers(), position)
+  claim state.place.is_of(syntax) and are_outermost_first(state.openers(), position)
 
   if position > 0 {
-    is_orderly(syntax, text, position - 1)
+    state_is_well_formed(syntax, text, position - 1)
     earlier = read_up_to(syntax, text, position - 1)
     if text.size <= Size.max_items() and text.is_boundary(position - 1) {
-      stays_orderly(syntax, earlier, text[..position - 1], text[position - 1..])
+      token_keeps_state_well_formed(syntax, earlier, text[..position - 1], text[position - 1..])
     }
   }
 }
 
-proof fn stays_orderly(syntax: Syntax, state: State, before: Str, rest: Str) {
+proof fn token_keeps_state_well_formed(syntax: Syntax, state: State, before: Str, rest: Str) {
   require before.size + rest.size <= Size.max_items()
-  require state.place.is_of(syntax) and are_in_order(state.openers(), before.size)
+  require state.place.is_of(syntax) and are_outermost_first(state.openers(), before.size)
 
   spec next = state.after_token(syntax, before, rest)
-  claim next.place.is_of(syntax) and are_in_order(next.openers(), before.size + 1)
+  claim next.place.is_of(syntax) and are_outermost_first(next.openers(), before.size + 1)
 
   if words.first_char(rest) is some(char) { closing_keeps_order(state.brackets, char, before.size) }
 }
 
 proof fn closing_keeps_order(brackets: [Opener], char: Char, end: Int) {
-  require are_in_order(brackets, end)
+  require are_outermost_first(brackets, end)
   decreases brackets.size
-  claim are_in_order(closed_by(brackets, char), end)
+  claim are_outermost_first(closed_by(brackets, char), end)
 
   if brackets.last() is some(last) {
     closing_keeps_order(brackets[..brackets.size - 1], char, last.at)
@@ -48,7 +49,13 @@ proof fn closing_keeps_order(brackets: [Opener], char: Char, end: Int) {
 }
 
 // An opener stays open until its closer comes, or there is a mismatch.
-pub proof fn stays_open(syntax: Syntax, state: State, before: Str, rest: Str, opener: Opener) {
+pub proof fn token_keeps_opener_open(
+  syntax: Syntax,
+  state: State,
+  before: Str,
+  rest: Str,
+  opener: Opener,
+) {
   require state.openers().has(opener) and state.place.is_of(syntax)
 
   spec next = state.after_token(syntax, before, rest)
@@ -81,7 +88,7 @@ pub proof fn closes_only_brackets(syntax: Syntax, text: Str, char: Char) {
     syntax.closes_bracket(char) and at < text.size
   }
 
-  is_orderly(syntax, text, text.size)
+  state_is_well_formed(syntax, text, text.size)
   has_only_brackets(syntax, text, text.size, char)
 }
 
@@ -110,11 +117,13 @@ pub proof fn openers_are_in_text(syntax: Syntax, text: Str, position: Int) {
   if position > 0 {
     at = position - 1
     openers_are_in_text(syntax, text, at)
-    if text.is_boundary(at) { stay_in_text(syntax, read_up_to(syntax, text, at), text, at) }
+    if text.is_boundary(at) {
+      token_keeps_openers_in_text(syntax, read_up_to(syntax, text, at), text, at)
+    }
   }
 }
 
-proof fn stay_in_text(syntax: Syntax, state: State, text: Str, at: Int) {
+proof fn token_keeps_openers_in_text(syntax: Syntax, state: State, text: Str, at: Int) {
   require text.is_boundary(at) and state.has_openers_in(syntax, text)
   claim state.after_token(syntax, text[..at], text[at..]).has_openers_in(syntax, text)
 

@@ -30,16 +30,17 @@ pub proof fn matches_stay(syntax: Syntax, text: Str, at: Int, end: Int) {
   if at < end { matches_stay(syntax, text, at, end - 1) }
 }
 
-pub spec fn State.has_orderly_matches(self, end: Int) -> Bool {
-  every i, each in @matches {
-    each.closer_at < end and every earlier in @matches[..i] { earlier.closer_at < each.closer_at }
-  }
-}
+// The closed brackets are listed in the order of their closers.
+pub proof fn closers_come_in_order(syntax: Syntax, text: Str, position: Int) {
+  spec matches = read_up_to(syntax, text, position).matches
 
-pub proof fn matches_are_orderly(syntax: Syntax, text: Str, position: Int) {
   require position >= 0
   decreases position
-  claim read_up_to(syntax, text, position).has_orderly_matches(position)
 
-  if position > 0 { matches_are_orderly(syntax, text, position - 1) }
+  claim every i, each in matches {
+    each.closer_at < position
+      and every earlier in matches[..i] { earlier.closer_at < each.closer_at }
+  }
+
+  if position > 0 { closers_come_in_order(syntax, text, position - 1) }
 }

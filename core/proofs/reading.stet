@@ -1,4 +1,5 @@
-// Why the reader agrees with the plain reading.
+// Why the reader agrees with the plain reading: first as it reads, and then in the home lines that
+// it finds. Only reading.stet uses this.
 part of reading
 
 // Whether this is what the plain reading has found by the same position, between two tokens.
@@ -96,7 +97,7 @@ spec fn Match.crosses(self, line: Int, place: Int) -> Bool {
   @opener_at < line <= @closer_at < place
 }
 
-spec fn are_orderly(matches: [Match]) -> Bool {
+spec fn are_sorted_by_closer(matches: [Match]) -> Bool {
   every j in 0..matches.size {
     every i in 0..j { matches[i].closer_at < matches[j].closer_at }
   }
@@ -114,11 +115,11 @@ spec fn Reading.has_none_nearer(self, home: Int, place: Int) -> Bool {
 proof fn is_home(reading: Reading, syntax: Syntax, text: Str, place: Int, home: Size) {
   require reading.is_reading_of(syntax, text) and home <= place <= text.size
   require (home == 0 or reading.outer_lines.has(home)) and reading.has_none_nearer(home, place)
-  require if are_orderly(reading.matches) {
+  require if are_sorted_by_closer(reading.matches) {
     every each in reading.matches { not each.crosses(home, place) }
   }
 
   claim home == plain.home_line(syntax, text, place)
 
-  plain.matches_are_orderly(syntax, text, text.size)
+  plain.closers_come_in_order(syntax, text, text.size)
 }
