@@ -1,9 +1,21 @@
-// The rules that are about more than one key.
+// The rules that are about more than one key: balanced text comes out as it was typed.
+//
+// Both proofs keep two facts true from key to key. The supplied closers are *ahead*, which is to
+// say that they are all there is between the caret and the text that was after it. And each of them
+// is
+// *awaited*, since a later key will close its opener or make it part of a comment marker. At the
+// end none is awaited, so none is left over. The steps are in proofs/.
+// - one_key: what the promises about Session.press mean for the closers that are waiting.
+// - ahead: why they stay ahead.
+// - balance: why they stay awaited along one line.
+// - several_lines: the same through Enter, and indentation that may yet change.
+//
+// Those rest on the lemmas about how a text is read, which core/plain.stet lists.
 
 must not panic
 must terminate
 
-part proofs/ahead, proofs/balance, proofs/keys, proofs/several_lines
+part proofs/ahead, proofs/balance, proofs/one_key, proofs/several_lines
 
 import ./autoclose { BadSyntax, Keystroke, Layout, Pair, Selection, Session, Syntax, is_its_turn }
 import ./core/blocks
@@ -36,11 +48,9 @@ pub fn retyped(
   line = text[..end]
   spec tail = text.size - end
   var session = Session.new(syntax, layout), typed = text[..start] + selected + text[end..]
-  var selection = Selection { anchor: start, caret: start + selected.size }, at = start
-  if is_backward {
-    selection = Selection { anchor: selection.caret, caret: start }
-  }
-
+  selected_end = start + selected.size
+  (anchor, caret) = if is_backward { (selected_end, start) } else { (start, selected_end) }
+  var selection = Selection { anchor, caret }, at = start
   while words.first_char(line[at..]) is some(char) {
     invariant identical(session.language(), syntax) and session.line_layout() == layout
     invariant start <= at and line.is_boundary(at)

@@ -36,16 +36,24 @@ fn press_char(
   spec later = session.closers_in(text)
   spec change = response.change
   spec stroke = Keystroke { session: old session, key: :char(char), text: was, selection, response }
+
+  // The key consumes the old text up to the cut, and the rest moves along by the growth.
   spec cut = stroke.consumed_end()
   spec growth = text.size - was.size
   proof if was_ahead {
+    // Before the selection, only indentation can change, so every opener stays where it is.
     prove change.start <= selection.start()
       and every at in change.start..selection.start() { was[at] is ' ' | '\t' }
 
     openers_are_before(earlier, was, change.start, selection.start())
+
+    // The cut is at the end of the selection or of a closer, and the text after it is kept.
     prove max(selection.end(), change.end) <= cut
     prove cut == selection.end() or any each in earlier { each.closer_end() == cut }
     prove text.bytes[cut + growth..] == was.bytes[cut..]
+
+    // So the closers after the cut are kept, and any other is new. A wrap has promises of its own
+    // about that, which makes two cases.
     spec wraps = not response.selection.is_empty() and change.end == selection.end()
     prove if not wraps { stroke.carries_over(earlier, later) }
     prove keeps_from(earlier, later, cut, growth) by { cases wraps }
@@ -56,6 +64,8 @@ fn press_char(
       cases wraps
     }
 
+    // Only a new closer or new padding comes between the new selection and the kept text, and the
+    // caret's line starts no earlier than it did. So the closers are still all there is ahead.
     prove response.selection.end() == cut + growth
       or any kept in later { kept.starts_at(response.selection.end()) }
     prove every each in earlier { each.opener_end() <= response.selection.start() }
@@ -63,6 +73,9 @@ fn press_char(
     prove line <= change.start and (line == 0 or text[line - 1] == was[line - 1])
     prove line <= line_of(text, response.selection)
     edit_keeps_closers_ahead(earlier, later, was, text, selection, response.selection, cut, tail)
+
+    // A closer whose turn it was is gone, and so is any whose opener is now part of a marker. So
+    // the ones that are left may remain.
     prove every each in earlier {
       if is_its_turn(syntax, each, char, was, selection.start(), selection.end()) {
         each.closer_at < cut
@@ -115,6 +128,8 @@ fn press_enter(
   spec next = response.selection
   spec stroke = Keystroke { session: old session, key: :enter, text: was, selection, response }
   spec splits = plain.is_between_brackets(syntax, was[..caret], was[caret..])
+
+  // Enter only inserts white space. In a split, a second new line comes after the caret.
   prove stroke.carries_over(earlier, later)
   prove is_entered(was.bytes[..caret], layout.break_bytes(), text.bytes[..next.caret])
   prove if splits {
@@ -130,6 +145,9 @@ fn press_enter(
     if ends_its_line(was, tail) and splits_no_quote(syntax, was, caret, earlier) {
       prove text[caret + layout.break_bytes().size - 1] == '\n'
       prove caret < line_of(text, next)
+
+      // The tail starts with a line break, so a pair that is split has a supplied closer, which now
+      // starts the line below.
       if splits {
         prove was[caret] is not '\r' | '\n'
         prove any each in earlier { each.closer_at == caret and each.pair.kind == :bracket }
