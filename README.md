@@ -121,16 +121,24 @@ Only an opener in code keeps a selection. Other keys replace it, and that includ
 
 An operand is only recognized if it starts with a word, an opener or one of `$ @ # - ! ~`. Others still get a closer in front of them, so `ABS(` typed before `.5` gives `ABS().5`.
 
+One spare closer turns its pair off in the text above it. Above a shell script's `case $x in a) ;; esac`, a `(` gets no closer, though a `[` still does.
+
 A string that is nested in an interpolation can be read as code, and so get pairs. The inner string's first quote seems to end the outer one, so `(` gets a closer after the `x` of `` `${a ? `x y` : b}` ``.
 
-These can leave an extra quote, which the writer has to delete.
-- **Regular expressions.** A syntax can't describe them, so the `"` of `/"/` starts a string.
+Enter has three limits.
+- **It indents the contents of a multiline string.** The new line keeps the indentation of the one above, and that becomes part of the string.
+- **A block that opens on a continuation line is a level too deep.** After `if a &&⏎····b {`, the block is indented from the line of the `b`. It comes out right if the condition is in parentheses.
+- **After a lone CR, it can add no line.** If the layout's line break is LF, the two join into one CRLF.
+
+These can leave an extra bracket or quote, which the writer has to delete.
+- **Code that a syntax can't describe.** The `//` of `url(http://x)` starts a comment, so a `)` is left over. The `'` of Rust's `&'a T` starts a string, and so does the `"` of the regular expression `/"/`.
+- **An apostrophe after punctuation, or an inch mark.** Each is taken for an opening quote, so `U.S.'s` and `27" wide` get a partner.
 - **Python's triple quotes.** Listed as a comment, such a string ends at an escaped `\"""` or `\'''`, so a pair can be added in the rest of it.
 - **A `'` after a letter.** It's an apostrophe unless the word is in `string_prefixes`, so the second `'` of `f'{x}'` or of `f''(x)` opens a string.
 - **An apostrophe inside single quotes.** It ends the string, so the last `'` of `'it's fine.'` opens another.
 - **A `‘` inside a word.** Where `‘` opens a quote, `Hawai‘i` gets a `’`.
 - **A raw string that has lost its opening quote.** Its text is then code, where an escape hides the closing quote. So a backtick that is typed back in front of `` \` `` gets a partner.
-- **A comment marker in a string that is being split.** A quote after `//` is never taken for a spare one, so typing `" + a + "` after the first quote of `"/to?url=http://x"` leaves an extra `"`.
+- **A quote that is typed back before a comment marker.** A quote after `//` is never taken for a spare one, so a `"` that is typed back in front of `//x"` gets a partner. The same happens when a string such as `"/to?url=http://x"` is split by typing `" + a + "`.
 
 ## What's proved
 These hold for any accepted syntax and layout, and any text. Code, strings and comments are what your syntax makes them. So if `#` starts a comment, the shell's `${#a}` isn't balanced, and typing it leaves an extra `}`.
