@@ -26,7 +26,7 @@ These are the ones that neither SPEC.md nor README.md gives.
 - An opener *may start a pair* if it's in code, and isn't escaped, an apostrophe or the end of a comment marker.
 - No closer goes just before one of `$ @ # - ! ~`, whatever the sign means there, even if it starts a comment.
 - A spare closer is looked for in all of the text after the caret, but for a quote that isn't multiline, only on the same line. Each kind of bracket is counted by itself.
-- A quote that could be spare is taken to be, unless it's escaped in code or follows a line comment's marker. That includes a `'` or `’` at the end of a word, as in `dogs'`, and any that is there when a string or a block comment is left unfinished.
+- A quote that could be spare is taken to be, unless it's escaped in code or comes after a line comment's marker. That includes a `'` or `’` at the end of a word, as in `dogs'`, and any that is there when a string or a block comment is left unfinished.
 - When a key turns an opener into part of a comment marker, as the `*` of `(*` does, the closer that was supplied for it is removed, if it's next after the caret or the selection. If its padding comes first, both go.
 
 ### Selections

@@ -1,7 +1,17 @@
 # autoclose
-Closes brackets and quotes as someone types in a formula bar or an editor. It remembers which closers it supplied, so it never swallows one that the writer typed.
+This Stet package closes brackets and quotes as someone types in a formula bar or an editor. It remembers which closers it supplied, so it never swallows one that the writer typed.
 
-Add it to a Stet project with `stet add DIR editing/autoclose`, where DIR is this folder.
+You describe your language's brackets, quotes and comments, and then pass each key along with the text and the selection. The package returns the edit to make and the new selection. Your program, which this page calls the *host*, keeps the text.
+
+## Try it
+Make a project and add the package to it, where DIR is this folder.
+
+```sh
+stet new . tool empty
+stet add DIR editing/autoclose
+```
+
+Put this in src/main.stet, and run it with `stet run`. It types `len("a)"` and prints `len("a)"|)`, where `|` is the caret and the last `)` was supplied.
 
 ```stet
 import editing/autoclose { Pair, Selection, Session, Syntax }
@@ -20,11 +30,13 @@ fn main() {
     selection = response.selection
   }
 
-  Console.print("{text[..selection.caret]}|{text[selection.caret..]}")  // len("a)"|)
+  Console.print("{text[..selection.caret]}|{text[selection.caret..]}")
 }
 ```
 
-demo/main.stet is a program that shows the text after each key of its arguments.
+A program that imports the package can take minutes to release the first time, because Stet proves much of the package again.
+
+To try other keys, run `stet run demo/main.stet -- 'f([a]'` in this folder, which shows the text after each one.
 
 ## What a key does
 Here `|` is the caret.
@@ -68,7 +80,7 @@ If one kind of string has no escapes, list its opening quote in the syntax, as i
 - A raw quote wraps a selection that ends in code with an escape. A backtick over `C:\dir\` gives `` `C:\dir\` ``.
 - In code, an escape still takes the meaning from a raw quote, so `` \` `` starts no string.
 
-NOTES.md has the finer rules, and says what a *home line* is.
+NOTES.md has the finer rules, and says which line is the *home line* that Enter and closers take their indentation from.
 
 ## Calls
 Make one Session for each text. Positions are offsets into the text's UTF-8 bytes.
@@ -80,7 +92,7 @@ Make one Session for each text. Positions are offsets into the text's UTF-8 byte
 | `note_edit(text, change)` | Reports any other edit, such as a paste, Delete, an undo or a completion, with the text as it was before. |
 | `forget()` | Makes every closer the writer's own. |
 
-If the text changes and the session isn't told, it forgets its closers. It can't notice a change that leaves the same text, such as pasting `)` over `)`, so report those. Moving the caret needs no call.
+If the text changes and the session isn't told, it forgets its closers. It can't notice a change that leaves the same text, such as pasting `)` over `)`, so report those. Moving the caret needs no call, and a closer is remembered wherever it goes.
 
 | In a `Syntax` | What it holds |
 |-|-|
@@ -112,7 +124,10 @@ const python = Syntax {
 }
 ```
 
+## Speed
 A session keeps a copy of the text, and a delimiter key reads the text from its start, which takes about 3 ms for each megabyte of code, and 10 for Japanese prose. So does Enter if blocks are indented, and so does a space that pads a pair, or a Backspace that takes padding or a split back. An opener over a selection, splitting a pair or lining a closer up can read it twice.
+
+Those times are for native code. A JavaScript or WebAssembly build is slower.
 
 ## Limits
 Only an opener in code keeps a selection. Other keys replace it, and that includes these.
@@ -141,48 +156,53 @@ These can leave an extra bracket or quote, which the writer has to delete.
 - **A quote that is typed back before a comment marker.** A quote after `//` is never taken for a spare one, so a `"` that is typed back in front of `//x"` gets a partner. The same happens when a string such as `"/to?url=http://x"` is split by typing `" + a + "`.
 
 ## What's proved
-These hold for any accepted syntax and layout, and any text. Code, strings and comments are what your syntax makes them. So if `#` starts a comment, the shell's `${#a}` isn't balanced, and typing it leaves an extra `}`.
+The spec makes three promises, and each is proved for any accepted syntax and layout, and any text. Code, strings and comments are what your syntax makes them.
 
-**The writer's closers**
-- After the caret or the selection, a key only ever steps over or removes a closer that the package supplied, padding that it added, or the line break and indentation just before such a closer.
-- Nothing else ever counts as a supplied closer or as padding, whether it was typed, pasted or there already. This relies on the host to report a change that leaves the same text.
-- Unless it's selected, a closer is removed by a typed character only when that finishes a comment marker that its opener is part of, as the `*` of `(*` does. The closer's padding goes with it.
-- Backspace deletes the selection. With none, it deletes the first of these that is at the caret: an empty pair whose closer was supplied, the two spaces of an empty padded pair in code, the white space of a split whose closer was supplied, or one grapheme. Finding the grapheme is left to Stet's `unicode` package.
+**1. Only a closer that the package supplied is ever stepped over or removed automatically.** The only other text that a key takes from after the caret or the selection is the package's own padding, or the line break and indentation just before a supplied closer. Nothing that was typed, pasted or already there ever counts as supplied, so long as the host reports a change that leaves the same text.
 
-**Supplied closers**
-- A key steps over a supplied closer just after the caret or the selection exactly when it would close the opener that the closer was supplied for. The same goes for a bracket with only its padding, or only a line break and indentation, in between, and that white space is removed. If the key also finishes a comment marker, it may replace the closer instead.
-- A supplied closer is remembered through keys and reported edits, until it's stepped over or brought up, or it or its opener is replaced. So is its padding, unless that is replaced first.
+**2. Typing a balanced line key by key produces exactly that line.** A line is balanced if it closes each bracket and string that it opens, in the right order, and has no stray closing bracket. Any text may be before it, after it or selected in its place, but the line is read after what comes before it, so `"b"` isn't balanced after `"a `. The proof covers typing into a new session, with no Backspace, caret move or other edit along the way. If blocks are indented, it leaves out a line that starts by closing a bracket, such as `} else {}`, whose indentation may change.
 
-**Balanced text**
+**3. No pair is added inside a comment or a string, or for an apostrophe that follows a letter.** That includes raw strings, both `'` and `’`, and a letter that is stored with separate accents.
 
-Text is balanced if it closes each bracket and string that it opens, in the right order, and has no stray closing bracket. It's read after the text before it, so `"b"` isn't balanced after `"a `. These proofs cover typing into a new session, with no Backspace, caret move or other edit along the way.
-- Typing a balanced line key by key produces exactly that line, whatever text is before it, after it or selected in its place. If blocks are indented, this leaves out a line that starts by closing a bracket, such as `} else {}`, since its indentation may change.
-- If you type any characters and Enters at a caret, the text before the caret is the old text and then those keys, apart from indentation. That includes the indentation of lines inside a multiline string.
-- If you typed those at the end of a line, and they're balanced as they came out, the text after the caret is just what was there before. So no closer is left over.
+### The other rules that are proved
+**Several lines.** Whatever characters and Enters you type at a caret in a new session, they all end up before the caret, apart from indentation. If you typed them at the end of a line, and they're balanced as they came out, no closer is left over.
 
-**Pairs**
-- No pair is added in a comment or a string, raw or not, or for an opener that is escaped.
-- No pair is added for a `'` or a `’` that follows a letter, even one that is stored with separate accents.
-- An opener in code wraps a selection, and gets its closer at the end of the text, unless it's escaped, is an apostrophe or finishes a comment marker. If the selection ends in a comment, in a string or, like `C:\dir\`, with an escape, that opener goes before it with no closer, unless the selection is just one opening quote. Then the opener replaces it, as any other character does. A raw quote does wrap a selection that ends in code with an escape.
-- An opener that wraps a selection or goes before it keeps it whole, selected and in the same direction, and changes no other text.
-- A space pads a pair exactly when nothing is selected and the caret is in code between a listed bracket and the closer supplied for it, with nothing else between them, unless the space finishes a comment marker. The edit is then just two spaces, with the caret between them. So nothing is padded in a comment or a string, or if no bracket is listed.
+**Pairs.** An opener in code wraps a selection, and gets its closer at the end of the text, unless it's escaped, is an apostrophe or finishes a comment marker. Where the selection can't be wrapped, such an opener goes before it. Either way the selection is kept whole and in the same direction, unless it's just one opening quote.
 
-**Every key**
-- A typed character ends up where it was typed, and only Backspace touches the text before the selection. The one exception is lining up. If blocks are indented, a bracket that closes something and starts its line gets the indentation of its opener's home line, unless it could be the start of a comment marker.
-- Enter replaces the selection with a line break and the home line's indentation, one level deeper if a bracket from that line on is still open. In a string or a block comment, or if blocks aren't indented, it just keeps the line's indentation.
-- In an empty pair of brackets in code, Enter puts the caret on a line that is one level deeper, and the closer on the next line, without that level.
-- The edit that comes back fits the text, and the selection fits the edited text.
-- A key or an edit is refused exactly when its range doesn't fit the text, and then the session is unchanged. A syntax is refused exactly for the reasons under Calls.
-- No call panics or runs forever, short of running out of memory. How long one takes isn't proved. `stet release` checks this one, and `stet prove` doesn't. Stet doesn't carry it into your project, so a caller there can say `must only panic explicitly`, but not `must not panic`.
+**Stepping.** A key steps over the next supplied closer exactly when it would close the opener that the closer was supplied for. The one exception is a key that finishes a comment marker, which removes the next closers if their openers are part of that marker.
 
-What counts as code, a string, a comment, a balanced line or a home line is defined in core/plain.stet, and the package's own reader is proved to agree with it. The claims are in autoclose.stet, and those about typing balanced text are in proved.stet. They take Stet's Unicode tables as given.
+**Remembering.** A supplied closer is remembered through keys and reported edits, until it's stepped over or brought up, or it or its opener is replaced. So is its padding, unless that is replaced first.
+
+**Padding.** A space pads a pair exactly when nothing is selected, the caret is in code in an empty pair of listed brackets whose closer was supplied, and the space finishes no comment marker. The edit is then just two spaces.
+
+**Backspace.** It deletes the selection. With none, it deletes an empty supplied pair, takes padding or a split back, or else deletes one grapheme, as Stet's `unicode` package finds it.
+
+**Indentation.** Enter and closing brackets indent as NOTES.md says. In a split, the closer's line gets the indentation that a new line starts from, and the caret's line gets one level more. Apart from lining a closer up, a character ends up where it was typed, and only Backspace touches the text before the selection.
+
+**Every call.** The edit and the selection that come back fit the text. A key or an edit is refused exactly when its range doesn't fit, and then the session is unchanged. A syntax is refused exactly for the reasons under Calls.
+
+**No panics or hangs.** No call panics or runs forever, short of running out of memory. `stet release` checks this one, and `stet prove` doesn't. Stet doesn't carry it into your project, so a caller there can say `must only panic explicitly`, but not `must not panic`.
+
+The proofs take Stet's Unicode tables as given, and say nothing about how long a call takes.
 
 ## What's only tested
-- The definitions in core/plain.stet say what a person would expect. The reader is tried on examples, and against another plain reading on every text of up to five pieces from eleven alphabets and on longer generated ones. "Balanced" is compared with that reading too.
-- Enter, Backspace, spaces and closing brackets agree with a slow model of the rules in NOTES.md, under random editing.
-- Balanced keys are still balanced once they've been indented, which the proof about several lines needs. That is tried on short and on generated texts. It can be false where a comment marker starts with a space or a tab, since indentation can then begin a comment.
-- When an opener with more text after it gets a closer: it does unless a word, another opener or one of `$ @ # - ! ~` comes next, or the text has a spare closer. Finding a spare quote is a guess, which NOTES.md describes.
+- The proofs rest on the definitions of code, a string, a comment and a balanced line in core/plain.stet. That those say what a person would expect is tested on examples, and against a separate reading on short and on generated texts.
+- Enter, Backspace, spaces and closing brackets are compared with a slow model of their rules, under random editing.
+- The proof about several lines needs balanced keys to stay balanced once they've been indented, which is tried on short and on generated texts. It can be false where a comment marker starts with a space or a tab.
+- Whether an opener with more text after it gets a closer is only tested. It does unless an operand comes next or the text has a spare closer, and finding a spare quote is a guess, which NOTES.md describes.
 - A balanced line also comes out as typed inside a pair that the session supplied earlier. If its first space pads that pair, the padding stays after it.
-- The one-line helpers that the claims share with the code are right: where a selection or a supplied pair starts and ends, whether a range fits, a comment's markers, and the pair that a character opens.
-- The syntax for Python above reads each kind of string rightly, with any prefix. That is tried on generated strings, which hold no escaped triple quote or interpolation.
-- A program that imports the package can be released. slow/import_and_release.sh tries that with the example above, and has to be run by hand after a claim or a proof changes.
+- The claims share a few one-line helpers with the code, which only the tests check. They say where a selection or a supplied pair starts and ends, whether a range fits, what a comment's markers are, and which pair a character opens.
+- The syntax for Python above is tried on generated strings of each kind, with any prefix. They hold no escaped triple quote or interpolation.
+- slow/import_and_release.sh checks that a program that imports the package can be released, using the example above.
+
+## Working on the package
+| Where | What is there |
+|-|-|
+| autoclose.stet | The calls, and the list of what is promised about each. |
+| promises/ | What each promise about a key means, with a file for each subject. |
+| session/ and core/ | What each key does, and the reader, the memory and the rules that it uses. |
+| core/plain.stet | The definitions that the claims use, and a map of the lemmas in core/proofs/. The package's own reader is proved to agree with them. |
+| proved.stet | The claims about typing balanced text, and a map of their proofs in proofs/. |
+| tests/ | The tests, with a file for each subject. What they share is in tests/helpers/ and core/languages.tests. |
+
+Check a change with `stet prove --thorough` and `stet test --thorough --scripts`. If it touches a claim or a proof, run slow/import_and_release.sh by hand too.

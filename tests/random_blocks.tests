@@ -1,5 +1,5 @@
 // Edits blocks at random, and compares each Enter, Backspace, space and closing bracket with a slow
-// model that follows the words of NOTES.md.
+// model that follows the words of README.md and NOTES.md.
 import autoclose { Key, Layout, Selection }
 import random
 import unicode
