@@ -50,5 +50,6 @@ The *home line* of a place is the nearest line, at or above it, that starts outs
 
 If blocks are indented:
 - Enter gives the new line the indentation of the caret's home line, counting only what is before the caret. It goes one level deeper if any bracket opened from the start of that line on is still open. A line comment counts as code here, but in a string or a block comment, Enter keeps the line's indentation.
+- When Enter splits a pair, the closer's line gets the home line's indentation, and the middle line one level more.
 - A closing bracket that is typed with only indentation before it replaces that with the indentation of its opener's home line, copied exactly, whether it's added, stepped over or brought up. It doesn't if it closes nothing, or if it could be the start of a comment marker, as `)` could where `)*` opens a comment.
 - Indentation can begin a comment whose marker starts with a space or a tab. If ` #` opens one, typing `[`, Enter and `#]` leaves an extra `]`.

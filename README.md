@@ -165,9 +165,9 @@ The spec makes three promises, and each is proved for any accepted syntax and la
 **3. No pair is added inside a comment or a string, or for an apostrophe that follows a letter.** That includes raw strings, both `'` and `’`, and a letter that is stored with separate accents.
 
 ### The other rules that are proved
-**Several lines.** Whatever characters and Enters you type at a caret in a new session, they all end up before the caret, apart from indentation. If you typed them at the end of a line, and they're balanced as they came out, no closer is left over.
+**Several lines.** Whatever characters and Enters you type at a caret in a new session, the text before the caret is the old text and then those keys, apart from indentation. If you typed them at the end of a line, and they're balanced as they came out, no closer is left over.
 
-**Pairs.** An opener in code wraps a selection, and gets its closer at the end of the text, unless it's escaped, is an apostrophe or finishes a comment marker. Where the selection can't be wrapped, such an opener goes before it. Either way the selection is kept whole and in the same direction, unless it's just one opening quote.
+**Pairs.** An opener gets no closer if it's escaped, is an apostrophe or finishes a comment marker. Any other opener in code gets one at the end of the text. It wraps a selection, or goes before one that ends where its closer can't go. Either way the selection is kept whole and in the same direction, unless it's just one opening quote, which is replaced.
 
 **Stepping.** A key steps over the next supplied closer exactly when it would close the opener that the closer was supplied for. The one exception is a key that finishes a comment marker, which removes the next closers if their openers are part of that marker.
 
@@ -177,7 +177,7 @@ The spec makes three promises, and each is proved for any accepted syntax and la
 
 **Backspace.** It deletes the selection. With none, it deletes an empty supplied pair, takes padding or a split back, or else deletes one grapheme, as Stet's `unicode` package finds it.
 
-**Indentation.** Enter and closing brackets indent as NOTES.md says. In a split, the closer's line gets the indentation that a new line starts from, and the caret's line gets one level more. Apart from lining a closer up, a character ends up where it was typed, and only Backspace touches the text before the selection.
+**Indentation.** Enter and closing brackets indent as NOTES.md says. Apart from lining a closer up, a character ends up where it was typed, and only Backspace touches the text before the selection.
 
 **Every call.** The edit and the selection that come back fit the text. A key or an edit is refused exactly when its range doesn't fit, and then the session is unchanged. A syntax is refused exactly for the reasons under Calls.
 
