@@ -1,10 +1,9 @@
 // The rules that are about more than one key: balanced text comes out as it was typed.
 //
-// Both proofs keep two facts true from key to key. The supplied closers are *ahead*, which is to
-// say that they are all there is between the caret and the text that was after it. And each of them
-// is
-// *awaited*, since a later key will close its opener or make it part of a comment marker. At the
-// end none is awaited, so none is left over. The steps are in proofs/.
+// Both proofs keep two facts true from key to key. The supplied closers are *ahead*: they are all
+// there is between the caret and the text that was after it. And each is *awaited*: a later key
+// will close its opener, or make that part of a comment marker. At the end none is awaited, so none
+// is left over. The steps are in proofs/.
 // - one_key: what the promises about Session.press mean for the closers that are waiting.
 // - ahead: why they stay ahead.
 // - balance: why they stay awaited along one line.
